@@ -1,0 +1,40 @@
+// Keeps the market on disk. Commands run one at a time, and each is saved before it's answered.
+import codec
+import error
+import logging
+import time
+import server/state_machine
+import ./market { Command, Event, Market }
+import ./refusal { Refusal }
+
+pub shared port Engine = state_machine.Machine<Market, Command, (), Event, Refusal, ()>
+
+// Loads the market from `folder`, and keeps it there while `serve` runs.
+pub fn run(folder: Path, serve: concurrent fn() fails error.Error) {
+  state_machine.run(
+    Engine,
+    folder,
+    Market.new,
+    execute: (state, command) => state.execute(command),
+    look_up: (_, _) => (),
+    serve: serve,
+  )
+}
+
+// Runs a command, and logs what it did once that's on disk.
+pub fn execute(take command: Command) -> Event {
+  event = state_machine.execute(Engine, command)
+  log(event)
+  event
+}
+
+fn log(event: Event) {
+  match event {
+    :opened(draw, closes_at, commitment) => logging.info("opened", [
+      ("draw", "{draw}"),
+      ("closes_at", "{time.format(closes_at)}"),
+      ("commitment", "{codec.hex(commitment)}"),
+    ])
+    :already_opened(_) => {}
+  }
+}

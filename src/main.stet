@@ -1,0 +1,40 @@
+// lottery --listen HOST:PORT [--data DIR]
+//
+// Draws an order of market vendors that anyone can check. README.md describes the protocol.
+// ORGANIZER_TOKEN holds the token that lets a client open a draw.
+import cli
+import net
+import system
+import server/config
+import server/listener
+import server/rate
+import server/state_machine
+import ./engine { Engine }
+import ./talk
+
+data Options is cli.Cli {
+  listen: net.Address,  // where clients connect
+  data: cli.File?,      // the folder that holds the draws (data by default)
+}
+
+fn serve(address: net.Address, organizer: config.Tokens) {
+  has_listened = listener.serve(
+    address.host,
+    address.port,
+    talk.options,
+    port => Console.line("listening on {address.line_with_port(port)}"),
+    connection => talk.handle_connection(edit connection, organizer),
+    talk.send_goodbye,
+  )
+  if not has_listened { fail config.exit_error(1, "can't listen") }
+}
+
+fn main() {
+  system.private_file_modes()  // The saved data has the keys of the draws that are still open.
+  options = cli.read<Options>("lottery")
+  organizer = config.token_from_env("ORGANIZER_TOKEN", "organizer")
+  folder: Path = options.data?.path() else "data"
+  with Engine = state_machine.new(), rate.Rates = rate.Meter.new() {
+    engine.run(folder, () => serve(options.listen, organizer))
+  }
+}

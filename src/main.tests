@@ -1,0 +1,104 @@
+// These tests run the real main on a simulated network, disk and clock. Each one starts just after
+// 09:00 UTC on 2027-03-01.
+import tasks
+import server/scenarios { checkpoint, power_loss, send_sigterm, start, write_bytes }
+
+with scenarios
+
+const token = "the-organizers-own-token"
+const closing_time = "2027-03-01T10:00:00Z"
+
+fn with_server(scenario: fn()) {
+  scenarios.run(main, settings: ["--listen", "127.0.0.1:8090", "ORGANIZER_TOKEN={token}"], scenario)
+}
+
+// Sends a request on the named connection, which stays open. Returns the reply, which is empty if
+// there wasn't one.
+fn send(connection: Str, request: Str) -> Text {
+  write_bytes(connection, "{request}\n", 10s).bytes().utf8_lossy().trim_end()
+}
+
+// Returns what follows the "OK " of a reply.
+fn value_of(reply: Str) -> Text {
+  reply.strip_prefix("OK ") else panic("the reply was {reply}")
+}
+
+// Opens a draw that closes at 10:00, and returns its commitment.
+fn open_draw(name: Str) -> Text {
+  value_of(send("organizer", "OPEN {name} {closing_time} {token}"))
+}
+
+// ## Opening
+
+test "each draw has a commitment of its own, which is logged" {
+  with_server(() => {
+    since = checkpoint()
+    commitment = open_draw("sat")
+    expect commitment.size == 64
+    expect since.was_logged(commitment)
+    expect open_draw("next-sat") != commitment
+    expect not since.was_logged(token)
+  })
+}
+
+test "opening a draw again changes neither its key nor its closing time" {
+  with_server(() => {
+    commitment = open_draw("sat")
+    power_loss()
+    start([])
+    expect send("again", "OPEN sat 2027-03-01T11:00:00Z {token}") == "ERR exists"
+    expect send("again", "OPEN sat {closing_time} {token}") == "OK {commitment}"
+  })
+}
+
+test "a draw can't close in the past" {
+  with_server(() => {
+    expect send("organizer", "OPEN sat 2027-03-01T08:59:00Z {token}") == "ERR past"
+  })
+}
+
+test "organizers who open one draw at once get the same commitment" {
+  with_server(() => {
+    request = "OPEN sat {closing_time} {token}"
+    replies = simulate(only: [], () => tasks.map_index(2, i => send("organizer-{i}", request)))
+    expect value_of(replies[0]) == value_of(replies[1])
+  })
+}
+
+test "a wrong token opens nothing, and closes the connection" {
+  with_server(() => {
+    reply = write_bytes("stranger", "OPEN sat 2027-03-02T10:00:00Z guess\n", 1s)
+    expect reply.bytes() == "ERR denied\n"
+    expect reply.is_closed()
+    _ = open_draw("sat")
+  })
+}
+
+// ## Connections
+
+test "a line that isn't a command closes the connection, and the lines after it aren't run" {
+  with_server(() => {
+    reply = write_bytes("stranger", "HELLO\nOPEN sat 2027-03-02T10:00:00Z {token}\n", 1s)
+    expect reply.bytes() == "ERR unknown\n"
+    expect reply.is_closed()
+    _ = open_draw("sat")
+  })
+}
+
+test "a line that's too long closes the connection" {
+  with_server(() => {
+    reply = write_bytes("stranger", "OPEN {"a".repeat(600)}\n", 1s)
+    expect reply.bytes() == "ERR too_long\n"
+    expect reply.is_closed()
+  })
+}
+
+test "a shutdown doesn't wait for an idle client" {
+  with_server(() => {
+    _ = open_draw("sat")
+    since = checkpoint()
+    send_sigterm()
+    expect since.exit_codes() == [0]
+    expect checkpoint().at - since.at < 1000
+  })
+}

@@ -1,0 +1,8 @@
+// Why a request was refused. The client gets "ERR" and the case's name.
+pub type Refusal =
+  | unknown  // There's no such command.
+  | bad      // An argument is missing, extra, malformed or out of range.
+  | denied   // That isn't the organizer's token.
+  | limit    // The client's address has tried too often, and has to wait.
+  | exists   // A draw already has that name, with another closing time.
+  | past     // The closing time isn't in the future.

@@ -1,0 +1,83 @@
+// Handles one connection: it reads each line, carries out the request, and sends the reply.
+import codec
+import error
+import logging
+import net
+import server/auth_throttle
+import server/config
+import server/listener
+import ./draw { Key }
+import ./engine
+import ./market { Event }
+import ./protocol
+import ./refusal { Refusal }
+
+const max_line_size = 512
+
+pub const options: listener.Options = listener.Options {
+  idle_timeout: 5m,
+  request_read_timeout: 30s,
+  shutdown_timeout: 4s,
+  files_per_connection: 0,
+}
+
+pub fn handle_connection(edit connection: listener.Connection, organizer: config.Tokens) {
+  loop {
+    connection.mark_idle()  // A shutdown doesn't wait for a connection that is between requests.
+    line = connection.read_line(max_line_size)
+    respond(edit connection, line, organizer) catch e {
+      match e {
+        Refusal(reason) => {
+          connection.send("ERR {reason.name}\n")
+
+          // This client is speaking another protocol, or is guessing at the token.
+          if reason is :unknown | :denied { return }
+        }
+        error.Error(failure) => {
+          logging.error("a request failed", [("reason", "{failure}")])
+          return connection.send("ERR down\n")
+        }
+        listener.EndReason(reason) => fail reason
+      }
+    }
+  }
+}
+
+fn respond(edit connection: listener.Connection, line: [u8], organizer: config.Tokens) {
+  match protocol.parse(line) {
+    :open(draw, closes_at, token) => {
+      check_token(connection, token, organizer)
+      connection.send(reply_to(engine.execute(:open(draw, closes_at, new_key(), Clock.now()))))
+    }
+  }
+}
+
+fn check_token(connection: listener.Connection, token: Str, organizer: config.Tokens) {
+  match auth_throttle.verify_token_text(connection.socket, token, organizer) {
+    :valid(_) => {}
+    :invalid => fail Refusal.denied
+    :try_later => fail Refusal.limit
+  }
+}
+
+// The server makes the key, so that the organizer can't pick one that favors a friend.
+fn new_key() -> Key {
+  random = Random.bytes(16)
+  var key: Key = [0; 16]
+  key.copy_from(random)
+  key
+}
+
+fn reply_to(event: Event) -> Text {
+  match event {
+    :opened(_, _, commitment) | :already_opened(commitment) => "OK {codec.hex(commitment)}\n"
+  }
+}
+
+pub fn send_goodbye(socket: net.Conn, reason: listener.EndReason) {
+  match reason {
+    :full => _ = Net.write(socket, "ERR busy\n")
+    :too_long => _ = Net.write(socket, "ERR too_long\n")
+    :draining | :idle | :stopped(_) | :closed | :aborted => {}
+  }
+}
