@@ -1,14 +1,52 @@
-// One draw. Its key is private to this module.
+// One draw. Its key is private to this module, and other modules can't write its fields.
 import bytes { Bytes }
 import sha256
+import ./refusal { Refusal }
+import ./terms { Entry, Name }
+
+pub const max_entries = 10_000
 
 pub type Key = [u8; 16]
 pub type Commitment = [u8; 32]
 
-pub type Draw { key: Key, pub readonly closes_at: Moment }
+pub type Draw {
+  key: Key,
+  pub readonly closes_at: Moment,
+  pub readonly entries: Map<Name, Entry> = Map(),  // by id, in the order that they arrived
+}
+  claim every id, entry in @entries { entry.id == id }
 
 pub Draw is Bytes
 
 pub fn Draw.new(key: Key, closes_at: Moment) -> Draw { Draw { key, closes_at } }
 
 pub fn Draw.commitment(self) -> Commitment { sha256.sha256(@key) }
+
+// Returns false if the draw already had this very entry, so a vendor can safely send it again.
+pub fn Draw.register(edit self, entry: Entry, now: Moment) -> Bool fails Refusal {
+  spec is_new = not (old @entries).has(entry.id)
+  spec fits = if is_new {
+    old @entries.size < max_entries
+  } else {
+    (old @entries)[entry.id] == entry
+  }
+
+  claim succeeds == (now < @closes_at and fits)
+  claim if succeeds { result == is_new and @entries.get(entry.id) == entry }
+  claim if fails { identical(self, old self) }
+
+  @check_entry(entry, now)
+  if @entries.has(entry.id) { return false }
+  @entries[entry.id] = entry
+  true
+}
+
+// Fails if `register` would.
+pub fn Draw.check_entry(self, entry: Entry, now: Moment) fails Refusal {
+  if now >= @closes_at { fail Refusal.closed }
+  if @entries.get(entry.id) is some(existing) {
+    if existing != entry { fail Refusal.taken }
+  } else if @entries.size >= max_entries {
+    fail Refusal.full
+  }
+}

@@ -18,6 +18,7 @@ pub fn run(folder: Path, serve: concurrent fn() fails error.Error) {
     execute: (state, command) => state.execute(command),
     look_up: (_, _) => (),
     serve: serve,
+    precheck: (state, command) => state.precheck(command),
   )
 }
 
@@ -35,6 +36,12 @@ fn log(event: Event) {
       ("closes_at", "{time.format(closes_at)}"),
       ("commitment", "{codec.hex(commitment)}"),
     ])
-    :already_opened(_) => {}
+    :registered(draw, entry) => logging.info("registered", [
+      ("draw", "{draw}"),
+      ("id", "{entry.id}"),
+      ("size", "{entry.size}"),
+      ("years", "{entry.years}"),
+    ])
+    :already_opened(_) | :already_registered => {}
   }
 }

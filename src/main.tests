@@ -1,7 +1,7 @@
 // These tests run the real main on a simulated network, disk and clock. Each one starts just after
 // 09:00 UTC on 2027-03-01.
 import tasks
-import server/scenarios { checkpoint, power_loss, send_sigterm, start, write_bytes }
+import server/scenarios { checkpoint, move_clock, power_loss, send_sigterm, start, write_bytes }
 
 with scenarios
 
@@ -71,6 +71,45 @@ test "a wrong token opens nothing, and closes the connection" {
     expect reply.bytes() == "ERR denied\n"
     expect reply.is_closed()
     _ = open_draw("sat")
+  })
+}
+
+// ## Registering
+
+test "an entry can be sent again but not changed, and is logged once" {
+  with_server(() => {
+    _ = open_draw("sat")
+    since = checkpoint()
+    expect send("ann", "REGISTER sat ann 3 12") == "OK"
+    expect send("ann", "REGISTER sat ann 3 12") == "OK"
+    expect send("bo", "REGISTER sat ann 3 0") == "ERR taken"
+    expect send("bo", "REGISTER sat ann 4 12") == "ERR taken"
+    expect since.log_lines().count(line => line.contains("registered")) == 1
+    expect since.was_logged(`registered draw="sat" id="ann" size=3 years=12`)
+  })
+}
+
+test "each draw has its own entries and its own window" {
+  with_server(() => {
+    expect send("ann", "REGISTER sat ann 3 12") == "ERR missing"
+    _ = open_draw("sat")
+    _ = value_of(send("organizer", "OPEN next-sat 2027-03-08T10:00:00Z {token}"))
+    expect send("ann", "REGISTER sat ann 3 12") == "OK"
+
+    move_clock(1h)
+    expect send("bo", "REGISTER sat bo 3 0") == "ERR closed"
+    expect send("ann", "REGISTER next-sat ann 4 12") == "OK"
+  })
+}
+
+test "when two vendors want one id at once, only one gets it" {
+  with_server(() => {
+    _ = open_draw("sat")
+    replies = simulate(only: [], () => {
+      tasks.map_index(2, i => send("vendor-{i}", "REGISTER sat ann 3 {i}"))
+    })
+
+    expect replies.sorted() == ["ERR taken", "OK"]
   })
 }
 

@@ -3,7 +3,7 @@
 import bytes { Bytes }
 import ./draw { Commitment, Draw, Key }
 import ./refusal { Refusal }
-import ./terms { Name }
+import ./terms { Entry, Name }
 
 pub type Market { pub readonly draws: Map<Name, Draw> = Map() }
 
@@ -11,7 +11,9 @@ pub Market is Bytes
 
 pub fn Market.new() -> Market { Market {} }
 
-pub type Command = open(draw: Name, closes_at: Moment, key: Key, now: Moment)
+pub type Command =
+  | open(draw: Name, closes_at: Moment, key: Key, now: Moment)
+  | register(draw: Name, entry: Entry, now: Moment)
 
 pub Command is Bytes
 
@@ -19,10 +21,25 @@ pub Command is Bytes
 pub type Event =
   | opened(draw: Name, closes_at: Moment, commitment: Commitment)
   | already_opened(commitment: Commitment)
+  | registered(draw: Name, entry: Entry)
+  | already_registered
+
+pub fn Market.draw(self, name: Name) -> read Draw fails Refusal {
+  @draws.get(name) else fail Refusal.missing
+}
+
+// Refuses some of what `execute` would, before it's written to the disk.
+pub fn Market.precheck(self, command: Command) fails Refusal {
+  match command {
+    :open(_, _, _, _) => {}
+    :register(name, entry, now) => @draw(name).check_entry(entry, now)
+  }
+}
 
 pub fn Market.execute(edit self, command: Command) -> Event fails Refusal {
   match command {
     :open(name, closes_at, key, now) => @open(name, closes_at, key, now)
+    :register(name, entry, now) => @register(name, entry, now)
   }
 }
 
@@ -36,4 +53,9 @@ fn Market.open(edit self, name: Name, closes_at: Moment, key: Key, now: Moment) 
   if closes_at <= now { fail Refusal.past }
   @draws[name] = Draw.new(key, closes_at)
   :opened(name, closes_at, @draws[name].commitment())
+}
+
+fn Market.register(edit self, name: Name, entry: Entry, now: Moment) -> Event {
+  edit found = @draws.get(name) else fail Refusal.missing
+  if found.register(entry, now) { :registered(name, entry) } else { :already_registered }
 }

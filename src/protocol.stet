@@ -1,19 +1,32 @@
 // Parses a line into a request. README.md describes the protocol.
 import time
 import ./refusal { Refusal }
-import ./terms { Name }
+import ./terms { Entry, Meters, Name, Years }
 
-pub type Request = open(draw: Name, closes_at: Moment, token: Text)
+pub type Request =
+  | open(draw: Name, closes_at: Moment, token: Text)
+  | register(draw: Name, entry: Entry)
 
 pub fn parse(line: [u8]) -> Request fails Refusal {
   text = line.utf8() else fail Refusal.unknown
   match text.words().list() {
     ["OPEN", draw, closes_at, token] => :open(parse_name(draw), parse_time(closes_at), token)
-    ["OPEN", ..] => fail Refusal.bad
+    ["REGISTER", draw, id, size, years] => :register(parse_name(draw), parse_entry(id, size, years))
+    ["OPEN" | "REGISTER", ..] => fail Refusal.bad
     else => fail Refusal.unknown
   }
 }
 
+fn parse_entry(id: Str, size: Str, years: Str) -> Entry {
+  Entry {
+    id: parse_name(id),
+    size: Meters.of(parse_number(size)) else fail Refusal.bad,
+    years: Years.of(parse_number(years)) else fail Refusal.bad,
+  }
+}
+
 fn parse_name(word: Str) -> Name { Name.of(word) else fail Refusal.bad }
+
+fn parse_number(word: Str) -> Int { word.parse_digits(10) else fail Refusal.bad }
 
 fn parse_time(word: Str) -> Moment { time.parse(word) else fail Refusal.bad }

@@ -6,3 +6,7 @@ pub type Refusal =
   | limit    // The client's address has tried too often, and has to wait.
   | exists   // A draw already has that name, with another closing time.
   | past     // The closing time isn't in the future.
+  | missing  // There's no such draw.
+  | closed   // The entry window has closed.
+  | taken    // The draw already has that id, with another size or number of years.
+  | full     // The draw has no room for another entry.

@@ -49,6 +49,9 @@ fn respond(edit connection: listener.Connection, line: [u8], organizer: config.T
       check_token(connection, token, organizer)
       connection.send(reply_to(engine.execute(:open(draw, closes_at, new_key(), Clock.now()))))
     }
+    :register(draw, entry) => {
+      connection.send(reply_to(engine.execute(:register(draw, entry, Clock.now()))))
+    }
   }
 }
 
@@ -71,6 +74,7 @@ fn new_key() -> Key {
 fn reply_to(event: Event) -> Text {
   match event {
     :opened(_, _, commitment) | :already_opened(commitment) => "OK {codec.hex(commitment)}\n"
+    :registered(_, _) | :already_registered => "OK\n"
   }
 }
 

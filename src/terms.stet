@@ -1,7 +1,16 @@
 // The values that come from clients, each with its range.
+import bytes { Bytes }
 
 // The name of a draw, or a vendor's registration id. There's only one way to spell each, so "Ann"
 // can't stand beside "ann" in a list.
 pub type Name = Text where 1 <= it.size <= 32 and it.bytes.all(byte => is_name_byte(byte))
 
 fn is_name_byte(byte: u8) -> Bool { byte is 'a'..='z' | '0'..='9' | '-' }
+
+pub type Meters = Int where 1 <= it <= 100
+pub type Years = Int where 0 <= it <= 100
+
+// One vendor's registration. `size` is the stall's frontage.
+pub data Entry { id: Name, size: Meters, years: Years }
+
+pub Entry is Bytes

@@ -1,0 +1,26 @@
+import codec
+
+const closes_at = Moment.epoch() + 1h
+
+const key: Key = [0, 1, 2, 3, 4, 5, 6, 7, 8, 9, 10, 11, 12, 13, 14, 15]
+
+fn new_draw() -> Draw { Draw.new(key, closes_at) }
+
+fn entry_for(id: Name) -> Entry { Entry { id, size: 3, years: 0 } }
+
+// This is from sha256sum.
+expect codec.hex(new_draw().commitment())
+  == "be45cb2605bf36bebde684841a28f0fd43c69850a3dce5fedba69928ee3a8991"
+
+test "the window ends exactly at the closing time" {
+  var sat = new_draw()
+  expect sat.register(entry_for("ann"), closes_at - 1us)
+  expect sat.register(entry_for("bo"), closes_at) fails :closed
+}
+
+test "a full draw refuses a new vendor, and still confirms one who is in" {
+  var sat = new_draw()
+  for number in 0..10_000 { expect sat.register(entry_for("v{number}"), Moment.epoch()) }
+  expect sat.register(entry_for("ann"), Moment.epoch()) fails :full
+  expect not sat.register(entry_for("v0"), Moment.epoch())
+}

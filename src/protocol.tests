@@ -1,0 +1,38 @@
+expect parse("REGISTER sat ann-2 1 0") == :register("sat", Entry { id: "ann-2", size: 1, years: 0 })
+
+expect parse(" REGISTER  sat a 100 100 ")
+  == :register("sat", Entry { id: "a", size: 100, years: 100 })
+
+test "a closing time may have an offset" {
+  expect parse("OPEN sat 1970-01-01T01:01:00+01:00 word")
+    == :open("sat", Moment.epoch() + 1m, "word")
+}
+
+test "an argument that's missing, extra, malformed or out of range is refused" {
+  line = each(
+    "OPEN sat 2027-03-01T10:00:00Z",
+    "OPEN sat 2027-03-01T10:00:00 word",
+    "OPEN sat 2027-02-30T10:00:00Z word",
+    "REGISTER sat ann 3",
+    "REGISTER sat ann 3 1 1",
+    "REGISTER Sat ann 3 1",
+    "REGISTER sat Ann 3 1",
+    "REGISTER sat zoë 3 1",
+    "REGISTER sat {"a".repeat(33)} 3 1",
+    "REGISTER sat ann 0 1",
+    "REGISTER sat ann 101 1",
+    "REGISTER sat ann 2.5 1",
+    "REGISTER sat ann 3 -1",
+    "REGISTER sat ann 3 101",
+    "REGISTER sat ann 3 18446744073709551617",
+  )
+  expect parse(line) fails :bad
+}
+
+expect parse("") fails :unknown
+expect parse("register sat ann 3 1") fails :unknown
+expect parse([0xff]) fails :unknown
+
+test "no line makes the parser panic" (line: List<u8>) {
+  _ = parse(line) catch _ { return }
+}
