@@ -5,9 +5,10 @@ import logging
 import time
 import server/state_machine
 import ./market { Command, Event, Market }
+import ./queries { Answer, Page, Query }
 import ./refusal { Refusal }
 
-pub shared port Engine = state_machine.Machine<Market, Command, (), Event, Refusal, ()>
+pub shared port Engine = state_machine.Machine<Market, Command, Query, Event, Refusal, Answer>
 
 // Loads the market from `folder`, and keeps it there while `serve` runs.
 pub fn run(folder: Path, serve: concurrent fn() fails error.Error) {
@@ -16,10 +17,18 @@ pub fn run(folder: Path, serve: concurrent fn() fails error.Error) {
     folder,
     Market.new,
     execute: (state, command) => state.execute(command),
-    look_up: (_, _) => (),
+    look_up: queries.answer,
     serve: serve,
     precheck: (state, command) => state.precheck(command),
   )
+}
+
+// Reads only what's on disk, so a crash can't take back what a client was told.
+pub fn look_up(take query: Query) -> Page {
+  match take state_machine.look_up(Engine, query) {
+    :page(page) => page
+    :refused(reason) => fail reason
+  }
 }
 
 // Runs a command, and logs what it did once that's on disk.

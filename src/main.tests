@@ -1,12 +1,14 @@
 // These tests run the real main on a simulated network, disk and clock. Each one starts just after
 // 09:00 UTC on 2027-03-01.
 import tasks
-import server/scenarios { checkpoint, move_clock, power_loss, send_sigterm, start, write_bytes }
+import server/scenarios {
+  checkpoint, move_clock, power_loss, send_sigterm, set_disk_fault, start, wait, write_bytes,
+}
 
 with scenarios
 
 const token = "the-organizers-own-token"
-const closing_time = "2027-03-01T10:00:00Z"
+const closing_time = "2027-03-01T10:00:00.000Z"
 
 fn with_server(scenario: fn()) {
   scenarios.run(main, settings: ["--listen", "127.0.0.1:8090", "ORGANIZER_TOKEN={token}"], scenario)
@@ -110,6 +112,47 @@ test "when two vendors want one id at once, only one gets it" {
     })
 
     expect replies.sorted() == ["ERR taken", "OK"]
+  })
+}
+
+// ## Reading
+
+test "anyone can read a draw's commitment, closing time and entries" {
+  with_server(() => {
+    expect send("visitor", "{each("STATUS", "ENTRIES")} sat") == "ERR missing"
+    commitment = open_draw("sat")
+    expect send("visitor", "ENTRIES sat") == "OK 0"
+
+    expect send("bo", "REGISTER sat bo 6 0") == "OK"
+    expect send("ann", "REGISTER sat ann 3 12") == "OK"
+    expect send("visitor", "STATUS sat") == "OK {commitment} {closing_time} 2"
+    expect send("visitor", "ENTRIES sat") == "OK 2\nbo 6 0\nann 3 12"
+  })
+}
+
+test "an entry that can't be saved isn't confirmed or listed" {
+  with_server(() => {
+    _ = open_draw("sat")
+    set_disk_fault(:full)
+    expect send("ann", "REGISTER sat ann 3 12") == "ERR down"
+    expect send("visitor", "ENTRIES sat") == "OK 0"
+  })
+}
+
+// This runs many times, with a crash, a power loss or a disk fault at each write and sync in turn.
+test "whatever fails, a confirmed entry is kept, and sending it again doesn't repeat it" {
+  with_server(() => {
+    commitment = open_draw("sat")
+    reply = simulate(() => send("ann", "REGISTER sat ann 3 12"))
+
+    listing = send("visitor", "ENTRIES sat")
+    expect listing == "OK 1\nann 3 12" or (listing == "OK 0" and reply != "OK")
+
+    wait(1m)
+    expect send("ann-again", "REGISTER sat ann 3 12") == "OK"
+    power_loss()
+    start([])
+    expect send("later", "STATUS sat") == "OK {commitment} {closing_time} 1"
   })
 }
 

@@ -1,18 +1,22 @@
 // Parses a line into a request. README.md describes the protocol.
 import time
+import ./queries { Query }
 import ./refusal { Refusal }
 import ./terms { Entry, Meters, Name, Years }
 
 pub type Request =
   | open(draw: Name, closes_at: Moment, token: Text)
   | register(draw: Name, entry: Entry)
+  | query(Query)
 
 pub fn parse(line: [u8]) -> Request fails Refusal {
   text = line.utf8() else fail Refusal.unknown
   match text.words().list() {
     ["OPEN", draw, closes_at, token] => :open(parse_name(draw), parse_time(closes_at), token)
     ["REGISTER", draw, id, size, years] => :register(parse_name(draw), parse_entry(id, size, years))
-    ["OPEN" | "REGISTER", ..] => fail Refusal.bad
+    ["STATUS", draw] => :query(Query { draw: parse_name(draw), topic: :status })
+    ["ENTRIES", draw] => :query(Query { draw: parse_name(draw), topic: :entries })
+    ["OPEN" | "REGISTER" | "STATUS" | "ENTRIES", ..] => fail Refusal.bad
     else => fail Refusal.unknown
   }
 }

@@ -13,6 +13,8 @@ test "an argument that's missing, extra, malformed or out of range is refused" {
     "OPEN sat 2027-03-01T10:00:00Z",
     "OPEN sat 2027-03-01T10:00:00 word",
     "OPEN sat 2027-02-30T10:00:00Z word",
+    "STATUS",
+    "ENTRIES sat 2",
     "REGISTER sat ann 3",
     "REGISTER sat ann 3 1 1",
     "REGISTER Sat ann 3 1",

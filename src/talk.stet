@@ -10,6 +10,7 @@ import ./draw { Key }
 import ./engine
 import ./market { Event }
 import ./protocol
+import ./queries { Query }
 import ./refusal { Refusal }
 
 const max_line_size = 512
@@ -51,6 +52,21 @@ fn respond(edit connection: listener.Connection, line: [u8], organizer: config.T
     }
     :register(draw, entry) => {
       connection.send(reply_to(engine.execute(:register(draw, entry, Clock.now()))))
+    }
+    :query(query) => send_pages(edit connection, query)
+  }
+}
+
+fn send_pages(edit connection: listener.Connection, query: Query) {
+  var page = engine.look_up(query)
+  loop {
+    connection.send(page.text)
+    topic = page.next else return
+
+    // An error's line could pass for a row here, so the connection is reset instead.
+    page = engine.look_up(Query { draw: query.draw, topic }) catch e {
+      logging.error("a list was cut short", [("reason", "{e}")])
+      fail listener.EndReason.aborted
     }
   }
 }
