@@ -2,11 +2,10 @@
 import bytes { Bytes }
 import sha256
 import ./refusal { Refusal }
-import ./terms { Entry, Name }
+import ./terms { Entry, Key, Name }
 
 pub const max_entries = 10_000
 
-pub type Key = [u8; 16]
 pub type Commitment = [u8; 32]
 
 pub type Draw {

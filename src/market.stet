@@ -1,9 +1,9 @@
 // All of the market's draws, and the commands that change them. A restart runs the logged commands
 // again, so each one carries the time and any random bytes that it needs.
 import bytes { Bytes }
-import ./draw { Commitment, Draw, Key }
+import ./draw { Commitment, Draw }
 import ./refusal { Refusal }
-import ./terms { Entry, Name }
+import ./terms { Entry, Key, Name }
 
 pub type Market { pub readonly draws: Map<Name, Draw> = Map() }
 

@@ -6,12 +6,12 @@ import net
 import server/auth_throttle
 import server/config
 import server/listener
-import ./draw { Key }
 import ./engine
 import ./market { Event }
 import ./protocol
 import ./queries { Query }
 import ./refusal { Refusal }
+import ./terms { Key }
 
 const max_line_size = 512
 

@@ -1,5 +1,7 @@
-// The values that come from clients, each with its range.
+// The values that a draw is made from, each with its range.
 import bytes { Bytes }
+
+pub type Key = [u8; 16]
 
 // The name of a draw, or a vendor's registration id. There's only one way to spell each, so "Ann"
 // can't stand beside "ann" in a list.
