@@ -1,6 +1,7 @@
 // One draw. Its key is private to this module, and other modules can't write its fields.
 import bytes { Bytes }
 import sha256
+import ./ranking { Placing }
 import ./refusal { Refusal }
 import ./terms { Entry, Key, Name }
 
@@ -12,6 +13,7 @@ pub type Draw {
   key: Key,
   pub readonly closes_at: Moment,
   pub readonly entries: Map<Name, Entry> = Map(),  // by id, in the order that they arrived
+  pub readonly order: List<Placing>? = none,       // none until the draw has closed
 }
   claim every id, entry in @entries { entry.id == id }
 
@@ -20,6 +22,23 @@ pub Draw is Bytes
 pub fn Draw.new(key: Key, closes_at: Moment) -> Draw { Draw { key, closes_at } }
 
 pub fn Draw.commitment(self) -> Commitment { sha256.sha256(@key) }
+
+pub fn Draw.is_closed(self) -> Bool { @order is not none }
+
+pub fn Draw.revealed_key(self) -> Key? {
+  if @is_closed() { @key } else { none }
+}
+
+pub fn Draw.is_due_to_close(self, now: Moment) -> Bool { not @is_closed() and now >= @closes_at }
+
+// Draws the order, and returns the key, which is now public.
+pub fn Draw.close(edit self, now: Moment) -> Key {
+  proved require @order is none and now >= @closes_at
+  claim result == @key and @order == ranking.rank(@key, @entries.values())
+
+  @order = ranking.rank(@key, @entries.values())
+  @key
+}
 
 // Returns false if the draw already had this very entry, so a vendor can safely send it again.
 pub fn Draw.register(edit self, entry: Entry, now: Moment) -> Bool fails Refusal {
@@ -30,7 +49,7 @@ pub fn Draw.register(edit self, entry: Entry, now: Moment) -> Bool fails Refusal
     (old @entries)[entry.id] == entry
   }
 
-  claim succeeds == (now < @closes_at and fits)
+  claim succeeds == (old @order is none and now < @closes_at and fits)
   claim if succeeds { result == is_new and @entries.get(entry.id) == entry }
   claim if fails { identical(self, old self) }
 
@@ -42,7 +61,8 @@ pub fn Draw.register(edit self, entry: Entry, now: Moment) -> Bool fails Refusal
 
 // Fails if `register` would.
 pub fn Draw.check_entry(self, entry: Entry, now: Moment) fails Refusal {
-  if now >= @closes_at { fail Refusal.closed }
+  // The time isn't enough by itself, since a clock can be set back after the key is out.
+  if @is_closed() or now >= @closes_at { fail Refusal.closed }
   if @entries.get(entry.id) is some(existing) {
     if existing != entry { fail Refusal.taken }
   } else if @entries.size >= max_entries {

@@ -2,6 +2,7 @@
 import codec
 import error
 import logging
+import tasks
 import time
 import server/state_machine
 import ./market { Command, Event, Market }
@@ -16,6 +17,7 @@ pub fn run(folder: Path, serve: concurrent fn() fails error.Error) {
     Engine,
     folder,
     Market.new,
+    state_machine.Config<Command> { may_grow: Command.is_refused_when_full },
     execute: (state, command) => state.execute(command),
     look_up: queries.answer,
     serve: serve,
@@ -38,6 +40,24 @@ pub fn execute(take command: Command) -> Event {
   event
 }
 
+// Closes each draw within a second of its time. Entries are refused from the time itself.
+pub fn close_draws_on_time() {
+  loop {
+    close_due_draws() catch e {
+      if tasks.is_canceled() { return }
+      logging.error("can't close a draw, and will try again", [("reason", "{e}")])
+    }
+
+    if tasks.sleep(1s) is not :woke { return }
+  }
+}
+
+fn close_due_draws() {
+  loop {
+    _ = execute(:close_next(Clock.now())) catch Refusal(:early) { return }
+  }
+}
+
 fn log(event: Event) {
   match event {
     :opened(draw, closes_at, commitment) => logging.info("opened", [
@@ -51,6 +71,10 @@ fn log(event: Event) {
       ("size", "{entry.size}"),
       ("years", "{entry.years}"),
     ])
+    :closed(draw, entry_count, key) => {
+      logging.info("closed", [("draw", "{draw}"), ("entries", "{entry_count}")])
+      logging.info("key revealed", [("draw", "{draw}"), ("key", "{codec.hex(key)}")])
+    }
     :already_opened(_) | :already_registered => {}
   }
 }

@@ -25,6 +25,7 @@ fn serve(address: net.Address, organizer: config.Tokens) {
     port => Console.line("listening on {address.line_with_port(port)}"),
     connection => talk.handle_connection(edit connection, organizer),
     talk.send_goodbye,
+    background: engine.close_draws_on_time,
   )
   if not has_listened { fail config.exit_error(1, "can't listen") }
 }

@@ -1,6 +1,10 @@
 // These tests run the real main on a simulated network, disk and clock. Each one starts just after
 // 09:00 UTC on 2027-03-01.
+import codec
+import sha256
+import siphash
 import tasks
+import time
 import server/scenarios {
   checkpoint, move_clock, power_loss, send_sigterm, set_disk_fault, start, wait, write_bytes,
 }
@@ -119,13 +123,13 @@ test "when two vendors want one id at once, only one gets it" {
 
 test "anyone can read a draw's commitment, closing time and entries" {
   with_server(() => {
-    expect send("visitor", "{each("STATUS", "ENTRIES")} sat") == "ERR missing"
+    expect send("visitor", "{each("STATUS", "ENTRIES", "KEY", "ORDER")} sat") == "ERR missing"
     commitment = open_draw("sat")
     expect send("visitor", "ENTRIES sat") == "OK 0"
 
     expect send("bo", "REGISTER sat bo 6 0") == "OK"
     expect send("ann", "REGISTER sat ann 3 12") == "OK"
-    expect send("visitor", "STATUS sat") == "OK {commitment} {closing_time} 2"
+    expect send("visitor", "STATUS sat") == "OK open {commitment} {closing_time} 2"
     expect send("visitor", "ENTRIES sat") == "OK 2\nbo 6 0\nann 3 12"
   })
 }
@@ -152,7 +156,167 @@ test "whatever fails, a confirmed entry is kept, and sending it again doesn't re
     expect send("ann-again", "REGISTER sat ann 3 12") == "OK"
     power_loss()
     start([])
-    expect send("later", "STATUS sat") == "OK {commitment} {closing_time} 1"
+    expect send("later", "STATUS sat") == "OK open {commitment} {closing_time} 1"
+  })
+}
+
+// ## Closing
+
+// Sets the clock to this long before 10:00.
+fn skip_to(time_left: Duration) {
+  closes_at = time.parse(closing_time) else panic("it's a valid time")
+  move_clock(closes_at - time_left - Moment.from_ms(checkpoint().at))
+}
+
+// Fetches the draw's key, and checks it against the commitment.
+fn revealed_key(commitment: Str) -> List<u8> {
+  key = codec.from_hex(value_of(send("auditor", "KEY sat"))) else panic("the key isn't in hex")
+  expect codec.hex(sha256.sha256(key)) == commitment
+  key
+}
+
+// Works out the reply to ORDER by README.md's recipe, from the key and the reply to ENTRIES.
+fn recompute_order(key_bytes: [u8], listing: Str) -> Text {
+  var key: [u8; 16] = [0; 16], rows = List<(i128, Text)>()
+  key.copy_from(key_bytes)
+  for line in listing.lines()[1..] {
+    [id, _, years] = line.words().list() else panic("a row has three words")
+    weight = 10 + (years.to_int() else panic("the years are a number"))
+    rows.push((-i128(siphash.siphash(key, id.bytes)) * weight, copy line))
+  }
+
+  var reply = "OK {rows.size}"
+  for at, row in rows.sorted() { reply.add("\n{at + 1} {row.1} {-row.0}") }
+  reply
+}
+
+test "after the close, anyone can check the key and recompute the order" {
+  with_server(() => {
+    commitment = open_draw("sat")
+    vendors = each(0, 1, 201)
+    requests = List.filled_by(vendors, i => "REGISTER sat v{i} {1 + i % 7} {i % 30}")
+    if vendors > 0 { _ = send("vendors", requests.join("\n")) }
+    skip_to(0s)
+    wait(2s)
+
+    expect send("auditor", "STATUS sat") == "OK closed {commitment} {closing_time} {vendors}"
+    expected = recompute_order(revealed_key(commitment), send("auditor", "ENTRIES sat"))
+    expect send("auditor", "ORDER sat") == expected
+  })
+}
+
+test "the key and the order are kept back until the close, which is logged unasked" {
+  with_server(() => {
+    since = checkpoint()
+    commitment = open_draw("sat")
+    expect send("ann", "REGISTER sat ann 3 12") == "OK"
+    skip_to(3s)
+    wait(2s)
+    expect send("visitor", "KEY sat") == "ERR early"
+    expect send("visitor", "ORDER sat") == "ERR early"
+    early_log = since.log_lines().join("\n")
+
+    wait(2s)
+    expect since.was_logged(`closed draw="sat" entries=1`)
+    key = codec.hex(revealed_key(commitment))
+    expect since.was_logged("key revealed draw=\"sat\" key=\"{key}\"")
+    expect not early_log.contains(key)
+  })
+}
+
+test "closing one draw doesn't reveal another's key" {
+  with_server(() => {
+    _ = value_of(send("organizer", "OPEN next-sat 2027-03-08T10:00:00Z {token}"))
+    commitment = open_draw("sat")
+    skip_to(0s)
+    wait(2s)
+    _ = revealed_key(commitment)
+    expect send("visitor", "KEY next-sat") == "ERR early"
+  })
+}
+
+test "setting the clock back doesn't reopen a draw, even after a restart" {
+  with_server(() => {
+    commitment = open_draw("sat")
+    skip_to(0s)
+    wait(2s)
+    _ = revealed_key(commitment)
+
+    if each(true, false) { send_sigterm() } else { power_loss() }
+    skip_to(30m)
+    start([])
+    expect send("ann", "REGISTER sat ann 3 12") == "ERR closed"
+    expect send("ann", "OPEN sat {closing_time} {token}") == "OK {commitment}"
+    expect send("ann", "ORDER sat") == "OK 0"
+  })
+}
+
+test "draws whose time came while the server was down close when it starts" {
+  with_server(() => {
+    commitment = open_draw("sat")
+    _ = open_draw("sun")
+    send_sigterm()
+    skip_to(-1h)
+    start([])
+    expect send("ann", "REGISTER sat ann 3 12") == "ERR closed"
+    _ = revealed_key(commitment)
+    expect send("ann", "ORDER sun") == "OK 0"
+  })
+}
+
+test "the key isn't revealed until the close is on disk" {
+  with_server(() => {
+    commitment = open_draw("sat")
+    since = checkpoint()
+    set_disk_fault(:full)
+    skip_to(0s)
+    wait(5s)
+    expect send("visitor", "KEY sat") == "ERR early"
+    expect not since.was_logged("key revealed")
+
+    set_disk_fault(:ok)
+    wait(1m)
+    _ = revealed_key(commitment)
+  })
+}
+
+test "vendors who race the close are in the order exactly if they were told OK" {
+  with_server(() => {
+    _ = open_draw("sat")
+    skip_to(1s)
+    replies = simulate(only: [], () => tasks.map_index(4, i => {
+      wait([0s, 999ms, 1s, 3s][i])
+      send("vendor-{i}", "REGISTER sat v{i} 3 0")
+    }))
+
+    order = send("auditor", "ORDER sat")
+    for i, reply in replies {
+      expect reply == if order.contains(" v{i} ") { "OK" } else { "ERR closed" }
+    }
+
+    expect replies[0] == "OK" and replies[3] == "ERR closed"
+  })
+}
+
+test "whatever fails around the close, what was published stands" {
+  with_server(() => {
+    commitment = open_draw("sat")
+    expect send("ann", "REGISTER sat ann 3 12") == "OK"
+    skip_to(1s)
+    (receipt, published) = simulate(() => {
+      reply = send("bo", "REGISTER sat bo 6 0")
+      wait(2s)
+      (reply, send("visitor", "ORDER sat"))
+    })
+
+    wait(1m)
+    order = send("reader", "ORDER sat")
+    expect order == recompute_order(revealed_key(commitment), send("reader", "ENTRIES sat"))
+    expect order.contains(" ann 3 12 ")
+    if receipt == "OK" { expect order.contains(" bo 6 0 ") }
+
+    // A crash may have cut the list short.
+    if published.starts_with("OK") { expect order.starts_with(published) }
   })
 }
 

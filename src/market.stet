@@ -14,8 +14,12 @@ pub fn Market.new() -> Market { Market {} }
 pub type Command =
   | open(draw: Name, closes_at: Moment, key: Key, now: Moment)
   | register(draw: Name, entry: Entry, now: Moment)
+  | close_next(now: Moment)  // Closes one draw whose time has come.
 
 pub Command is Bytes
+
+// Closing goes ahead even when memory is short, since the vendors were promised the key.
+pub fn Command.is_refused_when_full(self) -> Bool { self is not :close_next(_) }
 
 // What a command did.
 pub type Event =
@@ -23,6 +27,7 @@ pub type Event =
   | already_opened(commitment: Commitment)
   | registered(draw: Name, entry: Entry)
   | already_registered
+  | closed(draw: Name, entry_count: Size, key: Key)
 
 pub fn Market.draw(self, name: Name) -> read Draw fails Refusal {
   @draws.get(name) else fail Refusal.missing
@@ -33,6 +38,7 @@ pub fn Market.precheck(self, command: Command) fails Refusal {
   match command {
     :open(_, _, _, _) => {}
     :register(name, entry, now) => @draw(name).check_entry(entry, now)
+    :close_next(now) => _ = @next_to_close(now)
   }
 }
 
@@ -40,6 +46,7 @@ pub fn Market.execute(edit self, command: Command) -> Event fails Refusal {
   match command {
     :open(name, closes_at, key, now) => @open(name, closes_at, key, now)
     :register(name, entry, now) => @register(name, entry, now)
+    :close_next(now) => @close_next(now)
   }
 }
 
@@ -58,4 +65,23 @@ fn Market.open(edit self, name: Name, closes_at: Moment, key: Key, now: Moment) 
 fn Market.register(edit self, name: Name, entry: Entry, now: Moment) -> Event {
   edit found = @draws.get(name) else fail Refusal.missing
   if found.register(entry, now) { :registered(name, entry) } else { :already_registered }
+}
+
+fn Market.close_next(edit self, now: Moment) -> Event {
+  name = @next_to_close(now)
+  key = @draws[name].close(now)
+  :closed(name, @draws[name].entries.size, key)
+}
+
+fn Market.next_to_close(self, now: Moment) -> Name {
+  claim succeeds == any _, found in @draws { found.order is none and now >= found.closes_at }
+  claim if succeeds {
+    @draws.get(result) is some(found) and found.is_due_to_close(now)
+  }
+
+  for name, found in @draws {
+    if found.is_due_to_close(now) { return name }
+  }
+
+  fail Refusal.early
 }

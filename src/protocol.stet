@@ -16,7 +16,9 @@ pub fn parse(line: [u8]) -> Request fails Refusal {
     ["REGISTER", draw, id, size, years] => :register(parse_name(draw), parse_entry(id, size, years))
     ["STATUS", draw] => :query(Query { draw: parse_name(draw), topic: :status })
     ["ENTRIES", draw] => :query(Query { draw: parse_name(draw), topic: :entries })
-    ["OPEN" | "REGISTER" | "STATUS" | "ENTRIES", ..] => fail Refusal.bad
+    ["KEY", draw] => :query(Query { draw: parse_name(draw), topic: :key })
+    ["ORDER", draw] => :query(Query { draw: parse_name(draw), topic: :order })
+    ["OPEN" | "REGISTER" | "STATUS" | "ENTRIES" | "KEY" | "ORDER", ..] => fail Refusal.bad
     else => fail Refusal.unknown
   }
 }

@@ -4,6 +4,7 @@ import codec
 import time
 import ./draw { Draw }
 import ./market { Market }
+import ./ranking { Placing }
 import ./refusal { Refusal }
 import ./terms { Entry, Name }
 
@@ -11,7 +12,7 @@ const page_size = 200
 
 pub data Query { draw: Name, topic: Topic }
 
-pub type Topic = status | entries | more_entries(Rows)
+pub type Topic = status | key | entries | more_entries(Rows) | order | more_order(Rows)
 
 // The rows of a list that are still to be sent. A draw never loses a row or moves one, so a list
 // ends at the size that it had when its first line was sent.
@@ -24,22 +25,37 @@ pub type Answer = page(Page) | refused(Refusal)
 
 pub fn answer(state: Market, query: Query) -> Answer {
   found = state.draws.get(query.draw) else return :refused(:missing)
-  :page(page_about(found, query.topic))
+  :page(page_about(found, query.topic) catch reason { return :refused(reason) })
 }
 
 fn page_about(found: Draw, topic: Topic) -> Page {
   count = found.entries.size
   match topic {
-    :status => Page {
-      text: "OK {codec.hex(found.commitment())} {time.format(found.closes_at)} {count}\n",
+    :status => {
+      stage = if found.is_closed() { "closed" } else { "open" }
+      commitment = codec.hex(found.commitment())
+      Page { text: "OK {stage} {commitment} {time.format(found.closes_at)} {count}\n" }
     }
+    :key => Page { text: "OK {codec.hex(found.revealed_key() else fail Refusal.early)}\n" }
     :entries => Page { text: "OK {count}\n", next: :more_entries(Rows { start: 0, end: count }) }
     :more_entries(rows) => {
       (text, rest) = next_lines(rows, at => describe(found.entries.value_at(at)))
       Page { text, next: rest.map(left => Topic.more_entries(left)) }
     }
+    :order => {
+      places = order_of(found).size
+      Page { text: "OK {places}\n", next: :more_order(Rows { start: 0, end: places }) }
+    }
+    :more_order(rows) => {
+      order = order_of(found)
+      (text, rest) =
+        next_lines(rows, at => "{at + 1} {describe(order[at].entry)} {order[at].score}")
+      Page { text, next: rest.map(left => Topic.more_order(left)) }
+    }
   }
 }
+
+fn order_of(found: Draw) -> [Placing] { found.order else fail Refusal.early }
 
 // Returns a page of lines, and the rows that are left after it.
 fn next_lines(rows: Rows, line_at: fn(Int) -> Text) -> (Text, Rows?) {

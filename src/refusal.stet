@@ -10,3 +10,4 @@ pub type Refusal =
   | closed   // The entry window has closed.
   | taken    // The draw already has that id, with another size or number of years.
   | full     // The draw has no room for another entry.
+  | early    // The draw hasn't closed yet.

@@ -91,6 +91,7 @@ fn reply_to(event: Event) -> Text {
   match event {
     :opened(_, _, commitment) | :already_opened(commitment) => "OK {codec.hex(commitment)}\n"
     :registered(_, _) | :already_registered => "OK\n"
+    :closed(_, _, _) => panic("only the timer closes a draw")
   }
 }
 
