@@ -5,7 +5,7 @@ import ./ranking { Placing }
 import ./refusal { Refusal }
 import ./terms { Entry, Key, Name }
 
-pub const max_entries = 10_000
+const max_entries = 10_000
 
 pub type Commitment = [u8; 32]
 
@@ -19,6 +19,21 @@ pub type Draw {
 
 pub Draw is Bytes
 
+// A draw keeps its key, its closing time and each entry, and once it has closed it never changes.
+pub spec fn Draw.keeps_promises_of(self, earlier: Draw) -> Bool {
+  @key == earlier.key
+    and @closes_at == earlier.closes_at
+    and (every id, entry in earlier.entries { @entries.get(id) == entry })
+    and (earlier.order is none or identical(self, earlier))
+}
+
+// The order has each entry with its score under this draw's key, and nothing else, best first.
+pub spec fn Draw.is_drawn_fairly(self) -> Bool {
+  @order is some(order)
+    and is_permutation(order, @entries.values().map(entry => ranking.placing_of(@key, entry)))
+    and ranking.is_in_order(order)
+}
+
 pub fn Draw.new(key: Key, closes_at: Moment) -> Draw { Draw { key, closes_at } }
 
 pub fn Draw.commitment(self) -> Commitment { sha256.sha256(@key) }
@@ -26,6 +41,9 @@ pub fn Draw.commitment(self) -> Commitment { sha256.sha256(@key) }
 pub fn Draw.is_closed(self) -> Bool { @order is not none }
 
 pub fn Draw.revealed_key(self) -> Key? {
+  claim (result is none) == (@order is none)
+  claim if result is some(key) { sha256.sha256(key) == @commitment() }
+
   if @is_closed() { @key } else { none }
 }
 
@@ -34,7 +52,13 @@ pub fn Draw.is_due_to_close(self, now: Moment) -> Bool { not @is_closed() and no
 // Draws the order, and returns the key, which is now public.
 pub fn Draw.close(edit self, now: Moment) -> Key {
   proved require @order is none and now >= @closes_at
-  claim result == @key and @order == ranking.rank(@key, @entries.values())
+  claim result == @revealed_key() and @is_drawn_fairly()
+
+  // Every vendor gets exactly one place.
+  claim @order is some(order)
+    and order.size == @entries.size
+    and order.all_distinct(placing => placing.entry.id)
+    and every _, entry in @entries { order.any(placing => placing.entry == entry) }
 
   @order = ranking.rank(@key, @entries.values())
   @key
@@ -43,11 +67,7 @@ pub fn Draw.close(edit self, now: Moment) -> Key {
 // Returns false if the draw already had this very entry, so a vendor can safely send it again.
 pub fn Draw.register(edit self, entry: Entry, now: Moment) -> Bool fails Refusal {
   spec is_new = not (old @entries).has(entry.id)
-  spec fits = if is_new {
-    old @entries.size < max_entries
-  } else {
-    (old @entries)[entry.id] == entry
-  }
+  spec fits = if is_new { old @entries.size < 10_000 } else { (old @entries)[entry.id] == entry }
 
   claim succeeds == (old @order is none and now < @closes_at and fits)
   claim if succeeds { result == is_new and @entries.get(entry.id) == entry }

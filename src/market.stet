@@ -43,6 +43,39 @@ pub fn Market.precheck(self, command: Command) fails Refusal {
 }
 
 pub fn Market.execute(edit self, command: Command) -> Event fails Refusal {
+  claim if fails { identical(self, old self) }
+
+  // No command loses a draw or an entry, swaps a key, moves a closing time or changes a closed
+  // draw.
+  claim every name, was in old @draws {
+    @draws.get(name) is some(found) and found.keeps_promises_of(was)
+  }
+
+  // A draw closes only when its time has come, and its order is then the one that the key gives.
+  claim every name, found in @draws {
+    if found.is_closed() and not ((old @draws).get(name) is some(was) and was.is_closed()) {
+      command is :close_next(now) and now >= found.closes_at and found.is_drawn_fairly()
+    }
+  }
+
+  // A vendor is told OK only before the close, and is then in the draw.
+  claim if command is :register(name, entry, now) and succeeds {
+    @draws.get(name) is some(found)
+      and not found.is_closed()
+      and now < found.closes_at
+      and found.entries.get(entry.id) == entry
+  }
+
+  // The commitment that the organizer gets is the draw's own, and a key that's logged is public.
+  claim if succeeds and command is :open(name, _, _, _) {
+    (result is :opened(_, _, commitment) | :already_opened(commitment))
+      and @draws.get(name)?.commitment() == commitment
+  }
+
+  claim if succeeds and result is :closed(name, _, key) {
+    @draws.get(name) is some(found) and found.revealed_key() == key
+  }
+
   match command {
     :open(name, closes_at, key, now) => @open(name, closes_at, key, now)
     :register(name, entry, now) => @register(name, entry, now)

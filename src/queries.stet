@@ -38,24 +38,26 @@ fn page_about(found: Draw, topic: Topic) -> Page {
     }
     :key => Page { text: "OK {codec.hex(found.revealed_key() else fail Refusal.early)}\n" }
     :entries => Page { text: "OK {count}\n", next: :more_entries(Rows { start: 0, end: count }) }
-    :more_entries(rows) => {
-      (text, rest) = next_lines(rows, at => describe(found.entries.value_at(at)))
-      Page { text, next: rest.map(left => Topic.more_entries(left)) }
-    }
+    :more_entries(rows) => page_of_entries(found.entries, rows)
     :order => {
       places = order_of(found).size
       Page { text: "OK {places}\n", next: :more_order(Rows { start: 0, end: places }) }
     }
-    :more_order(rows) => {
-      order = order_of(found)
-      (text, rest) =
-        next_lines(rows, at => "{at + 1} {describe(order[at].entry)} {order[at].score}")
-      Page { text, next: rest.map(left => Topic.more_order(left)) }
-    }
+    :more_order(rows) => page_of_order(order_of(found), rows)
   }
 }
 
 fn order_of(found: Draw) -> [Placing] { found.order else fail Refusal.early }
+
+fn page_of_entries(entries: Map<Name, Entry>, rows: Rows) -> Page {
+  (text, rest) = next_lines(rows, at => describe(entries.value_at(at)))
+  Page { text, next: rest.map(left => Topic.more_entries(left)) }
+}
+
+fn page_of_order(order: [Placing], rows: Rows) -> Page {
+  (text, rest) = next_lines(rows, at => "{at + 1} {describe(order[at].entry)} {order[at].score}")
+  Page { text, next: rest.map(left => Topic.more_order(left)) }
+}
 
 // Returns a page of lines, and the rows that are left after it.
 fn next_lines(rows: Rows, line_at: fn(Int) -> Text) -> (Text, Rows?) {
@@ -66,3 +68,18 @@ fn next_lines(rows: Rows, line_at: fn(Int) -> Text) -> (Text, Rows?) {
 }
 
 fn describe(entry: Entry) -> Text { "{entry.id} {entry.size} {entry.years}" }
+
+// **Secrecy.** While a draw is open, answers depend on its key only through the commitment.
+pub proof fn open_draw_hides_its_key(one: Market, other: Market, query: Query) {
+  require one.draws.get(query.draw) is some(a)
+    and other.draws.get(query.draw) is some(b)
+    and a.order is none
+    and b.order is none
+    and a.closes_at == b.closes_at
+    and identical(a.entries, b.entries)
+    and a.commitment() == b.commitment()
+
+  claim if answer(one, query) returns first {
+    if answer(other, query) returns second { first == second }
+  }
+}
