@@ -1,4 +1,4 @@
-// lottery --listen HOST:PORT [--data DIR]
+// lottery --listen HOST:PORT [--data DIR] [--daily-limit N]
 //
 // Draws an order of market vendors that anyone can check. README.md describes the protocol.
 // ORGANIZER_TOKEN holds the token that lets a client open a draw.
@@ -12,18 +12,21 @@ import server/state_machine
 import ./engine { Engine }
 import ./talk
 
+type DailyLimit = Int where 1 <= it <= 1_000_000
+
 data Options is cli.Cli {
-  listen: net.Address,  // where clients connect
-  data: cli.File?,      // the folder that holds the draws (data by default)
+  listen: net.Address,              // where clients connect
+  data: cli.File?,                  // the folder that holds the draws (data by default)
+  daily_limit: DailyLimit = 1_000,  // how many times one address may send REGISTER in 24 hours
 }
 
-fn serve(address: net.Address, organizer: config.Tokens) {
+fn serve(address: net.Address, access: talk.Access) {
   has_listened = listener.serve(
     address.host,
     address.port,
     talk.options,
     port => Console.line("listening on {address.line_with_port(port)}"),
-    connection => talk.handle_connection(edit connection, organizer),
+    connection => talk.handle_connection(edit connection, access),
     talk.send_goodbye,
     background: engine.close_draws_on_time,
   )
@@ -33,9 +36,13 @@ fn serve(address: net.Address, organizer: config.Tokens) {
 fn main() {
   system.private_file_modes()  // The saved data has the keys of the draws that are still open.
   options = cli.read<Options>("lottery")
-  organizer = config.token_from_env("ORGANIZER_TOKEN", "organizer")
+  access = talk.Access {
+    organizer: config.token_from_env("ORGANIZER_TOKEN", "organizer"),
+    registrations: rate.Rate { name: "registrations", n: options.daily_limit, per: 24h },
+  }
+
   folder: Path = options.data?.path() else "data"
   with Engine = state_machine.new(), rate.Rates = rate.Meter.new() {
-    engine.run(folder, () => serve(options.listen, organizer))
+    engine.run(folder, () => serve(options.listen, access))
   }
 }

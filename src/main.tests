@@ -119,6 +119,20 @@ test "when two vendors want one id at once, only one gets it" {
   })
 }
 
+test "an address that has reached its daily limit has to wait, even on a new connection" {
+  with_server(() => {
+    send_sigterm()
+    start(["--listen", "127.0.0.1:8090", "--daily-limit", "2"])
+    _ = value_of(send("organizer", "OPEN sat 2027-03-08T10:00:00Z {token}"))
+    for id in ["ann", "bo"] { expect send("office", "REGISTER sat {id} 3 0") == "OK" }
+    expect send("cy", "REGISTER sat cy 3 0") == "ERR limit"
+    expect send("cy", "ENTRIES sat") == "OK 2\nann 3 0\nbo 3 0"
+
+    wait(25h)
+    expect send("cy-later", "REGISTER sat cy 3 0") == "OK"
+  })
+}
+
 // ## Reading
 
 test "anyone can read a draw's commitment, closing time and entries" {

@@ -6,6 +6,7 @@ import net
 import server/auth_throttle
 import server/config
 import server/listener
+import server/rate
 import ./engine
 import ./market { Event }
 import ./protocol
@@ -22,11 +23,15 @@ pub const options: listener.Options = listener.Options {
   files_per_connection: 0,
 }
 
-pub fn handle_connection(edit connection: listener.Connection, organizer: config.Tokens) {
+// Only the organizer may open a draw. Anyone may register, so each address is held to a pace that
+// keeps it from filling a draw at once.
+pub data Access { organizer: config.Tokens, registrations: rate.Rate }
+
+pub fn handle_connection(edit connection: listener.Connection, access: Access) {
   loop {
     connection.mark_idle()  // A shutdown doesn't wait for a connection that is between requests.
     line = connection.read_line(max_line_size)
-    respond(edit connection, line, organizer) catch e {
+    respond(edit connection, line, access) catch e {
       match e {
         Refusal(reason) => {
           connection.send("ERR {reason.name}\n")
@@ -44,13 +49,14 @@ pub fn handle_connection(edit connection: listener.Connection, organizer: config
   }
 }
 
-fn respond(edit connection: listener.Connection, line: [u8], organizer: config.Tokens) {
+fn respond(edit connection: listener.Connection, line: [u8], access: Access) {
   match protocol.parse(line) {
     :open(draw, closes_at, token) => {
-      check_token(connection, token, organizer)
+      check_token(connection, token, access.organizer)
       connection.send(reply_to(engine.execute(:open(draw, closes_at, new_key(), Clock.now()))))
     }
     :register(draw, entry) => {
+      if not rate.spend(access.registrations, "{connection.source()}", 1) { fail Refusal.limit }
       connection.send(reply_to(engine.execute(:register(draw, entry, Clock.now()))))
     }
     :query(query) => send_pages(edit connection, query)
