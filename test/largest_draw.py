@@ -1,0 +1,144 @@
+#!/usr/bin/env python3
+"""Runs the largest draw on the built server, kills it halfway, and audits it as a vendor would.
+
+The audit follows README.md's recipe, and shares no code with the server.
+The test runner sets PROGRAM and PORT.
+"""
+import hashlib
+import os
+import socket
+import struct
+import subprocess
+import time
+from datetime import datetime, timedelta, timezone
+
+PORT = int(os.environ["PORT"])
+TOKEN = "the-organizers-own-token"
+VENDORS = 10_000
+CONNECTIONS = 500
+WINDOW = timedelta(seconds=25)
+MASK = (1 << 64) - 1
+
+
+def siphash24(key, message):
+    k0, k1 = struct.unpack("<QQ", key)
+    v = [k0 ^ 0x736F6D6570736575, k1 ^ 0x646F72616E646F6D,
+         k0 ^ 0x6C7967656E657261, k1 ^ 0x7465646279746573]
+
+    def rotate(x, bits):
+        return (x << bits | x >> (64 - bits)) & MASK
+
+    def mix(rounds):
+        for _ in range(rounds):
+            for a, b, bits in [(0, 1, 13), (2, 3, 16), (0, 3, 21), (2, 1, 17)]:
+                v[a] = (v[a] + v[b]) & MASK
+                v[b] = rotate(v[b], bits) ^ v[a]
+                if b == 1:
+                    v[a] = rotate(v[a], 32)
+
+    padded = message + bytes(7 - len(message) % 8) + bytes([len(message) % 256])
+    for (word,) in struct.iter_unpack("<Q", padded):
+        v[3] ^= word
+        mix(2)
+        v[0] ^= word
+    v[2] ^= 0xFF
+    mix(4)
+    return v[0] ^ v[1] ^ v[2] ^ v[3]
+
+
+# This is the example in the SipHash paper.
+assert siphash24(bytes(range(16)), bytes(range(15))) == 0xA129CA6149BE45E5
+
+
+def recompute_order(key, entries):
+    scored = []
+    for entry in entries:
+        vendor, _, years = entry.split()
+        scored.append((siphash24(key, vendor.encode()) * (10 + int(years)), vendor, entry))
+    scored.sort(key=lambda row: (-row[0], row[1]))
+    return [f"{place} {entry} {score}" for place, (score, _, entry) in enumerate(scored, 1)]
+
+
+class Client:
+    def __init__(self):
+        self.socket = socket.create_connection(("127.0.0.1", PORT), timeout=30)
+        self.replies = self.socket.makefile()
+
+    def send(self, request):
+        self.socket.sendall(f"{request}\n".encode())
+
+    def read(self):
+        return self.replies.readline().rstrip("\n")
+
+    def read_list(self):
+        return [self.read() for _ in range(int(self.read().removeprefix("OK ")))]
+
+    def ask(self, request):
+        self.send(request)
+        return self.read()
+
+    def ask_list(self, request):
+        self.send(request)
+        return self.read_list()
+
+
+def start_server():
+    with open("server.log", "a") as log:
+        server = subprocess.Popen(
+            [os.environ["PROGRAM"], "--listen", f"127.0.0.1:{PORT}", "--daily-limit", "20000"],
+            env={**os.environ, "ORGANIZER_TOKEN": TOKEN}, stdout=subprocess.PIPE, stderr=log)
+    assert server.stdout.readline().startswith(b"listening on"), "the server didn't start"
+    return server
+
+
+def register_at_once(entries):
+    clients = [Client() for _ in range(CONNECTIONS)]
+    for number, entry in enumerate(entries):
+        clients[number % CONNECTIONS].send(f"REGISTER sat {entry}")
+    for number in range(len(entries)):
+        reply = clients[number % CONNECTIONS].read()
+        assert reply == "OK", reply
+
+
+def main():
+    entries = [f"{number:032} {1 + number % 100} {number % 101}" for number in range(VENDORS)]
+    server = start_server()
+    try:
+        closes_at = datetime.now(timezone.utc) + WINDOW
+        commitment = Client().ask(f"OPEN sat {closes_at.isoformat()} {TOKEN}").removeprefix("OK ")
+        register_at_once(entries[:VENDORS // 2])
+
+        server.kill()
+        server.wait()
+        server = start_server()
+        register_at_once(entries[VENDORS // 2:])
+        auditor = Client()
+        assert auditor.ask("REGISTER sat one-more 3 0") == "ERR full"
+        assert auditor.ask("KEY sat") == "ERR early"
+
+        while auditor.ask("STATUS sat").startswith("OK open"):
+            assert datetime.now(timezone.utc) < closes_at + WINDOW, "the draw didn't close"
+            time.sleep(0.2)
+        assert datetime.now(timezone.utc) >= closes_at, "the draw closed early"
+        assert auditor.ask("REGISTER sat late 3 0") == "ERR closed"
+
+        key = bytes.fromhex(auditor.ask("KEY sat").removeprefix("OK "))
+        assert hashlib.sha256(key).hexdigest() == commitment
+        assert sorted(auditor.ask_list("ENTRIES sat")) == entries
+        order = recompute_order(key, entries)
+        readers = [Client() for _ in range(100)]
+        for reader in readers:
+            reader.send("ORDER sat")
+        for reader in readers:
+            assert reader.read_list() == order
+
+        server.terminate()
+        assert server.wait(30) == 0, "the server didn't stop cleanly"
+        server = start_server()
+        assert Client().ask_list("ORDER sat") == order
+    finally:
+        server.kill()
+        server.wait()
+
+
+main()
