@@ -22,3 +22,19 @@
 5. No two vendors share a place. Equal scores go by registration id.
 6. More years of attendance never give me a worse score.
 7. Once I'm told that I'm in, I get exactly one place, even if the server restarts.
+
+## Other rules
+- Several draws can be open at once. They're kept for good, and a name can't be used twice, so a
+  draw that was opened by mistake is left to close.
+- An entry can't be changed or withdrawn. Sending it again gets `OK` until the closing time, and
+  `ERR closed` after it, even for a vendor who is in.
+- Entries are refused from the closing time itself, by the server's clock. The key and the order
+  follow within about a second, or else as soon as the server is up and can save the close. Until
+  then, STATUS says `open`.
+- Setting the clock back doesn't reopen a closed draw.
+- ENTRIES lists vendors in the order that they arrived.
+- Every well-formed REGISTER counts toward its address's daily limit, unless that limit refuses it.
+  A restart resets the counts.
+- A change is logged after it's saved, so a crash or a disk fault at that moment can lose its log
+  line.
+- A connection is closed after five minutes of silence, or if a line takes 30 seconds to arrive.

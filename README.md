@@ -1,2 +1,94 @@
 # Market stall lottery
-A TCP server that draws an order of market vendors, which anyone can check afterward.
+A TCP server that draws an order of market vendors, which anyone can check afterward. The organizer
+opens a draw, and the server makes a secret key and publishes a commitment to it. Vendors register
+until the closing time. Then the server reveals the key and publishes the order.
+
+## Running it
+    stet build
+    export ORGANIZER_TOKEN=$(openssl rand -hex 16)
+    tmp/main --listen 127.0.0.1:7000 &
+
+Draws are saved in `./data`, or in the folder given by `--data`. `--daily-limit` says how many times
+one address may send REGISTER in 24 hours (1000 by default). Raise it behind a proxy, where all
+clients share one address. Openings, registrations, closes and key reveals are logged to standard
+error. SIGTERM stops the server.
+
+**Whoever can read the data folder knows the key early,** and could pick an id that wins. So the
+server should be run by someone who has no stake in the draw. Connections aren't encrypted, so send
+the organizer's token only over a network that you trust.
+
+This runs a ten-second draw from bash:
+
+    exec 3<>/dev/tcp/127.0.0.1/7000
+    cat <&3 &
+    echo "OPEN sat $(date -u -d '+10 seconds' +%FT%TZ) $ORGANIZER_TOKEN" >&3
+    echo "REGISTER sat ann 3 12" >&3
+    echo "REGISTER sat bo 6 0" >&3
+    sleep 12
+    echo "KEY sat" >&3
+    echo "ORDER sat" >&3
+
+## The protocol
+A request is one line of words.
+
+| Request | Reply |
+|-|-|
+| `OPEN draw closes_at token` | `OK commitment` |
+| `REGISTER draw id size years` | `OK` |
+| `STATUS draw` | `OK stage commitment closes_at entry_count`, where the stage is `open` or `closed` |
+| `ENTRIES draw` | `OK n`, then n lines of `id size years` |
+| `KEY draw`, after the close | `OK key` |
+| `ORDER draw`, after the close | `OK n`, then n lines of `place id size years score`, best first |
+
+A draw's name and a vendor's id are 1 to 32 of `a-z`, `0-9` and `-`. `closes_at` is an RFC 3339 time,
+such as `2027-01-08T18:00:00Z`. `size` is the stall's frontage in whole meters, from 1 to 100, and
+`years` is from 0 to 100. The key and the commitment are in hex.
+
+A refusal is `ERR` and one word:
+
+| Word | Meaning |
+|-|-|
+| `bad` | An argument is missing, extra, malformed or out of range |
+| `missing` | There's no such draw |
+| `exists`, `past` | A draw has that name and another closing time, or the time isn't in the future |
+| `closed`, `early` | It's too late to register, or too soon for the key or the order |
+| `taken` | The draw has that id, with another size or number of years |
+| `full` | The draw has 10,000 entries |
+| `limit` | Your address has tried too often |
+| `unknown`, `too_long`, `denied` | There's no such command, the line is over 512 bytes, or the token is wrong |
+| `busy`, `down` | The server has too many connections, or can't save or read its data |
+
+The server hangs up after the words in the last two rows. After `ERR down` or no reply, an OPEN or a
+REGISTER may have been saved. It's safe to send the same line again.
+
+## Checking a draw
+1. Before the close, keep the commitment from STATUS, and see that you're in ENTRIES.
+2. After it, check that the SHA-256 of the key's 16 bytes is that commitment.
+3. For each entry, take SipHash-2-4 of its id under the key, as an unsigned 64-bit number. Its score
+   is exactly `hash × (10 + years)`.
+4. Sort by score, highest first. Equal scores go by id, in ascending order of bytes.
+
+For example, this prints a key's commitment, and then the score of `cy`, who has 12 years:
+
+    key=000102030405060708090a0b0c0d0e0f
+    echo $key | xxd -r -p | sha256sum
+    printf cy | openssl mac -binary -macopt hexkey:$key -macopt size:8 SIPHASH |
+      python3 -c 'import sys; print(int.from_bytes(sys.stdin.buffer.read(), "little") * (10 + 12))'
+
+They're `be45cb26…3a8991` and 57980115019499553826. test/largest_draw.py checks a whole draw this way.
+
+## What's proved
+These hold for the market's commands and queries, given the time that each command carries.
+- No entry is accepted at or after the closing time, or once the draw has closed.
+- A draw doesn't close before its time. Until it closes, the answers about it depend on the key only
+  through the commitment.
+- No command loses an entry, replaces a key, moves a closing time or changes a closed draw. The key
+  that a draw reveals matches its commitment.
+- The order has every entry exactly once, scored and sorted as above, so no two vendors share a
+  place. The same key and entries give the same order, whoever registered first.
+- With the same hash, more years never give a lower score.
+
+The rest is only tested. That includes parsing requests, accepting the valid ones and writing the
+replies, the token and the daily limit, the log, that the timer closes each draw, that SipHash and
+SHA-256 agree with other implementations, and that confirmed entries and published orders survive
+crashes, power failures and disk faults.
