@@ -12,6 +12,17 @@ import server/state_machine
 import ./engine { Engine }
 import ./talk
 
+// Every command goes through `engine.execute`, so the rules about that function cover them all.
+claim never uses state_machine.execute except [engine.execute]
+claim never uses state_machine.call_all except [state_machine.execute, state_machine.look_up]
+
+// Each byte of a draw's key comes from the system's random source, asked during that very request.
+claim before engine.execute(command) inside talk.respond, engine.close_due_draws {
+  if command is :open(_, _, key, _) {
+    any Random.bytes(_) returned random { random == key }
+  }
+}
+
 type DailyLimit = Int where 1 <= it <= 1_000_000
 
 data Options is cli.Cli {

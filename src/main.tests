@@ -183,8 +183,8 @@ fn skip_to(time_left: Duration) {
 }
 
 // Fetches the draw's key, and checks it against the commitment.
-fn revealed_key(commitment: Str) -> List<u8> {
-  key = codec.from_hex(value_of(send("auditor", "KEY sat"))) else panic("the key isn't in hex")
+fn revealed_key(commitment: Str, name: Str = "sat") -> List<u8> {
+  key = codec.from_hex(value_of(send("auditor", "KEY {name}"))) else panic("the key isn't in hex")
   expect codec.hex(sha256.sha256(key)) == commitment
   key
 }
@@ -216,6 +216,25 @@ test "after the close, anyone can check the key and recompute the order" {
     expect send("auditor", "STATUS sat") == "OK closed {commitment} {closing_time} {vendors}"
     expected = recompute_order(revealed_key(commitment), send("auditor", "ENTRIES sat"))
     expect send("auditor", "ORDER sat") == expected
+  })
+}
+
+// With random keys, the chance that some bit is the same in all 40 is about 1 in 4 billion.
+test "every bit of a key varies from draw to draw, and no two of its bytes go together" {
+  with_server(() => {
+    commitments = List.filled_by(40, number => open_draw("draw-{number}"))
+    skip_to(0s)
+    wait(2s)
+    keys = List.filled_by(40, number => revealed_key(commitments[number], "draw-{number}"))
+
+    expect Set.of(keys).size == 40
+    for at in 0..16 {
+      for bit in 0..8 {
+        expect 0 < keys.count(key => ((key[at] >> bit) & 1) == 1) < 40
+      }
+
+      for earlier in 0..at { expect keys.any(key => key[earlier] != key[at]) }
+    }
   })
 }
 
