@@ -27,6 +27,11 @@ pub spec fn Draw.keeps_promises_of(self, earlier: Draw) -> Bool {
     and (earlier.order is none or identical(self, earlier))
 }
 
+// The draw is as it was when it was opened with this key.
+pub spec fn Draw.is_new(self, key: Key, closes_at: Moment) -> Bool {
+  @key == key and @closes_at == closes_at and @entries.is_empty() and @order is none
+}
+
 // The order has each entry with its score under this draw's key, and nothing else, best first.
 pub spec fn Draw.is_drawn_fairly(self) -> Bool {
   @order is some(order)

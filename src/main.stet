@@ -5,11 +5,13 @@
 import cli
 import net
 import system
+import server/auth_throttle
 import server/config
 import server/listener
 import server/rate
 import server/state_machine
 import ./engine { Engine }
+import ./protocol
 import ./talk
 
 // Every command goes through `engine.execute`, so the rules about that function cover them all.
@@ -21,6 +23,34 @@ claim before engine.execute(command) inside talk.respond, engine.close_due_draws
   if command is :open(_, _, key, _) {
     any Random.bytes(_) returned random { random == key }
   }
+}
+
+// A draw is opened, or a vendor registered, only as the request's own line asks. A draw also takes
+// the organizer's token.
+claim before engine.execute(command) inside talk.respond, engine.close_due_draws {
+  match command {
+    :open(name, closes_at, _, _) => any protocol.parse(_) returned request {
+      request is :open(asked, asked_time, token)
+        and asked == name
+        and asked_time == closes_at
+        and auth_throttle.verify_token_text(_, token, _) returned :valid(_)
+    }
+    :register(name, entry, _) => any protocol.parse(_) returned request {
+      request == :register(name, entry)
+    }
+    :close_next(_) => true
+  }
+}
+
+// That line is the one that the client has just sent.
+claim before protocol.parse(line) inside talk.handle_connection {
+  last listener.Connection.read_line returned received and received == line
+}
+
+// The time that a command carries is the clock's, so nobody can backdate an entry or hurry a close.
+claim before engine.execute(command) inside talk.respond, engine.close_due_draws {
+  (command is :open(_, _, _, now) | :register(_, _, now) | :close_next(now))
+    and Clock.now returned now
 }
 
 type DailyLimit = Int where 1 <= it <= 1_000_000

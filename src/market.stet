@@ -51,6 +51,28 @@ pub fn Market.execute(edit self, command: Command) -> Event fails Refusal {
     @draws.get(name) is some(found) and found.keeps_promises_of(was)
   }
 
+  // A draw appears only by its own OPEN, with that command's key and closing time, and no entries.
+  claim every name, found in @draws {
+    if not (old @draws).has(name) {
+      command is :open(opened, closes_at, key, _)
+        and opened == name
+        and found.is_new(key, closes_at)
+    }
+  }
+
+  // An entry gets into a draw only by its own REGISTER, and only before the close.
+  claim every name, was in old @draws {
+    every id, entry in @draws[name].entries {
+      if not was.entries.has(id) {
+        command is :register(joined, sent, now)
+          and joined == name
+          and sent == entry
+          and was.order is none
+          and now < was.closes_at
+      }
+    }
+  }
+
   // A draw closes only when its time has come, and its order is then the one that the key gives.
   claim every name, found in @draws {
     if found.is_closed() and not ((old @draws).get(name) is some(was) and was.is_closed()) {
