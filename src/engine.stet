@@ -18,10 +18,10 @@ pub fn run(folder: Path, serve: concurrent fn() fails error.Error) {
     folder,
     Market.new,
     state_machine.Config<Command> { may_grow: Command.is_refused_when_full },
-    execute: (state, command) => state.execute(command),
+    execute: Market.execute,
     look_up: queries.answer,
     serve: serve,
-    precheck: (state, command) => state.precheck(command),
+    precheck: Market.precheck,
   )
 }
 

@@ -33,8 +33,36 @@ pub fn Market.draw(self, name: Name) -> read Draw fails Refusal {
   @draws.get(name) else fail Refusal.missing
 }
 
+// Why a command has to be refused, by README.md's rules. It's none if it has to be carried out.
+pub spec fn Market.refusal_of(self, command: Command) -> Refusal? {
+  match command {
+    :open(name, closes_at, _, now) => match @draws.get(name) {
+      some(found) => if found.closes_at == closes_at { none } else { :exists }
+      none => if now < closes_at { none } else { :past }
+    }
+    :register(name, entry, now) => match @draws.get(name) {
+      none => :missing
+      some(found) if found.order is not none or now >= found.closes_at => :closed
+      some(found) => match found.entries.get(entry.id) {
+        some(existing) => if existing == entry { none } else { :taken }
+        none => if found.entries.size < 10_000 { none } else { :full }
+      }
+    }
+    :close_next(now) => {
+      is_one_due = any _, found in @draws { found.order is none and now >= found.closes_at }
+      if is_one_due { none } else { :early }
+    }
+  }
+}
+
 // Refuses some of what `execute` would, before it's written to the disk.
 pub fn Market.precheck(self, command: Command) fails Refusal {
+  // It refuses nothing that `execute` would carry out, and gives the reason that `execute` would.
+  claim if fails reason { @refusal_of(command) == reason }
+
+  // A refused REGISTER, or a timer with nothing to close, never reaches the disk.
+  claim if succeeds and command is not :open(_, _, _, _) { @refusal_of(command) is none }
+
   match command {
     :open(_, _, _, _) => {}
     :register(name, entry, now) => @draw(name).check_entry(entry, now)
@@ -43,7 +71,11 @@ pub fn Market.precheck(self, command: Command) fails Refusal {
 }
 
 pub fn Market.execute(edit self, command: Command) -> Event fails Refusal {
-  claim if fails { identical(self, old self) }
+  // A valid command is carried out. Any other is refused for the right reason, and changes nothing.
+  claim if succeeds { (old self).refusal_of(command) is none }
+  claim if fails reason {
+    (old self).refusal_of(command) == reason and identical(self, old self)
+  }
 
   // No command loses a draw or an entry, swaps a key, moves a closing time or changes a closed
   // draw.
@@ -92,6 +124,11 @@ pub fn Market.execute(edit self, command: Command) -> Event fails Refusal {
   claim if succeeds and command is :open(name, _, _, _) {
     (result is :opened(_, _, commitment) | :already_opened(commitment))
       and @draws.get(name)?.commitment() == commitment
+  }
+
+  // Each close finishes a draw that was open, so the timer gets through all those that are due.
+  claim if succeeds and command is :close_next(_) {
+    result is :closed(name, _, _) and (old @draws).get(name) is some(was) and was.order is none
   }
 
   claim if succeeds and result is :closed(name, _, key) {
