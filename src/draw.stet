@@ -19,11 +19,13 @@ pub type Draw {
 
 pub Draw is Bytes
 
-// A draw keeps its key, its closing time and each entry, and once it has closed it never changes.
+// A draw keeps its key, its closing time, and each entry in its row. Once it has closed it never
+// changes.
 pub spec fn Draw.keeps_promises_of(self, earlier: Draw) -> Bool {
   @key == earlier.key
     and @closes_at == earlier.closes_at
     and (every id, entry in earlier.entries { @entries.get(id) == entry })
+    and earlier.entries.values().is_prefix_of(@entries.values())
     and (earlier.order is none or identical(self, earlier))
 }
 

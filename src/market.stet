@@ -77,8 +77,8 @@ pub fn Market.execute(edit self, command: Command) -> Event fails Refusal {
     (old self).refusal_of(command) == reason and identical(self, old self)
   }
 
-  // No command loses a draw or an entry, swaps a key, moves a closing time or changes a closed
-  // draw.
+  // No command loses a draw, loses or moves an entry, swaps a key, moves a closing time or changes
+  // a closed draw.
   claim every name, was in old @draws {
     @draws.get(name) is some(found) and found.keeps_promises_of(was)
   }
