@@ -148,6 +148,20 @@ test "anyone can read a draw's commitment, closing time and entries" {
   })
 }
 
+// A shutdown saves a snapshot, while after a power loss the commands are run again.
+test "the entries are in the same rows after a restart" {
+  with_server(() => {
+    _ = open_draw("sat")
+    rows = List.filled_by(250, number => "v{number * 7 % 250} 3 {number % 30}")
+    for row in rows { expect send("vendors", "REGISTER sat {row}") == "OK" }
+
+    if each(true, false) { send_sigterm() } else { power_loss() }
+    start([])
+    expect send("ann", "REGISTER sat ann 3 12") == "OK"
+    expect send("visitor", "ENTRIES sat") == "OK 251\n{rows.join("\n")}\nann 3 12"
+  })
+}
+
 test "an entry that can't be saved isn't confirmed or listed" {
   with_server(() => {
     _ = open_draw("sat")

@@ -6,6 +6,7 @@ import ./draw { Draw }
 import ./market { Market }
 import ./ranking { Placing }
 import ./refusal { Refusal }
+import ./replies
 import ./terms { Entry, Name }
 
 const page_size = 200
@@ -24,11 +25,20 @@ pub data Page { text: Text, next: Topic? = none }
 pub type Answer = page(Page) | refused(Refusal)
 
 pub fn answer(state: Market, query: Query) -> Answer {
+  // A query gets its page, unless there's no such draw, or it's too soon for the key or the order.
+  claim match state.draws.get(query.draw) {
+    none => result == :refused(:missing)
+    some(found) if replies.is_too_early(found, query.topic) => result == :refused(:early)
+    some(found) => result is :page(page) and replies.is_page_about(found, query.topic, page)
+  }
+
   found = state.draws.get(query.draw) else return :refused(:missing)
   :page(page_about(found, query.topic) catch reason { return :refused(reason) })
 }
 
 fn page_about(found: Draw, topic: Topic) -> Page {
+  claim if succeeds { replies.is_page_about(found, topic, result) }
+
   count = found.entries.size
   match topic {
     :status => {
@@ -38,23 +48,49 @@ fn page_about(found: Draw, topic: Topic) -> Page {
     }
     :key => Page { text: "OK {codec.hex(found.revealed_key() else fail Refusal.early)}\n" }
     :entries => Page { text: "OK {count}\n", next: :more_entries(Rows { start: 0, end: count }) }
-    :more_entries(rows) => page_of_entries(found.entries, rows)
+    :more_entries(rows) => {
+      proof replies.entry_lines_join(
+        found.entries.values(),
+        rows.start,
+        rows.start + page_size,
+        rows.end,
+      )
+      page_of_entries(found.entries, rows)
+    }
     :order => {
       places = order_of(found).size
       Page { text: "OK {places}\n", next: :more_order(Rows { start: 0, end: places }) }
     }
-    :more_order(rows) => page_of_order(order_of(found), rows)
+    :more_order(rows) => {
+      proof replies.order_lines_join(
+        found.order else [],
+        rows.start,
+        rows.start + page_size,
+        rows.end,
+      )
+      page_of_order(order_of(found), rows)
+    }
   }
 }
 
 fn order_of(found: Draw) -> [Placing] { found.order else fail Refusal.early }
 
 fn page_of_entries(entries: Map<Name, Entry>, rows: Rows) -> Page {
+  spec cut = min(rows.start + page_size, rows.end)
+  claim result.text.bytes == replies.entry_lines(entries.values(), rows.start, cut)
+  claim result.next
+    == if cut < rows.end { Topic.more_entries(Rows { start: cut, end: rows.end }) } else { none }
+
   (text, rest) = next_lines(rows, at => describe(entries.value_at(at)))
   Page { text, next: rest.map(left => Topic.more_entries(left)) }
 }
 
 fn page_of_order(order: [Placing], rows: Rows) -> Page {
+  spec cut = min(rows.start + page_size, rows.end)
+  claim result.text.bytes == replies.order_lines(order, rows.start, cut)
+  claim result.next
+    == if cut < rows.end { Topic.more_order(Rows { start: cut, end: rows.end }) } else { none }
+
   (text, rest) = next_lines(rows, at => "{at + 1} {describe(order[at].entry)} {order[at].score}")
   Page { text, next: rest.map(left => Topic.more_order(left)) }
 }
@@ -68,6 +104,17 @@ fn next_lines(rows: Rows, line_at: fn(Int) -> Text) -> (Text, Rows?) {
 }
 
 fn describe(entry: Entry) -> Text { "{entry.id} {entry.size} {entry.years}" }
+
+// Nothing calls this. It shows that no query ends the server, as a panic in `answer` would.
+pub fn answer_never_panics(state: Market, query: Query) {
+  proved require if state.draws.get(query.draw) is some(found) {
+    replies.has_rows_for(found, query.topic)
+  }
+
+  claim never panics
+
+  _ = answer(state, query)
+}
 
 // **Secrecy.** While a draw is open, answers depend on its key only through the commitment.
 pub proof fn open_draw_hides_its_key(one: Market, other: Market, query: Query) {
