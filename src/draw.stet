@@ -43,7 +43,11 @@ pub spec fn Draw.is_drawn_fairly(self) -> Bool {
 
 pub fn Draw.new(key: Key, closes_at: Moment) -> Draw { Draw { key, closes_at } }
 
-pub fn Draw.commitment(self) -> Commitment { sha256.sha256(@key) }
+pub fn Draw.commitment(self) -> Commitment {
+  claim result == sha256.sha256_of(@key)
+
+  sha256.sha256(@key)
+}
 
 pub fn Draw.is_closed(self) -> Bool { @order is not none }
 

@@ -12,6 +12,7 @@ import server/rate
 import server/state_machine
 import ./engine { Engine }
 import ./protocol
+import ./secrecy
 import ./talk
 
 // Every command goes through `engine.execute`, so the rules about that function cover them all.

@@ -1,6 +1,7 @@
 // All of the market's draws, and the commands that change them. A restart runs the logged commands
 // again, so each one carries the time and any random bytes that it needs.
 import bytes { Bytes }
+import sha256
 import ./draw { Commitment, Draw }
 import ./refusal { Refusal }
 import ./terms { Entry, Key, Name }
@@ -55,6 +56,12 @@ pub spec fn Market.refusal_of(self, command: Command) -> Refusal? {
   }
 }
 
+// Of the open draws whose time has come, the one that was opened first.
+pub spec fn Market.first_due(self, now: Moment) -> Name? {
+  at = try @draws.values().find_where(found => found.order is none and now >= found.closes_at)
+  @draws.key_at(at)
+}
+
 // Refuses some of what `execute` would, before it's written to the disk.
 pub fn Market.precheck(self, command: Command) fails Refusal {
   // It refuses nothing that `execute` would carry out, and gives the reason that `execute` would.
@@ -81,6 +88,16 @@ pub fn Market.execute(edit self, command: Command) -> Event fails Refusal {
   // a closed draw.
   claim every name, was in old @draws {
     @draws.get(name) is some(found) and found.keeps_promises_of(was)
+  }
+
+  // A command touches no draw but its own.
+  claim command is :open(_, _, _, _) or @draws.keys() == (old @draws).keys()
+  claim every name, was in old @draws {
+    identical(@draws[name], was) or match command {
+      :open(_, _, _, _) => false
+      :register(joined, _, _) => name == joined
+      :close_next(now) => (old self).first_due(now) == name
+    }
   }
 
   // A draw appears only by its own OPEN, with that command's key and closing time, and no entries.
@@ -112,6 +129,13 @@ pub fn Market.execute(edit self, command: Command) -> Event fails Refusal {
     }
   }
 
+  // A REGISTER adds one row at the end, or none if it's a repeat.
+  claim if command is :register(name, entry, _) and succeeds {
+    before = (old @draws)[name].entries
+    added = if before.has(entry.id) { [] } else { [MapEntry { key: entry.id, value: entry }] }
+    @draws[name].entries.entry_list() == before.entry_list() + added
+  }
+
   // A vendor is told OK only before the close, and is then in the draw.
   claim if command is :register(name, entry, now) and succeeds {
     @draws.get(name) is some(found)
@@ -126,9 +150,29 @@ pub fn Market.execute(edit self, command: Command) -> Event fails Refusal {
       and @draws.get(name)?.commitment() == commitment
   }
 
+  // What's reported, and so logged, is what was asked for. A repeat is reported as one.
+  claim if succeeds and command is :open(name, closes_at, key, _) {
+    if (old @draws).has(name) {
+      result is :already_opened(_)
+    } else {
+      result == :opened(name, closes_at, sha256.sha256(key))
+    }
+  }
+
+  claim if succeeds and command is :register(name, entry, _) {
+    if (old @draws)[name].entries.has(entry.id) {
+      result == :already_registered
+    } else {
+      result == :registered(name, entry)
+    }
+  }
+
   // Each close finishes a draw that was open, so the timer gets through all those that are due.
-  claim if succeeds and command is :close_next(_) {
-    result is :closed(name, _, _) and (old @draws).get(name) is some(was) and was.order is none
+  claim if succeeds and command is :close_next(now) {
+    result is :closed(name, _, _)
+      and (old self).first_due(now) == name
+      and (old @draws).get(name) is some(was)
+      and was.order is none
   }
 
   claim if succeeds and result is :closed(name, _, key) {
@@ -170,6 +214,9 @@ fn Market.next_to_close(self, now: Moment) -> Name {
   claim if succeeds {
     @draws.get(result) is some(found) and found.is_due_to_close(now)
   }
+
+  // It's the first that's due, so the choice says nothing of a key.
+  claim if succeeds { @first_due(now) == result }
 
   for name, found in @draws {
     if found.is_due_to_close(now) { return name }

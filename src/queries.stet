@@ -115,18 +115,3 @@ pub fn answer_never_panics(state: Market, query: Query) {
 
   _ = answer(state, query)
 }
-
-// **Secrecy.** While a draw is open, answers depend on its key only through the commitment.
-pub proof fn open_draw_hides_its_key(one: Market, other: Market, query: Query) {
-  require one.draws.get(query.draw) is some(a)
-    and other.draws.get(query.draw) is some(b)
-    and a.order is none
-    and b.order is none
-    and a.closes_at == b.closes_at
-    and identical(a.entries, b.entries)
-    and a.commitment() == b.commitment()
-
-  claim if answer(one, query) returns first {
-    if answer(other, query) returns second { first == second }
-  }
-}
