@@ -27,17 +27,35 @@ pub fn run(folder: Path, serve: concurrent fn() fails error.Error) {
 
 // Reads only what's on disk, so a crash can't take back what a client was told.
 pub fn look_up(take query: Query) -> Page {
+  claim if succeeds { has_answered(old query, :page(result)) }
+
   match take state_machine.look_up(Engine, query) {
     :page(page) => page
     :refused(reason) => fail reason
   }
 }
 
+spec fn has_answered(query: Query, answer: Answer) -> Bool {
+  state_machine.look_up<Market, Command, Query, Event, Refusal, Answer>(_, query) returned answer
+}
+
 // Runs a command, and logs what it did once that's on disk.
 pub fn execute(take command: Command) -> Event {
+  // It runs this command and no other, and passes on what the market reported.
+  claim before state_machine.execute<Market, Command, Query, Event>(_, sent) { sent == old command }
+  claim if succeeds { has_reported(result) and log(result) called }
+
+  // That report is all that's logged. The command may hold a key.
+  claim before log(logged) { has_reported(logged) }
+  claim never uses Log except [log, state_machine.execute]
+
   event = state_machine.execute(Engine, command)
   log(event)
   event
+}
+
+spec fn has_reported(event: Event) -> Bool {
+  state_machine.execute<Market, Command, Query, Event> returned event
 }
 
 // Closes each draw within a second of its time. Entries are refused from the time itself.

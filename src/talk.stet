@@ -50,6 +50,32 @@ pub fn handle_connection(edit connection: listener.Connection, access: Access) {
 }
 
 fn respond(edit connection: listener.Connection, line: [u8], access: Access) {
+  // The client is only sent what the engine answered to this request. So an OK follows the save,
+  // and a new key, which is made here, isn't sent back.
+  claim before listener.Connection.send(_, sent) {
+    (any engine.execute(_) returned event { is_reply_to(event, sent) })
+      or (any engine.look_up(_) returned page { sent == page.text.bytes })
+  }
+
+  // A query is asked just as the client wrote it.
+  claim before send_pages(_, query) {
+    any protocol.parse(_) returned request { request == :query(query) }
+  }
+
+  // There's no other way for a new key to reach the client or the log.
+  claim never uses network.io except [
+    listener.Connection.send,
+    listener.Connection.source,
+    auth_throttle.verify_token_text,
+  ]
+  claim never uses Log except [
+    engine.execute,
+    send_pages,
+    rate.spend,
+    listener.Connection.send,
+    auth_throttle.verify_token_text,
+  ]
+
   match protocol.parse(line) {
     :open(draw, closes_at, token) => {
       check_token(connection, token, access.organizer)
@@ -64,8 +90,37 @@ fn respond(edit connection: listener.Connection, line: [u8], access: Access) {
 }
 
 fn send_pages(edit connection: listener.Connection, query: Query) {
+  // It asks for the query, and then for the page that each one names.
+  claim before engine.look_up(asked) {
+    asked.draw == query.draw
+      and if engine.look_up called {
+        last engine.look_up returned page and page.next == asked.topic
+      } else {
+        asked == query
+      }
+  }
+
+  // It sends each page once, before it asks for the next, and goes on to the last.
+  claim before engine.look_up(_) {
+    listener.Connection.send.calls.size == engine.look_up.calls.size
+  }
+
+  claim before listener.Connection.send(_, sent) {
+    listener.Connection.send.calls.size + 1 == engine.look_up.calls.size
+      and last engine.look_up returned page
+      and sent == page.text.bytes
+  }
+
+  claim if succeeds {
+    listener.Connection.send.calls.size == engine.look_up.calls.size
+      and last engine.look_up returned page
+      and page.next is none
+  }
+
   var page = engine.look_up(query)
   loop {
+    invariant last engine.look_up returned latest and latest == page
+
     connection.send(page.text)
     topic = page.next else return
 
@@ -91,6 +146,15 @@ fn new_key() -> Key {
   var key: Key = [0; 16]
   key.copy_from(random)
   key
+}
+
+spec fn is_reply_to(event: Event, sent: [u8]) -> Bool {
+  match event {
+    :opened(_, _, commitment) | :already_opened(commitment) =>
+      sent == "OK {codec.hex(commitment)}\n".bytes
+    :registered(_, _) | :already_registered => sent == "OK\n".bytes
+    :closed(_, _, _) => false
+  }
 }
 
 fn reply_to(event: Event) -> Text {
