@@ -9,7 +9,34 @@ pub type Request =
   | register(draw: Name, entry: Entry)
   | query(Query)
 
+// These are the words of the request, as README.md gives them.
+pub spec fn spells(words: [[u8]], request: Request) -> Bool {
+  match request {
+    :open(draw, closes_at, token) => words is [verb, name, at, secret_word]
+      and verb == "OPEN"
+      and name == draw.bytes
+      and time.parse(at) == closes_at
+      and secret_word == token.bytes
+    :register(draw, entry) => words is [verb, name, id, size, years]
+      and verb == "REGISTER"
+      and name == draw.bytes
+      and id == entry.id.bytes
+      and size.parse_digits(10) == entry.size
+      and years.parse_digits(10) == entry.years
+    :query(query) => words is [verb, name] and name == query.draw.bytes and match query.topic {
+      :status => verb == "STATUS"
+      :entries => verb == "ENTRIES"
+      :key => verb == "KEY"
+      :order => verb == "ORDER"
+      :more_entries(_) | :more_order(_) => false  // Only the server chooses rows.
+    }
+  }
+}
+
 pub fn parse(line: [u8]) -> Request fails Refusal {
+  // A request says what its line says.
+  claim if succeeds { spells(line.word_list(), result) }
+
   text = line.utf8() else fail Refusal.unknown
   match text.words().list() {
     ["OPEN", draw, closes_at, token] => :open(parse_name(draw), parse_time(closes_at), token)

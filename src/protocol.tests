@@ -3,6 +3,19 @@ expect parse("REGISTER sat ann-2 1 0") == :register("sat", Entry { id: "ann-2", 
 expect parse(" REGISTER  sat a 100 100 ")
   == :register("sat", Entry { id: "a", size: 100, years: 100 })
 
+test "every valid entry is accepted" (size: Meters, years: Years) {
+  id: Name = each("a", "-", "0", "abcdefghijklmnopqrstuvwxyz", "0123456789-", "z".repeat(32))
+  expect parse("REGISTER {id} {id} {size} {years}") == :register(id, Entry { id, size, years })
+}
+
+test "a name has only lowercase letters, digits and hyphens" {
+  for byte in 0..=255 {
+    is_allowed = "abcdefghijklmnopqrstuvwxyz0123456789-".bytes.has(u8(byte))
+    line = concat(["STATUS a", [u8(byte)], "z"])
+    if is_allowed { expect parse(line) succeeds } else { expect parse(line) fails _ }
+  }
+}
+
 test "a closing time may have an offset" {
   expect parse("OPEN sat 1970-01-01T01:01:00+01:00 word")
     == :open("sat", Moment.epoch() + 1m, "word")
