@@ -367,6 +367,103 @@ test "whatever fails around the close, what was published stands" {
   })
 }
 
+// ## Against a plain model
+
+type Day = sat | sun
+type Vendor = ann | bo | cy
+type Seniority = Int where 0 <= it <= 1
+
+type Action =
+  | open(Day)
+  | register(Day, Vendor, Seniority)
+  | an_hour_on
+  | an_hour_back
+  | restart
+  | power_cut
+
+type Actions = List<Action> where it.size <= 12
+
+data ModelDraw { commitment: Text, is_closed: Bool = false, rows: List<Text> = [] }
+
+// The hour that each draw closes at.
+fn closing_hour(day: Day) -> Int {
+  if day == :sat { 10 } else { 11 }
+}
+
+fn closing_time_of(day: Day) -> Text { "2027-03-01T{closing_hour(day)}:00:00.000Z" }
+
+fn open_in_both(edit model: Map<Day, ModelDraw>, day: Day, hour: Int) {
+  reply = send("auditor", "OPEN {day.name} {closing_time_of(day)} {token}")
+  if model.get(day) is some(found) {
+    expect reply == "OK {found.commitment}"
+  } else if hour >= closing_hour(day) {
+    expect reply == "ERR past"
+  } else {
+    model[day] = ModelDraw { commitment: value_of(reply) }
+  }
+}
+
+// Returns the reply that the server should give.
+fn register_in(edit model: Map<Day, ModelDraw>, day: Day, vendor: Vendor, row: Str) -> Text {
+  edit found = model.get(day) else return "ERR missing"
+  if found.is_closed { return "ERR closed" }
+  if found.rows.any(other => other == row) { return "OK" }
+  if found.rows.any(other => other.starts_with(vendor.name)) { return "ERR taken" }
+  found.rows.push(row)
+  "OK"
+}
+
+fn expect_to_read(day: Day, found: ModelDraw) {
+  stage = if found.is_closed { "closed" } else { "open" }
+  expect send("auditor", "STATUS {day.name}")
+    == "OK {stage} {found.commitment} {closing_time_of(day)} {found.rows.size}"
+
+  listing = "OK {found.rows.size}" + found.rows.map(row => "\n{row}").join("")
+  expect send("auditor", "ENTRIES {day.name}") == listing
+  if found.is_closed {
+    expect send("auditor", "ORDER {day.name}")
+      == recompute_order(revealed_key(found.commitment, day.name), listing)
+  } else {
+    expect send("auditor", "KEY {day.name}") == "ERR early"
+    expect send("auditor", "ORDER {day.name}") == "ERR early"
+  }
+}
+
+test "the server agrees with a plain model, through restarts and changes of the clock" (
+  actions: Actions,
+) {
+  with_server(() => {
+    var model = Map<Day, ModelDraw>(), hour = 9
+    open_in_both(edit model, :sat, hour)
+    for action in actions {
+      match action {
+        :open(day) => open_in_both(edit model, day, hour)
+        :register(day, vendor, years) => {
+          row = "{vendor.name} 3 {years}"
+          expect send("auditor", "REGISTER {day.name} {row}")
+            == register_in(edit model, day, vendor, row)
+        }
+        :an_hour_on | :an_hour_back => {
+          hours = if action == :an_hour_on { 1 } else { -1 }
+          hour += hours
+          move_clock(1h * hours)
+          wait(2s)
+        }
+        :restart | :power_cut => {
+          if action == :restart { send_sigterm() } else { power_loss() }
+          start([])
+          scenarios.close("auditor")
+        }
+      }
+
+      for day in model.keys() {
+        if hour >= closing_hour(day) { model[day].is_closed = true }
+        expect_to_read(day, model[day])
+      }
+    }
+  })
+}
+
 // ## Connections
 
 test "a line that isn't a command closes the connection, and the lines after it aren't run" {
