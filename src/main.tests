@@ -133,6 +133,21 @@ test "an address that has reached its daily limit has to wait, even on a new con
   })
 }
 
+test "a refused REGISTER counts toward the limit, a malformed one doesn't, and a restart resets it" {
+  with_server(() => {
+    settings: List<Text> = ["--listen", "127.0.0.1:8090", "--daily-limit", "2"]
+    start(settings)
+    _ = open_draw("sat")
+    expect send("ann", "REGISTER sat ann 0 0") == "ERR bad"
+    expect send("ann", "REGISTER sun ann 3 0") == "ERR missing"
+    expect send("ann", "REGISTER sat ann 3 0") == "OK"
+    expect send("ann", "REGISTER sat bo 3 0") == "ERR limit"
+
+    start(settings)
+    expect send("bo", "REGISTER sat bo 3 0") == "OK"
+  })
+}
+
 // ## Reading
 
 test "anyone can read a draw's commitment, closing time and entries" {
@@ -480,6 +495,15 @@ test "a line that's too long closes the connection" {
     reply = write_bytes("stranger", "OPEN {"a".repeat(600)}\n", 1s)
     expect reply.bytes() == "ERR too_long\n"
     expect reply.is_closed()
+  })
+}
+
+test "a connection is closed after five minutes of silence, or a line that takes 30 seconds" {
+  (sent, limit) = each(("", 5m), ("STATUS s", 30s))
+  with_server(() => {
+    expect send("visitor", "STATUS sat") == "ERR missing"
+    expect not write_bytes("visitor", sent, limit - 2s).is_closed()
+    expect write_bytes("visitor", "", 4s).is_closed()
   })
 }
 

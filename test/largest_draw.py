@@ -11,6 +11,7 @@ import struct
 import subprocess
 import time
 from datetime import datetime, timedelta, timezone
+from pathlib import Path
 
 PORT = int(os.environ["PORT"])
 TOKEN = "the-organizers-own-token"
@@ -100,7 +101,16 @@ def register_at_once(entries):
         assert reply == "OK", reply
 
 
+def check_data_is_private():
+    """An open draw's key is on the disk, so no other user may read what's saved."""
+    paths = [Path("data"), *Path("data").rglob("*")]
+    assert len(paths) > 1, "nothing was saved"
+    for path in paths:
+        assert path.stat().st_mode & 0o077 == 0, f"other users have access to {path}"
+
+
 def main():
+    os.umask(0)  # The server mustn't rely on the umask that it's started with.
     entries = [f"{number:032} {1 + number % 100} {number % 101}" for number in range(VENDORS)]
     server = start_server()
     try:
@@ -115,6 +125,7 @@ def main():
         auditor = Client()
         assert auditor.ask("REGISTER sat one-more 3 0") == "ERR full"
         assert auditor.ask("KEY sat") == "ERR early"
+        check_data_is_private()
 
         while auditor.ask("STATUS sat").startswith("OK open"):
             assert datetime.now(timezone.utc) < closes_at + WINDOW, "the draw didn't close"
