@@ -29,6 +29,12 @@ pub spec fn Draw.keeps_promises_of(self, earlier: Draw) -> Bool {
     and (earlier.order is none or identical(self, earlier))
 }
 
+// So what each command keeps, any number of them keep.
+pub proof fn promises_last(first: Draw, second: Draw, third: Draw) {
+  require second.keeps_promises_of(first), third.keeps_promises_of(second)
+  claim third.keeps_promises_of(first)
+}
+
 // The draw is as it was when it was opened with this key.
 pub spec fn Draw.is_new(self, key: Key, closes_at: Moment) -> Bool {
   @key == key and @closes_at == closes_at and @entries.is_empty() and @order is none

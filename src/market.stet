@@ -10,7 +10,11 @@ pub type Market { pub readonly draws: Map<Name, Draw> = Map() }
 
 pub Market is Bytes
 
-pub fn Market.new() -> Market { Market {} }
+pub fn Market.new() -> Market {
+  claim result.draws.is_empty()
+
+  Market {}
+}
 
 pub type Command =
   | open(draw: Name, closes_at: Moment, key: Key, now: Moment)
