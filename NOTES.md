@@ -16,12 +16,14 @@
 
 ## Rules that must always hold
 1. Nobody gets into a draw after it has closed.
-2. Nobody is told the key before the draw has closed.
+2. Nobody is told the key before the draw has closed, in any reply, and nobody can guess it.
 3. The key that's revealed is the one that was committed to, and a published order never changes.
 4. The same key and entries give the same order, whoever registered first.
 5. No two vendors share a place. Equal scores go by registration id.
 6. More years of attendance never give me a worse score.
 7. Once I'm told that I'm in, I get exactly one place, even if the server restarts.
+8. An entry gets into a draw only by its own REGISTER, and the market turns no valid one away.
+9. ENTRIES and ORDER show the saved lists, and a row never moves.
 
 ## Other rules
 - Several draws can be open at once. They're kept for good, and a name can't be used twice, so a

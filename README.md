@@ -78,17 +78,49 @@ For example, this prints a key's commitment, and then the score of `cy`, who has
 They're `be45cb26…3a8991` and 57980115019499553826. test/largest_draw.py checks a whole draw this way.
 
 ## What's proved
-These hold for the market's commands and queries, given the time that each command carries.
-- No entry is accepted at or after the closing time, or once the draw has closed.
-- A draw doesn't close before its time. Until it closes, the answers about it depend on the key only
-  through the commitment.
-- No command loses an entry, replaces a key, moves a closing time or changes a closed draw. The key
-  that a draw reveals matches its commitment.
-- The order has every entry exactly once, scored and sorted as above, so no two vendors share a
-  place. The same key and entries give the same order, whoever registered first.
+**Getting in** (src/market.stet, src/protocol.stet and the rules in src/main.stet)
+- A draw appears only by an OPEN whose token passed the check, and an entry only by its own
+  REGISTER. Each has the values that were on the client's line.
+- No entry is accepted at or after the closing time, or once the draw has closed. The time is the
+  server's clock, read as the request is handled.
+- The market carries out every valid command. It refuses any other for the reason in the table
+  above, and changes nothing. The check that comes before the disk refuses nothing more.
+- No command loses an entry, moves its row, replaces a key, moves a closing time or changes a closed
+  draw.
+
+**The key** (src/secrecy.stet and the rules in src/main.stet)
+- All 16 bytes come from the system's random source, which is asked during the draw's own OPEN.
+- A draw doesn't close before its time. Until it closes, all that the market tells of its key is the
+  commitment, in answer to that draw's OPEN and STATUS. Any other key would give the same answer to
+  every other query and command, about this draw or another, including every REGISTER and refusal.
+- The key that a draw reveals matches its commitment.
+
+**The order** (src/ranking.stet and src/draw.stet)
+- It has every entry exactly once, scored and sorted as above, so no two vendors share a place.
+- The same key and entries give the same order, whoever registered first.
 - With the same hash, more years never give a lower score.
 
-The rest is only tested. That includes parsing requests, accepting the valid ones and writing the
-replies, the token and the daily limit, the log, that the timer closes each draw, that SipHash and
-SHA-256 agree with other implementations, and that confirmed entries and published orders survive
-crashes, power failures and disk faults.
+**The replies** (src/replies.stet, src/queries.stet, src/engine.stet and src/talk.stet)
+- The answers to STATUS, KEY, ENTRIES and ORDER are, byte for byte, what the first table gives for
+  the saved draw. A long list is sent in pages. Unless it's cut short by a failure, they make up the
+  list as it was at its first line, even if vendors register meanwhile.
+- The code that carries out a request sends only what the market answered to it, so an `OK` follows
+  the command's success.
+
+### Where the proofs stop
+- They take for granted that the random source can't be predicted, that SHA-256 doesn't give its
+  input away, and that the clock is right. They say nothing of how long a reply takes.
+- They end at Stet's libraries, which read the lines, check the token, and save and run the
+  commands. That those are given the organizer's token and the market's own functions is only
+  tested.
+- A failed request is answered by other code, so the `ERR` lines are only tested. So is the wording
+  of the log, though it's proved that a command's log lines are made from the market's report of it.
+
+Also only tested: that a valid line is parsed and gets a reply, the daily limit, the timeouts, that
+the timer closes each draw, that no other user can read the data folder, that SipHash and SHA-256
+agree with other implementations, and that confirmed entries, their rows and published orders
+survive crashes, power failures and disk faults. src/main.tests also compares the whole server with
+a plain model.
+
+The limits on a name, a size and a number of years are checked at run time, as a line is parsed and
+as saved data is loaded.
