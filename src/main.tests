@@ -382,6 +382,26 @@ test "whatever fails around the close, what was published stands" {
   })
 }
 
+// ## Stopping
+
+test "a close that's being saved as the server is stopped is still logged" {
+  with_server(() => {
+    commitment = open_draw("sat")
+    since = checkpoint()
+    set_disk_fault(:slow(2s))
+    skip_to(0s)
+    wait(1100ms)
+    send_sigterm()
+    expect since.exit_codes() == [0]
+
+    set_disk_fault(:ok)
+    start([])
+    key = codec.hex(revealed_key(commitment))
+    expect since.was_logged(`closed draw="sat" entries=0`)
+    expect since.was_logged("key revealed draw=\"sat\" key=\"{key}\"")
+  })
+}
+
 // ## Against a plain model
 
 type Day = sat | sun
