@@ -402,6 +402,53 @@ test "a close that's being saved as the server is stopped is still logged" {
   })
 }
 
+type SyncSeconds = Int where 1 <= it <= 8
+type HalfSeconds = Int where 0 <= it <= 12
+type BatchSize = Int where 0 <= it <= 12
+
+fn times_logged(since: scenarios.Checkpoint, text: Str) -> Int {
+  since.log_lines().count(line => line.contains(text))
+}
+
+test "whenever the server is stopped, its log has each saved change once, and no other" (
+  sync_time: SyncSeconds,
+  stop_after: HalfSeconds,
+  vendors: BatchSize,
+  opens_another: Bool,
+) {
+  with_server(() => {
+    since = checkpoint()
+    for name in ["fri", "sat"] { _ = open_draw(name) }
+    _ = value_of(send("organizer", "OPEN sun 2027-03-08T10:00:00Z {token}"))
+    skip_to(2s)
+
+    set_disk_fault(:slow(1s * sync_time), optional: true)
+    batch = List.filled_by(vendors, number => "REGISTER sun v{number} 3 0\n").join("")
+    _ = write_bytes("vendors", batch, 10ms)
+    if opens_another {
+      _ = write_bytes("organizer", "OPEN mon 2027-03-08T10:00:00Z {token}\n", 10ms)
+    }
+
+    wait(500ms * stop_after)
+    send_sigterm()
+    set_disk_fault(:ok)
+    start([])
+    wait(5s)
+
+    rows = send("auditor", "ENTRIES sun").lines()[1..].map(row => copy row)
+    expect rows == List.filled_by(rows.size, number => "v{number} 3 0")
+    expect times_logged(since, "registered") == rows.size
+    for name in ["fri", "sat"] {
+      key = value_of(send("auditor", "KEY {name}"))
+      expect times_logged(since, "closed draw=\"{name}\"") == 1
+      expect times_logged(since, "key revealed draw=\"{name}\" key=\"{key}\"") == 1
+    }
+
+    is_open = send("auditor", "STATUS mon") != "ERR missing"
+    expect times_logged(since, `opened draw="mon"`) == if is_open { 1 } else { 0 }
+  })
+}
+
 // ## Against a plain model
 
 type Day = sat | sun
