@@ -49,7 +49,10 @@ pub fn execute(take command: Command) -> Event {
   claim before log(logged) { has_reported(logged) }
   claim never uses Log except [log, state_machine.execute]
 
-  event = state_machine.execute(Engine, command)
+  // The engine saves a command even if its caller is canceled, as it is by a shutdown. So a command
+  // that has begun is waited for, or it would go unlogged, and none begins after the cancel.
+  if tasks.is_canceled() { fail error.unavailable("the server is stopping") }
+  event = tasks.uncanceled(forever, () => state_machine.execute(Engine, command))
   log(event)
   event
 }

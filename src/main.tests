@@ -402,6 +402,21 @@ test "a close that's being saved as the server is stopped is still logged" {
   })
 }
 
+test "a shutdown doesn't wait for the rest of a batch, or for all the draws that are due" {
+  with_server(() => {
+    for number in 0..40 { _ = open_draw("draw-{number}") }
+    _ = value_of(send("organizer", "OPEN sun 2027-03-08T10:00:00Z {token}"))
+    set_disk_fault(:slow(500ms))
+    skip_to(0s)
+    batch = List.filled_by(200, number => "REGISTER sun v{number} 3 0\n").join("")
+    _ = write_bytes("vendors", batch, 10ms)
+    since = checkpoint()
+    send_sigterm()
+    expect since.exit_codes() == [0]
+    expect checkpoint().at - since.at < 10_000
+  })
+}
+
 type SyncSeconds = Int where 1 <= it <= 8
 type HalfSeconds = Int where 0 <= it <= 12
 type BatchSize = Int where 0 <= it <= 12
