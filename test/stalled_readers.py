@@ -1,0 +1,97 @@
+#!/usr/bin/env python3
+"""Fills a small server with clients that never read their replies, while vendors register.
+
+The test runner sets PROGRAM and PORT.
+"""
+import os
+import socket
+import subprocess
+import time
+from datetime import datetime, timedelta, timezone
+from pathlib import Path
+
+PORT = int(os.environ["PORT"])
+TOKEN = "the-organizers-own-token"
+MEMORY = "32M"
+MAX_READERS = 900
+
+
+def connect():
+    client = socket.socket()
+    # The system would otherwise take megabytes of each reply off the server's hands.
+    client.setsockopt(socket.SOL_SOCKET, socket.SO_RCVBUF, 2048)
+    client.setsockopt(socket.IPPROTO_TCP, socket.TCP_MAXSEG, 536)
+    client.settimeout(30)
+    client.connect(("127.0.0.1", PORT))
+    return client
+
+
+def ask(client, request):
+    client.sendall(f"{request}\n".encode())
+    return client.makefile().readline().rstrip("\n")
+
+
+def open_draw(client, name, seconds):
+    closes_at = datetime.now(timezone.utc) + timedelta(seconds=seconds)
+    assert ask(client, f"OPEN {name} {closes_at.isoformat()} {TOKEN}").startswith("OK")
+
+
+def publish_long_order():
+    """Closes the draw "old" with more than a page of the longest rows."""
+    clients = [connect() for _ in range(50)]
+    open_draw(clients[0], "old", 10)
+    for batch in range(6):
+        for number, client in enumerate(clients):
+            client.sendall(f"REGISTER old {batch:02}{number:030} 100 100\n".encode())
+        for client in clients:
+            assert client.makefile().readline() == "OK\n"
+    deadline = time.monotonic() + 30
+    while ask(clients[0], "KEY old") == "ERR early":
+        assert time.monotonic() < deadline, "the draw didn't close"
+        time.sleep(0.2)
+
+
+def take_every_slot():
+    readers = []
+    while len(readers) < MAX_READERS:
+        reader = connect()
+        reply = ask(reader, "KEY sat")
+        if reply == "ERR busy":
+            return readers
+        assert reply == "ERR early", reply
+        readers.append(reader)
+    raise AssertionError("the server has no limit on connections")
+
+
+def register_beside_stalled_readers():
+    vendors = [connect() for _ in range(20)]
+    for vendor in vendors:
+        assert ask(vendor, "KEY sat") == "ERR early"
+
+    readers = take_every_slot()
+    for reader in readers:
+        reader.sendall(b"ORDER old\n" * 100)
+    for number in range(100):
+        reply = ask(vendors[number % len(vendors)], f"REGISTER sat v{number} 3 0")
+        assert reply == "OK", reply
+        time.sleep(0.02)
+    assert "task stopped" not in Path("server.log").read_text(), "the server ran out of memory"
+
+
+def main():
+    with open("server.log", "w") as log:
+        server = subprocess.Popen(
+            [os.environ["PROGRAM"], "--listen", f"127.0.0.1:{PORT}"],
+            env={**os.environ, "ORGANIZER_TOKEN": TOKEN, "STET_MEMORY": MEMORY},
+            stdout=subprocess.PIPE, stderr=log)
+    try:
+        assert server.stdout.readline().startswith(b"listening on"), "the server didn't start"
+        open_draw(connect(), "sat", 3600)
+        publish_long_order()
+        register_beside_stalled_readers()
+    finally:
+        server.kill()
+        server.wait()
+
+
+main()
