@@ -12,12 +12,18 @@ from pathlib import Path
 
 PORT = int(os.environ["PORT"])
 TOKEN = "the-organizers-own-token"
-MEMORY = "32M"
+MEMORY_MB = 32
+MIN_READERS = 90
 MAX_READERS = 900
 
+# Each kind of request that anyone can repeat, and then all of them in turn.
+REQUESTS = ["ORDER old", "ENTRIES old", "STATUS old", "KEY old", "REGISTER old ann 3 0", "KEY"]
+BACKLOGS = [f"{request}\n" for request in REQUESTS] + ["\n".join(reversed(REQUESTS)) + "\n"]
 
-def connect():
+
+def connect(address="127.0.0.1"):
     client = socket.socket()
+    client.bind((address, 0))
     # The system would otherwise take megabytes of each reply off the server's hands.
     client.setsockopt(socket.SOL_SOCKET, socket.SO_RCVBUF, 2048)
     client.setsockopt(socket.IPPROTO_TCP, socket.TCP_MAXSEG, 536)
@@ -53,42 +59,62 @@ def publish_long_order():
 
 def take_every_slot():
     readers = []
+    deadline = time.monotonic() + 20
     while len(readers) < MAX_READERS:
         reader = connect()
         reply = ask(reader, "KEY sat")
-        if reply == "ERR busy":
+        if reply != "ERR busy":
+            assert reply == "ERR early", reply
+            readers.append(reader)
+        elif len(readers) >= MIN_READERS:
             return readers
-        assert reply == "ERR early", reply
-        readers.append(reader)
+        else:  # The last round's readers may not all have left yet.
+            assert time.monotonic() < deadline, f"only {len(readers)} clients got in"
+            time.sleep(0.1)
     raise AssertionError("the server has no limit on connections")
 
 
-def register_beside_stalled_readers():
-    vendors = [connect() for _ in range(20)]
-    for vendor in vendors:
-        assert ask(vendor, "KEY sat") == "ERR early"
-
+def register_beside_stalled_readers(vendors, backlog):
     readers = take_every_slot()
     for reader in readers:
-        reader.sendall(b"ORDER old\n" * 100)
+        reader.setblocking(False)
+        reader.send(backlog.encode() * (100_000 // len(backlog)))
     for number in range(100):
         reply = ask(vendors[number % len(vendors)], f"REGISTER sat v{number} 3 0")
         assert reply == "OK", reply
         time.sleep(0.02)
-    assert "task stopped" not in Path("server.log").read_text(), "the server ran out of memory"
+    for reader in readers:
+        reader.close()
+
+
+def peak_kb(server):
+    status = Path(f"/proc/{server.pid}/status").read_text()
+    return int(status.split("VmHWM:")[1].split()[0])
 
 
 def main():
     with open("server.log", "w") as log:
         server = subprocess.Popen(
             [os.environ["PROGRAM"], "--listen", f"127.0.0.1:{PORT}"],
-            env={**os.environ, "ORGANIZER_TOKEN": TOKEN, "STET_MEMORY": MEMORY},
+            env={**os.environ, "ORGANIZER_TOKEN": TOKEN, "STET_MEMORY": f"{MEMORY_MB}M"},
             stdout=subprocess.PIPE, stderr=log)
     try:
         assert server.stdout.readline().startswith(b"listening on"), "the server didn't start"
         open_draw(connect(), "sat", 3600)
         publish_long_order()
-        register_beside_stalled_readers()
+
+        # The readers use up their own address's daily limit, which mustn't count against this one.
+        vendors = [connect("127.0.0.2") for _ in range(5)]
+        for vendor in vendors:
+            assert ask(vendor, "KEY sat") == "ERR early"
+        idle_kb = peak_kb(server)
+        for backlog in BACKLOGS:
+            register_beside_stalled_readers(vendors, backlog)
+
+            # The listener gives half of the memory to connections, and the draws need the rest.
+            used_kb = peak_kb(server) - idle_kb
+            assert used_kb <= MEMORY_MB * 1024 // 2, f"{backlog!r} took {used_kb} KB"
+        assert "task stopped" not in Path("server.log").read_text(), "the server ran out of memory"
     finally:
         server.kill()
         server.wait()
