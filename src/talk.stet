@@ -21,6 +21,9 @@ pub const options: listener.Options = listener.Options {
   request_read_timeout: 30s,
   shutdown_timeout: 4s,
   files_per_connection: 0,
+  // A client that sends many requests and reads nothing holds about 130 KB, in requests that are
+  // waiting, replies that are held back and a page of a list.
+  memory_per_connection: 160 << 10,
 }
 
 // Only the organizer may open a draw. Anyone may register, so each address is held to a pace that
