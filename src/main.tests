@@ -572,6 +572,16 @@ test "a line that isn't a command closes the connection, and the lines after it 
   })
 }
 
+test "an id that isn't UTF-8 is a bad argument, and the lines after it are still run" {
+  with_server(() => {
+    _ = open_draw("sat")
+    zoe_in_latin_1 = concat(["REGISTER sat zo", [u8(0xeb)], " 3 1\n"])
+    reply = write_bytes("office", concat([zoe_in_latin_1, "REGISTER sat ann 3 12\n"]), 1s)
+    expect reply.bytes() == "ERR bad\nOK\n"
+    expect not reply.is_closed()
+  })
+}
+
 test "a line that's too long closes the connection" {
   with_server(() => {
     reply = write_bytes("stranger", "OPEN {"a".repeat(600)}\n", 1s)
