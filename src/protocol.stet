@@ -33,9 +33,24 @@ pub spec fn spells(words: [[u8]], request: Request) -> Bool {
   }
 }
 
+spec fn begins_with_command(words: [[u8]]) -> Bool {
+  words is [verb, ..]
+    and (verb == "OPEN"
+      or verb == "REGISTER"
+      or verb == "STATUS"
+      or verb == "ENTRIES"
+      or verb == "KEY"
+      or verb == "ORDER")
+}
+
 pub fn parse(line: [u8]) -> Request fails Refusal {
   // A request says what its line says.
   claim if succeeds { spells(line.word_list(), result) }
+
+  // A client is cut off only for a line that isn't a command, and never for one of its arguments.
+  claim if fails reason {
+    reason == if begins_with_command(line.word_list()) { :bad } else { :unknown }
+  }
 
   text = line.utf8() else fail Refusal.unknown
   match text.words().list() {

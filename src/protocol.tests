@@ -12,7 +12,7 @@ test "a name has only lowercase letters, digits and hyphens" {
   for byte in 0..=255 {
     is_allowed = "abcdefghijklmnopqrstuvwxyz0123456789-".bytes.has(u8(byte))
     line = concat(["STATUS a", [u8(byte)], "z"])
-    if is_allowed { expect parse(line) succeeds } else { expect parse(line) fails _ }
+    if is_allowed { expect parse(line) succeeds } else { expect parse(line) fails :bad }
   }
 }
 
