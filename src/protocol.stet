@@ -52,9 +52,9 @@ pub fn parse(line: [u8]) -> Request fails Refusal {
     reason == if begins_with_command(line.word_list()) { :bad } else { :unknown }
   }
 
-  text = line.utf8() else fail Refusal.unknown
-  match text.words().list() {
-    ["OPEN", draw, closes_at, token] => :open(parse_name(draw), parse_time(closes_at), token)
+  match line.words().list() {
+    ["OPEN", draw, closes_at, token] =>
+      :open(parse_name(draw), parse_time(closes_at), parse_text(token))
     ["REGISTER", draw, id, size, years] => :register(parse_name(draw), parse_entry(id, size, years))
     ["STATUS", draw] => :query(Query { draw: parse_name(draw), topic: :status })
     ["ENTRIES", draw] => :query(Query { draw: parse_name(draw), topic: :entries })
@@ -65,7 +65,7 @@ pub fn parse(line: [u8]) -> Request fails Refusal {
   }
 }
 
-fn parse_entry(id: Str, size: Str, years: Str) -> Entry {
+fn parse_entry(id: [u8], size: [u8], years: [u8]) -> Entry {
   Entry {
     id: parse_name(id),
     size: Meters.of(parse_number(size)) else fail Refusal.bad,
@@ -73,8 +73,10 @@ fn parse_entry(id: Str, size: Str, years: Str) -> Entry {
   }
 }
 
-fn parse_name(word: Str) -> Name { Name.of(word) else fail Refusal.bad }
+fn parse_text(word: [u8]) -> Str { word.utf8() else fail Refusal.bad }
 
-fn parse_number(word: Str) -> Int { word.parse_digits(10) else fail Refusal.bad }
+fn parse_name(word: [u8]) -> Name { Name.of(parse_text(word)) else fail Refusal.bad }
 
-fn parse_time(word: Str) -> Moment { time.parse(word) else fail Refusal.bad }
+fn parse_number(word: [u8]) -> Int { word.parse_digits(10) else fail Refusal.bad }
+
+fn parse_time(word: [u8]) -> Moment { time.parse(word) else fail Refusal.bad }
