@@ -24,7 +24,11 @@ pub type Command =
 pub Command is Bytes
 
 // Closing goes ahead even when memory is short, since the vendors were promised the key.
-pub fn Command.is_refused_when_full(self) -> Bool { self is not :close_next(_) }
+pub fn Command.is_refused_when_full(self) -> Bool {
+  claim if self is :close_next(_) { not result }
+
+  self is not :close_next(_)
+}
 
 // What a command did.
 pub type Event =
@@ -74,6 +78,8 @@ pub fn Market.precheck(self, command: Command) fails Refusal {
   // A refused REGISTER, or a timer with nothing to close, never reaches the disk.
   claim if succeeds and command is not :open(_, _, _, _) { @refusal_of(command) is none }
 
+  claim never panics
+
   match command {
     :open(_, _, _, _) => {}
     :register(name, entry, now) => @draw(name).check_entry(entry, now)
@@ -82,6 +88,9 @@ pub fn Market.precheck(self, command: Command) fails Refusal {
 }
 
 pub fn Market.execute(edit self, command: Command) -> Event fails Refusal {
+  // A panic here would end the server, and again at each start, as the logged command is rerun.
+  claim never panics
+
   // A valid command is carried out. Any other is refused for the right reason, and changes nothing.
   claim if succeeds { (old self).refusal_of(command) is none }
   claim if fails reason {

@@ -47,6 +47,11 @@ pub fn parse(line: [u8]) -> Request fails Refusal {
   // A request says what its line says.
   claim if succeeds { spells(line.word_list(), result) }
 
+  // No valid line is refused.
+  claim if fails {
+    every request: Request { not spells(line.word_list(), request) }
+  }
+
   // A client is cut off only for a line that isn't a command, and never for one of its arguments.
   claim if fails reason {
     reason == if begins_with_command(line.word_list()) { :bad } else { :unknown }
