@@ -286,6 +286,26 @@ test "the key and the order are kept back until the close, which is logged unask
   })
 }
 
+// A draw may have been saved though its OPEN failed, so that failure mustn't show the key either.
+test "whatever fails as a draw is opened, neither its key nor the token is given away" {
+  with_server(() => {
+    since = checkpoint()
+    request = "OPEN sat {closing_time} {token}"
+    reply = simulate(() => send("organizer", request))
+    wait(1m)
+    commitment = value_of(send("again", request))
+    if reply.starts_with("OK") { expect reply == "OK {commitment}" }
+    told = "{reply}\n{since.output()}\n{since.log_lines().join("\n")}"
+
+    skip_to(0s)
+    wait(2s)
+    key = revealed_key(commitment)
+    for secret in [codec.hex(key), codec.base64(key), "{key.map(byte => Int(byte))}", token] {
+      expect not told.contains(secret)
+    }
+  })
+}
+
 test "closing one draw doesn't reveal another's key" {
   with_server(() => {
     _ = value_of(send("organizer", "OPEN next-sat 2027-03-08T10:00:00Z {token}"))

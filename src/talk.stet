@@ -65,7 +65,14 @@ fn respond(edit connection: listener.Connection, line: [u8], access: Access) {
     any protocol.parse(_) returned request { request == :query(query) }
   }
 
-  // There's no other way for a new key to reach the client or the log.
+  // Nothing else is looked up, so it can't be answered with some other page.
+  claim never uses engine.look_up except [send_pages]
+
+  // A request that doesn't fail gets a reply.
+  claim if succeeds { listener.Connection.send called }
+
+  // Apart from a failure, there's no other way for a new key to reach the client or the log.
+  claim never uses Console
   claim never uses network.io except [
     listener.Connection.send,
     listener.Connection.source,
