@@ -291,7 +291,9 @@ test "whatever fails as a draw is opened, neither its key nor the token is given
   with_server(() => {
     since = checkpoint()
     request = "OPEN sat {closing_time} {token}"
+    set_disk_fault(each(:ok, :error, :full))
     reply = simulate(() => send("organizer", request))
+    set_disk_fault(:ok)
     wait(1m)
     commitment = value_of(send("again", request))
     if reply.starts_with("OK") { expect reply == "OK {commitment}" }
