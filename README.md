@@ -11,7 +11,14 @@ until the closing time. Then the server reveals the key and publishes the order.
 Draws are saved in `./data`, or in the folder given by `--data`. `--daily-limit` says how many times
 one address may send REGISTER in 24 hours (1000 by default). Raise it behind a proxy, where all
 clients share one address. Openings, registrations, closes and key reveals are logged to standard
-error. SIGTERM stops the server.
+error. The token has to be one word of at most 400 bytes, so that OPEN can carry it.
+
+SIGTERM stops the server. Stop it that way before an upgrade, since a new build refuses the data
+that an old one left in a crash.
+
+The server keeps within the machine's memory, or a limit such as `STET_MEMORY=1G`. Half of that is
+for connections, at about 3,200 for each GB of the limit, and any more get `ERR busy`. Keep the
+draws within the other half. A full one takes about 3 MB.
 
 **Whoever can read the data folder knows the key early,** and could pick an id that wins. So the
 server should be run by someone who has no stake in the draw. Connections aren't encrypted, so send
@@ -59,7 +66,8 @@ A refusal is `ERR` and one word:
 | `busy`, `down` | The server has too many connections, or can't save or read its data |
 
 The server hangs up after the words in the last two rows. After `ERR down` or no reply, an OPEN or a
-REGISTER may have been saved. It's safe to send the same line again.
+REGISTER may have been saved. It's safe to send the same line again. If that gets `ERR closed` or
+`ERR limit`, the first one may still have got in, so look in ENTRIES.
 
 ## Checking a draw
 1. Before the close, keep the commitment from STATUS, and see that you're in ENTRIES.
@@ -81,10 +89,13 @@ They're `be45cb26…3a8991` and 57980115019499553826. test/largest_draw.py check
 **Getting in** (src/market.stet, src/protocol.stet and the rules in src/main.stet)
 - A draw appears only by an OPEN whose token passed the check, and an entry only by its own
   REGISTER. Each has the values that were on the client's line.
+- No valid line is refused by the parser. Any other is `bad` if it begins with a command, and
+  `unknown` if it doesn't.
 - No entry is accepted at or after the closing time, or once the draw has closed. The time is the
   server's clock, read as the request is handled.
-- The market carries out every valid command. It refuses any other for the reason in the table
-  above, and changes nothing. The check that comes before the disk refuses nothing more.
+- The market carries out every valid command, and none makes it panic. It refuses any other for the
+  reason in the table above, and changes nothing. The check that comes before the disk refuses
+  nothing more.
 - No command loses an entry, moves its row, replaces a key, moves a closing time or changes a closed
   draw.
 
@@ -105,22 +116,24 @@ They're `be45cb26…3a8991` and 57980115019499553826. test/largest_draw.py check
   the saved draw. A long list is sent in pages. Unless it's cut short by a failure, they make up the
   list as it was at its first line, even if vendors register meanwhile.
 - The code that carries out a request sends only what the market answered to it, so an `OK` follows
-  the command's success.
+  the command's success. If the request doesn't fail, something is sent.
 
 ### Where the proofs stop
 - They take for granted that the random source can't be predicted, that SHA-256 doesn't give its
-  input away, and that the clock is right. They say nothing of how long a reply takes.
+  input away, and that the clock is right. They say nothing of how long a reply takes, or of
+  running out of memory.
 - They end at Stet's libraries, which read the lines, check the token, and save and run the
   commands. That those are given the organizer's token and the market's own functions is only
-  tested.
+  tested. Nothing checks that they're given the rule that lets a draw close when memory is short.
 - A failed request is answered by other code, so the `ERR` lines are only tested. So is the wording
   of the log, though it's proved that a command's log lines are made from the market's report of it.
+  That a failed OPEN doesn't log its key is only tested too.
 
-Also only tested: that a valid line is parsed and gets a reply, the daily limit, the timeouts, that
-the timer closes each draw, that no other user can read the data folder, that SipHash and SHA-256
-agree with other implementations, and that confirmed entries, their rows and published orders
-survive crashes, power failures and disk faults. src/main.tests also compares the whole server with
-a plain model.
+Also only tested: the daily limit, the timeouts, that the timer closes each draw, that a shutdown
+loses no log line, that clients who don't read stay within their share of memory, that no other user
+can read the data folder, that SipHash and SHA-256 agree with other implementations, and that
+confirmed entries, their rows and published orders survive crashes, power failures and disk faults.
+src/main.tests also compares the whole server with a plain model.
 
 The limits on a name, a size and a number of years are checked at run time, as a line is parsed and
 as saved data is loaded.
