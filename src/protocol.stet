@@ -52,7 +52,7 @@ pub fn parse(line: [u8]) -> Request fails Refusal {
     every request: Request { not spells(line.word_list(), request) }
   }
 
-  // A client is cut off only for a line that isn't a command, and never for one of its arguments.
+  // Only a line that isn't a command is `unknown`, which cuts the client off.
   claim if fails reason {
     reason == if begins_with_command(line.word_list()) { :bad } else { :unknown }
   }
