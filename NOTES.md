@@ -1,35 +1,11 @@
 # Notes
 
 ## Open questions
-- **Who vouches for a vendor?** The spec has no vendor accounts, so anyone may register under any
-  free id, and years of attendance are taken on trust. The entry list is public, for the organizer
-  and the other vendors to check. A false entry can't change the order of the others, so the
-  organizer can skip it. But it keeps its id, and the real holder would have to use another. And a
-  vendor can enter under many ids and own up to just the best, so the draw is only fair if the
-  organizer matches ids to people before the close. Ten addresses can also fill a draw's 10,000
-  places in seconds, after which everyone gets `ERR full`. The alternative to all of this is a code
-  for each vendor, issued by the organizer, which would fix their id and years.
-- **Who runs the server?** Whoever does can read an open draw's key from the data folder, and
-  nothing in the published draw would show it. The alternative is to mix in a value that nobody
-  knows until the close, such as a public lottery's numbers.
-- **Does the log have to be complete?** A crash or a disk fault as a change is saved can lose its
-  line, even that of a close and its key. The alternative is to save which changes have been logged
-  and log the rest later, which would sometimes repeat a line.
-- **Should a repeat be told that it's in?** A vendor whose `OK` was lost, and who asks again after
-  the close or over the daily limit, gets a refusal and has to look in ENTRIES. The alternative is
-  `OK` for an entry that's already there, at any time.
-- **How long are draws kept?** For good, and in memory. Closing a draw adds about half to its size,
-  and goes ahead even when memory is short. So if many large draws are open as memory fills up,
-  their closes can leave none for connections, until the server is started with more. The
-  alternative is to move old draws out of memory, and to limit how many are open.
-- **Does stall size decide anything?** The spec asks for it, but gives no pitches to fit stalls
-  into. It's published with the order and has no effect on it. The organizer hands out the pitches.
-- **How much should seniority count?** The spec gives no formula. The weight is 10 plus the years,
-  so ten years double a score, and a newcomer still beats such a vendor one time in four.
-- **Who chooses a registration id?** The vendor does. If the server numbered entries as they came,
-  the order of arrival would change the draw.
-- **Who closes the window?** The clock does, at a time that's published with the commitment. The
-  organizer can't close early, extend the window or hold the key back.
+- **What if someone uses a code as a name?** Every code is also a valid id and a valid name for a
+  draw, and those are public. So an organizer who makes a vendor's id their code has published it,
+  and so has a vendor who types their code as their id in a draw without the roll. The server
+  doesn't look for this. The alternative is to refuse a name that's anyone's code, but that refusal
+  would itself tell a guesser that they'd found one.
 
 ## Rules that must always hold
 1. Nobody gets into a draw after it has closed.
@@ -41,19 +17,32 @@
 7. Once I'm told that I'm in, I get exactly one place, even if the server restarts.
 8. An entry gets into a draw only by its own REGISTER, and the market turns no valid one away.
 9. ENTRIES and ORDER show the saved lists, and a row never moves.
+10. Nobody gets into a roll draw without that id's current code, or with years other than the roll's.
+11. No reply and no log line ever shows a code.
+12. Changing the roll never changes an entry or a published order.
+13. A draw closes even when memory is too short for new entries.
 
 ## Other rules
 - Several draws can be open at once. They're kept for good, and a name can't be used twice, so a
   draw that was opened by mistake is left to close.
+- Only the clock closes a draw. The organizer can't close it early, extend it or hold the key back.
+- Stall size is published with the order, and has no effect on it.
+- The server never chooses an id.
+- Nobody is taken off the roll. To keep a vendor out of later draws, the organizer enrolls them again
+  with a code that nobody is given. Their id still counts toward the roll's 10,000.
+- Two ids may have the same code.
+- Every ENROLL that gets `OK` is logged, even one that changes nothing.
+- When memory is short, ENROLL gets `ERR down`, as OPEN and REGISTER do.
 - An entry can't be changed or withdrawn. Sending it again gets `OK` until the closing time, and
-  `ERR closed` after it, even for a vendor who is in.
+  `ERR closed` after it, even for a vendor who is in. In a roll draw, that takes the current code.
 - Entries are refused from the closing time itself, by the server's clock. The key and the order
   follow within about a second, or else as soon as the server is up and can save the close. Until
   then, STATUS says `open`.
 - Setting the clock back doesn't reopen a closed draw.
 - ENTRIES lists vendors in the order that they arrived.
 - Every well-formed REGISTER counts toward its address's daily limit, unless that limit refuses it.
-  A restart resets the counts. In IPv6, a whole /48 counts as one address.
+  So a wrong code counts, and a repeat over the limit is refused. A restart resets the counts. In
+  IPv6, a whole /48 counts as one address.
 - A change is logged after it's saved, so a crash or a disk fault at that moment can lose its log
   line. A shutdown waits for the changes that are being saved, and logs them.
 - A connection is closed after five minutes of silence, or if a line takes 30 seconds to arrive.
