@@ -34,6 +34,20 @@ fn open_draw(name: Str) -> Text {
   value_of(send("organizer", "OPEN {name} {closing_time} {token}"))
 }
 
+// ## Starting
+
+test "the server doesn't start with a token that has spaces or is too long" {
+  with_server(() => {
+    send_sigterm()
+    since = checkpoint()
+    start([
+      "ORGANIZER_TOKEN={each("correct horse battery staple", "k".repeat(401), "k".repeat(500))}",
+    ])
+    expect since.exit_codes() == [2]
+    expect since.output() == ""
+  })
+}
+
 // ## Opening
 
 test "each draw has a commitment of its own, which is logged" {
