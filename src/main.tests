@@ -48,6 +48,53 @@ test "the server doesn't start with a token that has spaces or is too long" {
   })
 }
 
+table Filler     | text: Str | is_allowed: Bool {
+  nothing        | ""        | true
+  punctuation    | `",:=`    | true
+  accent         | "é"       | true
+  no_break_space | "\u{a0}"  | true
+  space          | " "       | false
+  tab            | "\t"      | false
+  line_break     | "\n"      | false
+  escape         | "\u{1b}"  | false
+}
+
+type RunSize = Int where 0 <= it <= 400
+
+// The server has to refuse the token and say why, or else accept it on the longest line.
+fn expect_to_start_only_if(is_usable: Bool, chosen: Str) {
+  with_server(() => {
+    send_sigterm()
+    since = checkpoint()
+    start(["ORGANIZER_TOKEN={chosen}"])
+    if is_usable {
+      name = "n".repeat(32)
+      expect send("organizer", "OPEN {name} 2027-03-01T11:00:00.000000000+01:00 {chosen}")
+        .starts_with("OK ")
+    } else {
+      expect since.exit_codes() == [2]
+      expect since.output() == ""
+      expect since.was_logged("ORGANIZER_TOKEN: it has to be one word of at most 400 bytes")
+    }
+
+    expect not since.was_logged("kkk")
+  })
+}
+
+test "the server starts with just the tokens that a client can send" (
+  before: RunSize,
+  filler: Filler,
+  after: RunSize,
+) {
+  chosen = "{"k".repeat(before)}{filler.text}{"k".repeat(after)}"
+  expect_to_start_only_if(filler.is_allowed and 1 <= chosen.size <= 400, chosen)
+}
+
+test "a token's limit is 400 bytes, however many characters that is" {
+  size = each(2, 400, 401, 20_000)
+  expect_to_start_only_if(size <= 400, each("kk", "é") + "k".repeat(size - 2))
+}
+
 // ## Opening
 
 test "each draw has a commitment of its own, which is logged" {
