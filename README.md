@@ -11,7 +11,8 @@ until the closing time. Then the server reveals the key and publishes the order.
 Draws are saved in `./data`, or in the folder given by `--data`. `--daily-limit` says how many times
 one address may send REGISTER in 24 hours (1000 by default). Raise it behind a proxy, where all
 clients share one address. Openings, registrations, closes and key reveals are logged to standard
-error. The token has to be one word of at most 400 bytes, so that OPEN can carry it.
+error. The token has to be one word of at most 400 bytes, so that a line can carry it. Otherwise the
+server exits with 2 before it listens.
 
 SIGTERM stops the server. Stop it that way before an upgrade, since a new build refuses the data
 that an old one left in a crash.

@@ -4,6 +4,7 @@
 // ORGANIZER_TOKEN holds the token that lets a client open a draw.
 import cli
 import net
+import settings
 import system
 import server/auth_throttle
 import server/config
@@ -75,11 +76,24 @@ fn serve(address: net.Address, access: talk.Access) {
   if not has_listened { fail config.exit_error(1, "can't listen") }
 }
 
+// A client sends the token as one word of a line, and 400 bytes leave room for the rest of it.
+fn read_organizer_token() -> config.Tokens {
+  unusable = config.invalid(
+    "ORGANIZER_TOKEN",
+    "it has to be one word of at most 400 bytes, in UTF-8 with no control characters",
+  )
+  token = settings.secret("ORGANIZER_TOKEN") else fail unusable
+  if token.expose().size > 400 or token.expose().words().count() != 1 { fail unusable }
+
+  // This refuses control characters and bad UTF-8, but its own message gives a looser rule.
+  config.token_from_env("ORGANIZER_TOKEN", "organizer") catch _ { fail unusable }
+}
+
 fn main() {
   system.private_file_modes()  // The saved data has the keys of the draws that are still open.
   options = cli.read<Options>("lottery")
   access = talk.Access {
-    organizer: config.token_from_env("ORGANIZER_TOKEN", "organizer"),
+    organizer: read_organizer_token(),
     registrations: rate.Rate { name: "registrations", n: options.daily_limit, per: 24h },
   }
 
