@@ -125,7 +125,8 @@ They're `be45cb26…3a8991` and 57980115019499553826. test/largest_draw.py check
   running out of memory.
 - They end at Stet's libraries, which read the lines, check the token, and save and run the
   commands. That those are given the organizer's token and the market's own functions is only
-  tested. Nothing checks that they're given the rule that lets a draw close when memory is short.
+  tested. It's proved that they're told to let a draw close when memory is short, and only tested
+  that it then does.
 - A failed request is answered by other code, so the `ERR` lines are only tested. So is the wording
   of the log, though it's proved that a command's log lines are made from the market's report of it.
   That a failed OPEN doesn't log its key is only tested too.

@@ -13,6 +13,11 @@ pub shared port Engine = state_machine.Machine<Market, Command, Query, Event, Re
 
 // Loads the market from `folder`, and keeps it there while `serve` runs.
 pub fn run(folder: Path, serve: concurrent fn() fails error.Error) {
+  // The engine is told that a close goes ahead when memory is short.
+  claim before state_machine.run<Market, Command, Query, Event>(_, _, _, config) {
+    config.may_grow is some(is_refused) and every now: Moment { not is_refused(:close_next(now)) }
+  }
+
   state_machine.run(
     Engine,
     folder,
