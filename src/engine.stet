@@ -101,6 +101,7 @@ fn log(event: Event) {
       logging.info("closed", [("draw", "{draw}"), ("entries", "{entry_count}")])
       logging.info("key revealed", [("draw", "{draw}"), ("key", "{codec.hex(key)}")])
     }
+    :enrolled(id, years) => logging.info("enrolled", [("id", "{id}"), ("years", "{years}")])
     :already_opened(_) | :already_registered => {}
   }
 }

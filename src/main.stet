@@ -1,7 +1,7 @@
 // lottery --listen HOST:PORT [--data DIR] [--daily-limit N]
 //
 // Draws an order of market vendors that anyone can check. README.md describes the protocol.
-// ORGANIZER_TOKEN holds the token that lets a client open a draw.
+// ORGANIZER_TOKEN holds the token that lets a client open a draw or enroll a vendor.
 import cli
 import net
 import settings
@@ -27,8 +27,8 @@ claim before engine.execute(command) inside talk.respond, engine.close_due_draws
   }
 }
 
-// A draw is opened, or a vendor registered, only as the request's own line asks. A draw also takes
-// the organizer's token.
+// A draw is opened, or a vendor registered or enrolled, only as the request's own line asks.
+// Opening and enrolling also take the organizer's token.
 claim before engine.execute(command) inside talk.respond, engine.close_due_draws {
   match command {
     :open(name, closes_at, _, _) => any protocol.parse(_) returned request {
@@ -39,6 +39,12 @@ claim before engine.execute(command) inside talk.respond, engine.close_due_draws
     }
     :register(name, entry, _) => any protocol.parse(_) returned request {
       request == :register(name, entry)
+    }
+    :enroll(id, enrollment) => any protocol.parse(_) returned request {
+      request is :enroll(asked, asked_enrollment, token)
+        and asked == id
+        and asked_enrollment == enrollment
+        and auth_throttle.verify_token_text(_, token, _) returned :valid(_)
     }
     :close_next(_) => true
   }
@@ -51,8 +57,10 @@ claim before protocol.parse(line) inside talk.handle_connection {
 
 // The time that a command carries is the clock's, so nobody can backdate an entry or hurry a close.
 claim before engine.execute(command) inside talk.respond, engine.close_due_draws {
-  (command is :open(_, _, _, now) | :register(_, _, now) | :close_next(now))
-    and Clock.now returned now
+  match command {
+    :open(_, _, _, now) | :register(_, _, now) | :close_next(now) => Clock.now returned now
+    :enroll(_, _) => true
+  }
 }
 
 type DailyLimit = Int where 1 <= it <= 1_000_000

@@ -61,7 +61,7 @@ table Filler     | text: Str | is_allowed: Bool {
 
 type RunSize = Int where 0 <= it <= 400
 
-// The server has to refuse the token and say why, or else accept it on the longest line.
+// The server has to refuse the token and say why, or else accept it on the longest lines.
 fn expect_to_start_only_if(is_usable: Bool, chosen: Str) {
   with_server(() => {
     send_sigterm()
@@ -69,6 +69,7 @@ fn expect_to_start_only_if(is_usable: Bool, chosen: Str) {
     start(["ORGANIZER_TOKEN={chosen}"])
     if is_usable {
       name = "n".repeat(32)
+      expect send("organizer", "ENROLL {name} 100 {"c".repeat(32)} {chosen}") == "OK"
       expect send("organizer", "OPEN {name} 2027-03-01T11:00:00.000000000+01:00 {chosen}")
         .starts_with("OK ")
     } else {
@@ -138,6 +139,41 @@ test "a wrong token opens nothing, and closes the connection" {
     expect reply.bytes() == "ERR denied\n"
     expect reply.is_closed()
     _ = open_draw("sat")
+  })
+}
+
+// ## Enrolling
+
+const apple = "apple-apple-apple"
+const berry = "berry-berry-berry"
+const cherry = "cherry-cherry-16"
+
+fn enroll(id: Str, years: Int, code: Str) {
+  expect send("organizer", "ENROLL {id} {years} {code} {token}") == "OK"
+}
+
+test "an enrollment is logged with its id and years, and its code is neither logged nor saved" {
+  with_server(() => {
+    since = checkpoint()
+    enroll("ann", 12, apple)
+    enroll("ann", 13, cherry)
+    expect since.was_logged(`enrolled id="ann" years=12`)
+    expect since.was_logged(`enrolled id="ann" years=13`)
+    for secret in [apple, cherry, token] {
+      expect not since.was_logged(secret)
+      expect scenarios.count_files_containing(secret) == 0
+    }
+  })
+}
+
+test "a wrong token enrolls nobody, and closes the connection" {
+  with_server(() => {
+    since = checkpoint()
+    expect send("stranger", "ENROLL cy 1 cherry-cherry-1 {token}") == "ERR bad"
+    reply = write_bytes("stranger", "ENROLL cy 1 {cherry} wrong\n", 1s)
+    expect reply.bytes() == "ERR denied\n"
+    expect reply.is_closed()
+    expect not since.was_logged("enrolled")
   })
 }
 

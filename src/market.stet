@@ -1,17 +1,21 @@
-// All of the market's draws, and the commands that change them. A restart runs the logged commands
-// again, so each one carries the time and any random bytes that it needs.
+// The market's draws and its roll, and the commands that change them. A restart runs the logged
+// commands again, so each one carries the time and any random bytes that it needs.
 import bytes { Bytes }
 import sha256
 import ./draw { Commitment, Draw }
 import ./refusal { Refusal }
-import ./terms { Entry, Key, Name }
+import ./roll { Enrollment, Roll }
+import ./terms { Entry, Key, Name, Years }
 
-pub type Market { pub readonly draws: Map<Name, Draw> = Map() }
+pub type Market {
+  pub readonly draws: Map<Name, Draw> = Map(),
+  pub readonly roll: Roll = Roll.new(),
+}
 
 pub Market is Bytes
 
 pub fn Market.new() -> Market {
-  claim result.draws.is_empty()
+  claim result.draws.is_empty() and result.roll.vendors.is_empty()
 
   Market {}
 }
@@ -20,6 +24,7 @@ pub type Command =
   | open(draw: Name, closes_at: Moment, key: Key, now: Moment)
   | register(draw: Name, entry: Entry, now: Moment)
   | close_next(now: Moment)  // Closes one draw whose time has come.
+  | enroll(id: Name, enrollment: Enrollment)
 
 pub Command is Bytes
 
@@ -37,6 +42,7 @@ pub type Event =
   | registered(draw: Name, entry: Entry)
   | already_registered
   | closed(draw: Name, entry_count: Size, key: Key)
+  | enrolled(id: Name, years: Years)
 
 pub fn Market.draw(self, name: Name) -> read Draw fails Refusal {
   @draws.get(name) else fail Refusal.missing
@@ -61,6 +67,11 @@ pub spec fn Market.refusal_of(self, command: Command) -> Refusal? {
       is_one_due = any _, found in @draws { found.order is none and now >= found.closes_at }
       if is_one_due { none } else { :early }
     }
+    :enroll(id, _) => if @roll.vendors.has(id) or @roll.vendors.size < 10_000 {
+      none
+    } else {
+      :full
+    }
   }
 }
 
@@ -75,7 +86,7 @@ pub fn Market.precheck(self, command: Command) fails Refusal {
   // It refuses nothing that `execute` would carry out, and gives the reason that `execute` would.
   claim if fails reason { @refusal_of(command) == reason }
 
-  // A refused REGISTER, or a timer with nothing to close, never reaches the disk.
+  // A refused REGISTER or ENROLL, or a timer with nothing to close, never reaches the disk.
   claim if succeeds and command is not :open(_, _, _, _) { @refusal_of(command) is none }
 
   claim never panics
@@ -84,6 +95,7 @@ pub fn Market.precheck(self, command: Command) fails Refusal {
     :open(_, _, _, _) => {}
     :register(name, entry, now) => @draw(name).check_entry(entry, now)
     :close_next(now) => _ = @next_to_close(now)
+    :enroll(id, _) => @roll.check_room(id)
   }
 }
 
@@ -107,7 +119,7 @@ pub fn Market.execute(edit self, command: Command) -> Event fails Refusal {
   claim command is :open(_, _, _, _) or @draws.keys() == (old @draws).keys()
   claim every name, was in old @draws {
     identical(@draws[name], was) or match command {
-      :open(_, _, _, _) => false
+      :open(_, _, _, _) | :enroll(_, _) => false
       :register(joined, _, _) => name == joined
       :close_next(now) => (old self).first_due(now) == name
     }
@@ -192,10 +204,22 @@ pub fn Market.execute(edit self, command: Command) -> Event fails Refusal {
     @draws.get(name) is some(found) and found.revealed_key() == key
   }
 
+  // Only an ENROLL changes the roll. It sets its own id's years and code, and touches no draw.
+  claim command is :enroll(_, _) or identical(@roll, old @roll)
+  claim if succeeds and command is :enroll(id, enrollment) {
+    @roll.vendors.get(id) == enrollment
+      and (every other: Name {
+        other == id or @roll.vendors.get(other) == (old @roll).vendors.get(other)
+      })
+      and identical(@draws, old @draws)
+      and result == :enrolled(id, enrollment.years)
+  }
+
   match command {
     :open(name, closes_at, key, now) => @open(name, closes_at, key, now)
     :register(name, entry, now) => @register(name, entry, now)
     :close_next(now) => @close_next(now)
+    :enroll(id, enrollment) => @enroll(id, enrollment)
   }
 }
 
@@ -214,6 +238,11 @@ fn Market.open(edit self, name: Name, closes_at: Moment, key: Key, now: Moment) 
 fn Market.register(edit self, name: Name, entry: Entry, now: Moment) -> Event {
   edit found = @draws.get(name) else fail Refusal.missing
   if found.register(entry, now) { :registered(name, entry) } else { :already_registered }
+}
+
+fn Market.enroll(edit self, id: Name, enrollment: Enrollment) -> Event {
+  @roll.enroll(id, enrollment)
+  :enrolled(id, enrollment.years)
 }
 
 fn Market.close_next(edit self, now: Moment) -> Event {

@@ -1,12 +1,15 @@
 // Parses a line into a request. README.md describes the protocol.
+import sha256
 import time
 import ./queries { Query }
 import ./refusal { Refusal }
-import ./terms { Entry, Meters, Name, Years }
+import ./roll { Enrollment }
+import ./terms { Code, CodeHash, Entry, Meters, Name, Years }
 
 pub type Request =
   | open(draw: Name, closes_at: Moment, token: Text)
   | register(draw: Name, entry: Entry)
+  | enroll(id: Name, enrollment: Enrollment, token: Text)
   | query(Query)
 
 // These are the words of the request, as README.md gives them.
@@ -23,6 +26,12 @@ pub spec fn spells(words: [[u8]], request: Request) -> Bool {
       and id == entry.id.bytes
       and size.parse_digits(10) == entry.size
       and years.parse_digits(10) == entry.years
+    :enroll(id, enrollment, token) => words is [verb, name, years, code, secret_word]
+      and verb == "ENROLL"
+      and name == id.bytes
+      and years.parse_digits(10) == enrollment.years
+      and is_code_for(code, enrollment.code_hash)
+      and secret_word == token.bytes
     :query(query) => words is [verb, name] and name == query.draw.bytes and match query.topic {
       :status => verb == "STATUS"
       :entries => verb == "ENTRIES"
@@ -33,10 +42,17 @@ pub spec fn spells(words: [[u8]], request: Request) -> Bool {
   }
 }
 
+spec fn is_code_for(word: [u8], code_hash: CodeHash) -> Bool {
+  16 <= word.size <= 32
+    and (every byte in word { byte is 'a'..='z' | '0'..='9' | '-' })
+    and sha256.sha256_of(word) == code_hash
+}
+
 spec fn begins_with_command(words: [[u8]]) -> Bool {
   words is [verb, ..]
     and (verb == "OPEN"
       or verb == "REGISTER"
+      or verb == "ENROLL"
       or verb == "STATUS"
       or verb == "ENTRIES"
       or verb == "KEY"
@@ -61,11 +77,17 @@ pub fn parse(line: [u8]) -> Request fails Refusal {
     ["OPEN", draw, closes_at, token] =>
       :open(parse_name(draw), parse_time(closes_at), parse_text(token))
     ["REGISTER", draw, id, size, years] => :register(parse_name(draw), parse_entry(id, size, years))
+    ["ENROLL", id, years, code, token] => :enroll(
+      parse_name(id),
+      Enrollment { years: parse_years(years), code_hash: parse_code(code) },
+      parse_text(token),
+    )
     ["STATUS", draw] => :query(Query { draw: parse_name(draw), topic: :status })
     ["ENTRIES", draw] => :query(Query { draw: parse_name(draw), topic: :entries })
     ["KEY", draw] => :query(Query { draw: parse_name(draw), topic: :key })
     ["ORDER", draw] => :query(Query { draw: parse_name(draw), topic: :order })
-    ["OPEN" | "REGISTER" | "STATUS" | "ENTRIES" | "KEY" | "ORDER", ..] => fail Refusal.bad
+    ["OPEN" | "REGISTER" | "ENROLL" | "STATUS" | "ENTRIES" | "KEY" | "ORDER", ..] =>
+      fail Refusal.bad
     else => fail Refusal.unknown
   }
 }
@@ -74,8 +96,15 @@ fn parse_entry(id: [u8], size: [u8], years: [u8]) -> Entry {
   Entry {
     id: parse_name(id),
     size: Meters.of(parse_number(size)) else fail Refusal.bad,
-    years: Years.of(parse_number(years)) else fail Refusal.bad,
+    years: parse_years(years),
   }
+}
+
+fn parse_years(word: [u8]) -> Years { Years.of(parse_number(word)) else fail Refusal.bad }
+
+fn parse_code(word: [u8]) -> CodeHash {
+  code = Code.of(parse_text(word)) else fail Refusal.bad
+  sha256.sha256(code.bytes)
 }
 
 fn parse_text(word: [u8]) -> Str { word.utf8() else fail Refusal.bad }

@@ -16,6 +16,19 @@ test "a name has only lowercase letters, digits and hyphens" {
   }
 }
 
+test "a code is 16 to 32 lowercase letters, digits and hyphens" {
+  for size in 1..=40 {
+    line = "ENROLL ann 12 {"c".repeat(size)} word"
+    if 16 <= size <= 32 { expect parse(line) succeeds } else { expect parse(line) fails :bad }
+  }
+
+  for byte in 0..=255 {
+    is_allowed = "abcdefghijklmnopqrstuvwxyz0123456789-".bytes.has(u8(byte))
+    line = concat(["ENROLL ann 12 apple-apple", [u8(byte)], "apple word"])
+    if is_allowed { expect parse(line) succeeds } else { expect parse(line) fails :bad }
+  }
+}
+
 test "a closing time may have an offset" {
   expect parse("OPEN sat 1970-01-01T01:01:00+01:00 word")
     == :open("sat", Moment.epoch() + 1m, "word")
@@ -40,6 +53,10 @@ test "an argument that's missing, extra, malformed or out of range is refused" {
     "REGISTER sat ann 3 -1",
     "REGISTER sat ann 3 101",
     "REGISTER sat ann 3 18446744073709551617",
+    "ENROLL ann 12 apple-apple-apple",
+    "ENROLL ann 12 apple-apple-apple word word",
+    "ENROLL Ann 12 apple-apple-apple word",
+    "ENROLL ann 101 apple-apple-apple word",
   )
   expect parse(line) fails :bad
 }

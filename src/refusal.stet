@@ -9,5 +9,5 @@ pub type Refusal =
   | missing  // There's no such draw.
   | closed   // The entry window has closed.
   | taken    // The draw already has that id, with another size or number of years.
-  | full     // The draw has no room for another entry.
+  | full     // The draw has no room for another entry, or the roll for another vendor.
   | early    // The draw hasn't closed yet.

@@ -26,8 +26,8 @@ pub const options: listener.Options = listener.Options {
   memory_per_connection: 160 << 10,
 }
 
-// Only the organizer may open a draw. Anyone may register, so each address is held to a pace that
-// keeps it from filling a draw at once.
+// Only the organizer may open a draw or enroll a vendor. Anyone may send REGISTER, so each address
+// is held to a pace that keeps it from filling a draw at once.
 pub data Access { organizer: config.Tokens, registrations: rate.Rate }
 
 pub fn handle_connection(edit connection: listener.Connection, access: Access) {
@@ -94,6 +94,10 @@ fn respond(edit connection: listener.Connection, line: [u8], access: Access) {
     :register(draw, entry) => {
       if not rate.spend(access.registrations, "{connection.source()}", 1) { fail Refusal.limit }
       connection.send(reply_to(engine.execute(:register(draw, entry, Clock.now()))))
+    }
+    :enroll(id, enrollment, token) => {
+      check_token(connection, token, access.organizer)
+      connection.send(reply_to(engine.execute(:enroll(id, enrollment))))
     }
     :query(query) => send_pages(edit connection, query)
   }
@@ -162,7 +166,7 @@ spec fn is_reply_to(event: Event, sent: [u8]) -> Bool {
   match event {
     :opened(_, _, commitment) | :already_opened(commitment) =>
       sent == "OK {codec.hex(commitment)}\n".bytes
-    :registered(_, _) | :already_registered => sent == "OK\n".bytes
+    :registered(_, _) | :already_registered | :enrolled(_, _) => sent == "OK\n".bytes
     :closed(_, _, _) => false
   }
 }
@@ -170,7 +174,7 @@ spec fn is_reply_to(event: Event, sent: [u8]) -> Bool {
 fn reply_to(event: Event) -> Text {
   match event {
     :opened(_, _, commitment) | :already_opened(commitment) => "OK {codec.hex(commitment)}\n"
-    :registered(_, _) | :already_registered => "OK\n"
+    :registered(_, _) | :already_registered | :enrolled(_, _) => "OK\n"
     :closed(_, _, _) => panic("only the timer closes a draw")
   }
 }

@@ -9,6 +9,11 @@ pub type Name = Text where 1 <= it.size <= 32 and it.bytes.all(byte => is_name_b
 
 fn is_name_byte(byte: u8) -> Bool { byte is 'a'..='z' | '0'..='9' | '-' }
 
+// The secret that the organizer hands to a vendor. The parser passes on only its SHA-256, so the
+// market has no code to show or to save.
+pub type Code = Text where 16 <= it.size <= 32 and it.bytes.all(byte => is_name_byte(byte))
+pub type CodeHash = [u8; 32]
+
 pub type Meters = Int where 1 <= it <= 100
 pub type Years = Int where 0 <= it <= 100
 

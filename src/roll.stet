@@ -1,0 +1,25 @@
+// The vendors that the organizer vouches for. There's one roll for the whole market.
+import bytes { Bytes }
+import ./refusal { Refusal }
+import ./terms { CodeHash, Name, Years }
+
+const max_vendors = 10_000
+
+pub data Enrollment { years: Years, code_hash: CodeHash }
+
+pub type Roll { pub readonly vendors: Map<Name, Enrollment> = Map() }
+
+pub Roll is Bytes
+
+pub fn Roll.new() -> Roll { Roll {} }
+
+// Adds a vendor, or replaces the years and code of one who's already there.
+pub fn Roll.enroll(edit self, id: Name, enrollment: Enrollment) fails Refusal {
+  @check_room(id)
+  @vendors[id] = enrollment
+}
+
+// Fails if `enroll` would.
+pub fn Roll.check_room(self, id: Name) fails Refusal {
+  if not @vendors.has(id) and @vendors.size >= max_vendors { fail Refusal.full }
+}
