@@ -3,7 +3,7 @@ import bytes { Bytes }
 import sha256
 import ./ranking { Placing }
 import ./refusal { Refusal }
-import ./terms { Entry, Key, Name }
+import ./terms { Admission, Entry, Key, Name, Years }
 
 const max_entries = 10_000
 
@@ -12,6 +12,7 @@ pub type Commitment = [u8; 32]
 pub type Draw {
   key: Key,
   pub readonly closes_at: Moment,
+  pub readonly admission: Admission = :anyone,
   pub readonly entries: Map<Name, Entry> = Map(),  // by id, in the order that they arrived
   pub readonly order: List<Placing>? = none,       // none until the draw has closed
 }
@@ -19,11 +20,12 @@ pub type Draw {
 
 pub Draw is Bytes
 
-// A draw keeps its key, its closing time, and each entry in its row. Once it has closed it never
-// changes.
+// A draw keeps its key, its closing time, who may enter, and each entry in its row. Once it has
+// closed it never changes.
 pub spec fn Draw.keeps_promises_of(self, earlier: Draw) -> Bool {
   @key == earlier.key
     and @closes_at == earlier.closes_at
+    and @admission == earlier.admission
     and (every id, entry in earlier.entries { @entries.get(id) == entry })
     and earlier.entries.values().is_prefix_of(@entries.values())
     and (earlier.order is none or identical(self, earlier))
@@ -36,8 +38,12 @@ pub proof fn promises_last(first: Draw, second: Draw, third: Draw) {
 }
 
 // The draw is as it was when it was opened with this key.
-pub spec fn Draw.is_new(self, key: Key, closes_at: Moment) -> Bool {
-  @key == key and @closes_at == closes_at and @entries.is_empty() and @order is none
+pub spec fn Draw.is_new(self, key: Key, closes_at: Moment, admission: Admission) -> Bool {
+  @key == key
+    and @closes_at == closes_at
+    and @admission == admission
+    and @entries.is_empty()
+    and @order is none
 }
 
 // The order has each entry with its score under this draw's key, and nothing else, best first.
@@ -47,7 +53,9 @@ pub spec fn Draw.is_drawn_fairly(self) -> Bool {
     and ranking.is_in_order(order)
 }
 
-pub fn Draw.new(key: Key, closes_at: Moment) -> Draw { Draw { key, closes_at } }
+pub fn Draw.new(key: Key, closes_at: Moment, admission: Admission) -> Draw {
+  Draw { key, closes_at, admission }
+}
 
 pub fn Draw.commitment(self) -> Commitment {
   claim result == sha256.sha256_of(@key)
@@ -82,26 +90,38 @@ pub fn Draw.close(edit self, now: Moment) -> Key {
 }
 
 // Returns false if the draw already had this very entry, so a vendor can safely send it again.
-pub fn Draw.register(edit self, entry: Entry, now: Moment) -> Bool fails Refusal {
+// `vouched_years` are the roll's years for this vendor, or none if they didn't give their code.
+pub fn Draw.register(edit self, entry: Entry, vouched_years: Years?, now: Moment) -> Bool
+    fails Refusal {
   spec is_new = not (old @entries).has(entry.id)
   spec fits = if is_new { old @entries.size < 10_000 } else { (old @entries)[entry.id] == entry }
+  spec is_vouched_for = if is_new {
+    vouched_years == entry.years
+  } else {
+    vouched_years is not none
+  }
 
-  claim succeeds == (old @order is none and now < @closes_at and fits)
+  spec is_admitted = old @admission == :anyone or is_vouched_for
+
+  claim succeeds == (old @order is none and now < @closes_at and fits and is_admitted)
   claim if succeeds { result == is_new and @entries.get(entry.id) == entry }
   claim if fails { identical(self, old self) }
 
-  @check_entry(entry, now)
+  @check_entry(entry, vouched_years, now)
   if @entries.has(entry.id) { return false }
   @entries[entry.id] = entry
   true
 }
 
 // Fails if `register` would.
-pub fn Draw.check_entry(self, entry: Entry, now: Moment) fails Refusal {
+pub fn Draw.check_entry(self, entry: Entry, vouched_years: Years?, now: Moment) fails Refusal {
   // The time isn't enough by itself, since a clock can be set back after the key is out.
   if @is_closed() or now >= @closes_at { fail Refusal.closed }
+  if @admission == :roll and vouched_years is none { fail Refusal.unlisted }
   if @entries.get(entry.id) is some(existing) {
     if existing != entry { fail Refusal.taken }
+  } else if @admission == :roll and vouched_years != entry.years {
+    fail Refusal.years
   } else if @entries.size >= max_entries {
     fail Refusal.full
   }

@@ -4,7 +4,7 @@ const closes_at = Moment.epoch() + 1h
 
 const key: Key = [0, 1, 2, 3, 4, 5, 6, 7, 8, 9, 10, 11, 12, 13, 14, 15]
 
-fn new_draw() -> Draw { Draw.new(key, closes_at) }
+fn new_draw() -> Draw { Draw.new(key, closes_at, :anyone) }
 
 fn entry_for(id: Name) -> Entry { Entry { id, size: 3, years: 0 } }
 
@@ -14,13 +14,16 @@ expect codec.hex(new_draw().commitment())
 
 test "the window ends exactly at the closing time" {
   var sat = new_draw()
-  expect sat.register(entry_for("ann"), closes_at - 1us)
-  expect sat.register(entry_for("bo"), closes_at) fails :closed
+  expect sat.register(entry_for("ann"), none, closes_at - 1us)
+  expect sat.register(entry_for("bo"), none, closes_at) fails :closed
 }
 
 test "a full draw refuses a new vendor, and still confirms one who is in" {
   var sat = new_draw()
-  for number in 0..10_000 { expect sat.register(entry_for("v{number}"), Moment.epoch()) }
-  expect sat.register(entry_for("ann"), Moment.epoch()) fails :full
-  expect not sat.register(entry_for("v0"), Moment.epoch())
+  for number in 0..10_000 {
+    expect sat.register(entry_for("v{number}"), none, Moment.epoch())
+  }
+
+  expect sat.register(entry_for("ann"), none, Moment.epoch()) fails :full
+  expect not sat.register(entry_for("v0"), none, Moment.epoch())
 }

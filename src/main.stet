@@ -22,7 +22,7 @@ claim never uses state_machine.call_all except [state_machine.execute, state_mac
 
 // Each byte of a draw's key comes from the system's random source, asked during that very request.
 claim before engine.execute(command) inside talk.respond, engine.close_due_draws {
-  if command is :open(_, _, key, _) {
+  if command is :open(_, _, _, key, _) {
     any Random.bytes(_) returned random { random == key }
   }
 }
@@ -31,14 +31,15 @@ claim before engine.execute(command) inside talk.respond, engine.close_due_draws
 // Opening and enrolling also take the organizer's token.
 claim before engine.execute(command) inside talk.respond, engine.close_due_draws {
   match command {
-    :open(name, closes_at, _, _) => any protocol.parse(_) returned request {
-      request is :open(asked, asked_time, token)
+    :open(name, closes_at, admission, _, _) => any protocol.parse(_) returned request {
+      request is :open(asked, asked_time, asked_admission, token)
         and asked == name
         and asked_time == closes_at
+        and asked_admission == admission
         and auth_throttle.verify_token_text(_, token, _) returned :valid(_)
     }
-    :register(name, entry, _) => any protocol.parse(_) returned request {
-      request == :register(name, entry)
+    :register(name, entry, code_hash, _) => any protocol.parse(_) returned request {
+      request == :register(name, entry, code_hash)
     }
     :enroll(id, enrollment) => any protocol.parse(_) returned request {
       request is :enroll(asked, asked_enrollment, token)
@@ -58,7 +59,7 @@ claim before protocol.parse(line) inside talk.handle_connection {
 // The time that a command carries is the clock's, so nobody can backdate an entry or hurry a close.
 claim before engine.execute(command) inside talk.respond, engine.close_due_draws {
   match command {
-    :open(_, _, _, now) | :register(_, _, now) | :close_next(now) => Clock.now returned now
+    :open(_, _, _, _, now) | :register(_, _, _, now) | :close_next(now) => Clock.now returned now
     :enroll(_, _) => true
   }
 }

@@ -70,7 +70,7 @@ fn expect_to_start_only_if(is_usable: Bool, chosen: Str) {
     if is_usable {
       name = "n".repeat(32)
       expect send("organizer", "ENROLL {name} 100 {"c".repeat(32)} {chosen}") == "OK"
-      expect send("organizer", "OPEN {name} 2027-03-01T11:00:00.000000000+01:00 {chosen}")
+      expect send("organizer", "OPEN {name} 2027-03-01T11:00:00.000000000+01:00 {chosen} roll")
         .starts_with("OK ")
     } else {
       expect since.exit_codes() == [2]
@@ -498,6 +498,86 @@ test "whatever fails around the close, what was published stands" {
 
     // A crash may have cut the list short.
     if published.starts_with("OK") { expect order.starts_with(published) }
+  })
+}
+
+// ## Roll draws
+
+fn open_roll_draw(name: Str) -> Text {
+  value_of(send("organizer", "OPEN {name} {closing_time} {token} roll"))
+}
+
+test "a roll draw admits vendors only with their current code and the roll's years" {
+  with_server(() => {
+    since = checkpoint()
+    enroll("ann", 12, apple)
+    enroll("bo", 0, berry)
+    commitment = open_roll_draw("sat")
+    expect send("vendor", "REGISTER sat ann 3 12 {apple}") == "OK"
+    expect send("vendor", "STATUS sat") == "OK open {commitment} {closing_time} 1 roll"
+
+    // None of these refusals hangs up.
+    for entry in ["bo 6 0", "bo 6 40 apple-apple-apple", "cy 3 0 berry-berry-berry", "ann 3 12"] {
+      expect send("vendor", "REGISTER sat {entry}") == "ERR unlisted"
+    }
+
+    expect send("vendor", "REGISTER sat bo 6 40 {berry}") == "ERR years"
+    expect send("vendor", "ENTRIES sat") == "OK 1\nann 3 12"
+
+    // Enrolling ann again changes her code, and not her entry.
+    enroll("ann", 13, cherry)
+    expect send("vendor", "REGISTER sat ann 3 12 {apple}") == "ERR unlisted"
+    expect send("vendor", "REGISTER sat ann 3 12 {cherry}") == "OK"
+    expect send("vendor", "REGISTER sat ann 3 13 {cherry}") == "ERR taken"
+    expect send("vendor", "ENTRIES sat") == "OK 1\nann 3 12"
+
+    // Any other draw ignores the roll.
+    expect send("organizer", "OPEN sat {closing_time} {token}") == "ERR exists"
+    other_commitment = open_draw("sun")
+    expect send("vendor", "REGISTER sun ann 3 50") == "OK"
+    expect send("vendor", "REGISTER sun cy 3 0 {berry}") == "OK"
+    expect send("vendor", "STATUS sun") == "OK open {other_commitment} {closing_time} 2"
+    expect send("organizer", "ENROLL cy 1 cherry-cherry-1 {token}") == "ERR bad"
+    expect send("stranger", "ENROLL cy 1 {cherry} wrong") == "ERR denied"
+
+    if each(true, false) { scenarios.kill() } else { send_sigterm() }
+    start([])
+    expect send("later", "REGISTER sat cy 3 1 {cherry}") == "ERR unlisted"
+    expect send("later", "REGISTER sat bo 6 0 {berry}") == "OK"
+    skip_to(0s)
+    wait(2s)
+    order = recompute_order(revealed_key(commitment), "OK 2\nann 3 12\nbo 6 0")
+    expect send("later", "ORDER sat") == order
+    expect send("later", "REGISTER sat cy 3 1") == "ERR closed"
+    expect send("later", "STATUS sat") == "OK closed {commitment} {closing_time} 2 roll"
+
+    expect send("later", "ENROLL bo 50 {berry} {token}") == "OK"
+    expect send("later", "ORDER sat") == order
+    for code in [apple, berry, cherry] {
+      expect not since.was_logged(code) and not since.output().contains(code)
+    }
+  })
+}
+
+test "a draw can be opened again only with the same admission" {
+  with_server(() => {
+    commitment = open_roll_draw("sat")
+    expect open_roll_draw("sat") == commitment
+    _ = open_draw("sun")
+    expect send("organizer", "OPEN sun {closing_time} {token} roll") == "ERR exists"
+  })
+}
+
+test "guesses at a code count toward the daily limit" {
+  with_server(() => {
+    start(["--listen", "127.0.0.1:8090", "--daily-limit", "2"])
+    enroll("ann", 12, apple)
+    _ = open_roll_draw("sat")
+    for guess in [berry, cherry] {
+      expect send("stranger", "REGISTER sat ann 3 12 {guess}") == "ERR unlisted"
+    }
+
+    expect send("stranger", "REGISTER sat ann 3 12 {each(apple, berry)}") == "ERR limit"
   })
 }
 

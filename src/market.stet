@@ -5,7 +5,7 @@ import sha256
 import ./draw { Commitment, Draw }
 import ./refusal { Refusal }
 import ./roll { Enrollment, Roll }
-import ./terms { Entry, Key, Name, Years }
+import ./terms { Admission, CodeHash, Entry, Key, Name, Years }
 
 pub type Market {
   pub readonly draws: Map<Name, Draw> = Map(),
@@ -21,12 +21,52 @@ pub fn Market.new() -> Market {
 }
 
 pub type Command =
-  | open(draw: Name, closes_at: Moment, key: Key, now: Moment)
-  | register(draw: Name, entry: Entry, now: Moment)
+  | open(draw: Name, closes_at: Moment, admission: Admission, key: Key, now: Moment)
+  | register(draw: Name, entry: Entry, code_hash: CodeHash?, now: Moment)
   | close_next(now: Moment)  // Closes one draw whose time has come.
   | enroll(id: Name, enrollment: Enrollment)
 
 pub Command is Bytes
+
+// A command as it's written to the disk. A saved case can't be given more values, so a draw's
+// admission and a vendor's code are told by cases of their own.
+pub type SavedCommand =
+  | open(draw: Name, closes_at: Moment, key: Key, now: Moment)
+  | open_for_roll(draw: Name, closes_at: Moment, key: Key, now: Moment)
+  | register(draw: Name, entry: Entry, now: Moment)
+  | register_with_code(draw: Name, entry: Entry, code_hash: CodeHash, now: Moment)
+  | close_next(now: Moment)
+  | enroll(id: Name, enrollment: Enrollment)
+
+pub Command is StandIn {
+  fn stand_in(self) -> SavedCommand {
+    match self {
+      :open(name, closes_at, :anyone, key, now) => :open(name, closes_at, key, now)
+      :open(name, closes_at, :roll, key, now) => :open_for_roll(name, closes_at, key, now)
+      :register(name, entry, none, now) => :register(name, entry, now)
+      :register(name, entry, some(code_hash), now) =>
+        :register_with_code(name, entry, code_hash, now)
+      :close_next(now) => :close_next(now)
+      :enroll(id, enrollment) => :enroll(id, enrollment)
+    }
+  }
+
+  fn from_stand_in(take saved: SavedCommand) -> Command? {
+    match saved {
+      :open(name, closes_at, key, now) => :open(name, closes_at, :anyone, key, now)
+      :open_for_roll(name, closes_at, key, now) => :open(name, closes_at, :roll, key, now)
+      :register(name, entry, now) => :register(name, entry, none, now)
+      :register_with_code(name, entry, code_hash, now) => :register(name, entry, code_hash, now)
+      :close_next(now) => :close_next(now)
+      :enroll(id, enrollment) => :enroll(id, enrollment)
+    }
+  }
+}
+
+// So a restart runs the very commands that were saved.
+pub proof fn saved_commands_read_back(command: Command) {
+  claim Command.from_stand_in(command.stand_in()) == command
+}
 
 // Closing goes ahead even when memory is short, since the vendors were promised the key.
 pub fn Command.is_refused_when_full(self) -> Bool {
@@ -51,15 +91,23 @@ pub fn Market.draw(self, name: Name) -> read Draw fails Refusal {
 // Why a command has to be refused, by README.md's rules. It's none if it has to be carried out.
 pub spec fn Market.refusal_of(self, command: Command) -> Refusal? {
   match command {
-    :open(name, closes_at, _, now) => match @draws.get(name) {
-      some(found) => if found.closes_at == closes_at { none } else { :exists }
+    :open(name, closes_at, admission, _, now) => match @draws.get(name) {
+      some(found) => if found.closes_at == closes_at and found.admission == admission {
+        none
+      } else {
+        :exists
+      }
       none => if now < closes_at { none } else { :past }
     }
-    :register(name, entry, now) => match @draws.get(name) {
+    :register(name, entry, code_hash, now) => match @draws.get(name) {
       none => :missing
       some(found) if found.order is not none or now >= found.closes_at => :closed
+      some(found) if found.admission == :roll and not @is_current_code(entry.id, code_hash) =>
+        :unlisted
       some(found) => match found.entries.get(entry.id) {
         some(existing) => if existing == entry { none } else { :taken }
+        none if found.admission == :roll and @roll.vendors.get(entry.id)?.years != entry.years =>
+          :years
         none => if found.entries.size < 10_000 { none } else { :full }
       }
     }
@@ -75,6 +123,11 @@ pub spec fn Market.refusal_of(self, command: Command) -> Refusal? {
   }
 }
 
+// The id is on the roll, and this is the hash of the code that it was last enrolled with.
+pub spec fn Market.is_current_code(self, id: Name, code_hash: CodeHash?) -> Bool {
+  @roll.vendors.get(id) is some(enrollment) and code_hash == enrollment.code_hash
+}
+
 // Of the open draws whose time has come, the one that was opened first.
 pub spec fn Market.first_due(self, now: Moment) -> Name? {
   at = try @draws.values().find_where(found => found.order is none and now >= found.closes_at)
@@ -87,13 +140,14 @@ pub fn Market.precheck(self, command: Command) fails Refusal {
   claim if fails reason { @refusal_of(command) == reason }
 
   // A refused REGISTER or ENROLL, or a timer with nothing to close, never reaches the disk.
-  claim if succeeds and command is not :open(_, _, _, _) { @refusal_of(command) is none }
+  claim if succeeds and command is not :open(_, _, _, _, _) { @refusal_of(command) is none }
 
   claim never panics
 
   match command {
-    :open(_, _, _, _) => {}
-    :register(name, entry, now) => @draw(name).check_entry(entry, now)
+    :open(_, _, _, _, _) => {}
+    :register(name, entry, code_hash, now) =>
+      @draw(name).check_entry(entry, @roll.vouched_years(entry.id, code_hash), now)
     :close_next(now) => _ = @next_to_close(now)
     :enroll(id, _) => @roll.check_room(id)
   }
@@ -116,21 +170,21 @@ pub fn Market.execute(edit self, command: Command) -> Event fails Refusal {
   }
 
   // A command touches no draw but its own.
-  claim command is :open(_, _, _, _) or @draws.keys() == (old @draws).keys()
+  claim command is :open(_, _, _, _, _) or @draws.keys() == (old @draws).keys()
   claim every name, was in old @draws {
     identical(@draws[name], was) or match command {
-      :open(_, _, _, _) | :enroll(_, _) => false
-      :register(joined, _, _) => name == joined
+      :open(_, _, _, _, _) | :enroll(_, _) => false
+      :register(joined, _, _, _) => name == joined
       :close_next(now) => (old self).first_due(now) == name
     }
   }
 
-  // A draw appears only by its own OPEN, with that command's key and closing time, and no entries.
+  // A draw appears only by its own OPEN, with that command's key and terms, and no entries.
   claim every name, found in @draws {
     if not (old @draws).has(name) {
-      command is :open(opened, closes_at, key, _)
+      command is :open(opened, closes_at, admission, key, _)
         and opened == name
-        and found.is_new(key, closes_at)
+        and found.is_new(key, closes_at, admission)
     }
   }
 
@@ -138,11 +192,24 @@ pub fn Market.execute(edit self, command: Command) -> Event fails Refusal {
   claim every name, was in old @draws {
     every id, entry in @draws[name].entries {
       if not was.entries.has(id) {
-        command is :register(joined, sent, now)
+        command is :register(joined, sent, _, now)
           and joined == name
           and sent == entry
           and was.order is none
           and now < was.closes_at
+      }
+    }
+  }
+
+  // Nobody gets into a roll draw without that id's current code, or with years other than the
+  // roll's.
+  claim every name, was in old @draws {
+    every id, entry in @draws[name].entries {
+      if was.admission == :roll and not was.entries.has(id) {
+        command is :register(_, _, some(code_hash), _)
+          and (old @roll).vendors.get(id) is some(enrollment)
+          and enrollment.code_hash == code_hash
+          and enrollment.years == entry.years
       }
     }
   }
@@ -155,14 +222,14 @@ pub fn Market.execute(edit self, command: Command) -> Event fails Refusal {
   }
 
   // A REGISTER adds one row at the end, or none if it's a repeat.
-  claim if command is :register(name, entry, _) and succeeds {
+  claim if command is :register(name, entry, _, _) and succeeds {
     before = (old @draws)[name].entries
     added = if before.has(entry.id) { [] } else { [MapEntry { key: entry.id, value: entry }] }
     @draws[name].entries.entry_list() == before.entry_list() + added
   }
 
   // A vendor is told OK only before the close, and is then in the draw.
-  claim if command is :register(name, entry, now) and succeeds {
+  claim if command is :register(name, entry, _, now) and succeeds {
     @draws.get(name) is some(found)
       and not found.is_closed()
       and now < found.closes_at
@@ -170,13 +237,13 @@ pub fn Market.execute(edit self, command: Command) -> Event fails Refusal {
   }
 
   // The commitment that the organizer gets is the draw's own, and a key that's logged is public.
-  claim if succeeds and command is :open(name, _, _, _) {
+  claim if succeeds and command is :open(name, _, _, _, _) {
     (result is :opened(_, _, commitment) | :already_opened(commitment))
       and @draws.get(name)?.commitment() == commitment
   }
 
   // What's reported, and so logged, is what was asked for. A repeat is reported as one.
-  claim if succeeds and command is :open(name, closes_at, key, _) {
+  claim if succeeds and command is :open(name, closes_at, _, key, _) {
     if (old @draws).has(name) {
       result is :already_opened(_)
     } else {
@@ -184,7 +251,7 @@ pub fn Market.execute(edit self, command: Command) -> Event fails Refusal {
     }
   }
 
-  claim if succeeds and command is :register(name, entry, _) {
+  claim if succeeds and command is :register(name, entry, _, _) {
     if (old @draws)[name].entries.has(entry.id) {
       result == :already_registered
     } else {
@@ -216,28 +283,46 @@ pub fn Market.execute(edit self, command: Command) -> Event fails Refusal {
   }
 
   match command {
-    :open(name, closes_at, key, now) => @open(name, closes_at, key, now)
-    :register(name, entry, now) => @register(name, entry, now)
+    :open(name, closes_at, admission, key, now) => @open(name, closes_at, admission, key, now)
+    :register(name, entry, code_hash, now) => @register(name, entry, code_hash, now)
     :close_next(now) => @close_next(now)
     :enroll(id, enrollment) => @enroll(id, enrollment)
   }
 }
 
 // An organizer whose reply was lost can ask again, and the draw keeps its first key.
-fn Market.open(edit self, name: Name, closes_at: Moment, key: Key, now: Moment) -> Event {
+fn Market.open(
+  edit self,
+  name: Name,
+  closes_at: Moment,
+  admission: Admission,
+  key: Key,
+  now: Moment,
+) -> Event {
   if @draws.get(name) is some(existing) {
-    if existing.closes_at != closes_at { fail Refusal.exists }
+    if existing.closes_at != closes_at or existing.admission != admission { fail Refusal.exists }
     return :already_opened(existing.commitment())
   }
 
   if closes_at <= now { fail Refusal.past }
-  @draws[name] = Draw.new(key, closes_at)
+  @draws[name] = Draw.new(key, closes_at, admission)
   :opened(name, closes_at, @draws[name].commitment())
 }
 
-fn Market.register(edit self, name: Name, entry: Entry, now: Moment) -> Event {
+fn Market.register(
+  edit self,
+  name: Name,
+  entry: Entry,
+  code_hash: CodeHash?,
+  now: Moment,
+) -> Event {
+  vouched_years = @roll.vouched_years(entry.id, code_hash)
   edit found = @draws.get(name) else fail Refusal.missing
-  if found.register(entry, now) { :registered(name, entry) } else { :already_registered }
+  if found.register(entry, vouched_years, now) {
+    :registered(name, entry)
+  } else {
+    :already_registered
+  }
 }
 
 fn Market.enroll(edit self, id: Name, enrollment: Enrollment) -> Event {

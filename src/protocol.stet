@@ -4,28 +4,36 @@ import time
 import ./queries { Query }
 import ./refusal { Refusal }
 import ./roll { Enrollment }
-import ./terms { Code, CodeHash, Entry, Meters, Name, Years }
+import ./terms { Admission, Code, CodeHash, Entry, Meters, Name, Years }
 
 pub type Request =
-  | open(draw: Name, closes_at: Moment, token: Text)
-  | register(draw: Name, entry: Entry)
+  | open(draw: Name, closes_at: Moment, admission: Admission, token: Text)
+  | register(draw: Name, entry: Entry, code_hash: CodeHash?)
   | enroll(id: Name, enrollment: Enrollment, token: Text)
   | query(Query)
 
 // These are the words of the request, as README.md gives them.
 pub spec fn spells(words: [[u8]], request: Request) -> Bool {
   match request {
-    :open(draw, closes_at, token) => words is [verb, name, at, secret_word]
+    :open(draw, closes_at, admission, token) => words is [verb, name, at, secret_word, ..]
       and verb == "OPEN"
       and name == draw.bytes
       and time.parse(at) == closes_at
       and secret_word == token.bytes
-    :register(draw, entry) => words is [verb, name, id, size, years]
+      and match admission {
+        :anyone => words.size == 4
+        :roll => words.size == 5 and words[4] == "roll"
+      }
+    :register(draw, entry, code_hash) => words is [verb, name, id, size, years, ..]
       and verb == "REGISTER"
       and name == draw.bytes
       and id == entry.id.bytes
       and size.parse_digits(10) == entry.size
       and years.parse_digits(10) == entry.years
+      and match code_hash {
+        none => words.size == 5
+        some(hash) => words.size == 6 and is_code_for(words[5], hash)
+      }
     :enroll(id, enrollment, token) => words is [verb, name, years, code, secret_word]
       and verb == "ENROLL"
       and name == id.bytes
@@ -75,8 +83,13 @@ pub fn parse(line: [u8]) -> Request fails Refusal {
 
   match line.words().list() {
     ["OPEN", draw, closes_at, token] =>
-      :open(parse_name(draw), parse_time(closes_at), parse_text(token))
-    ["REGISTER", draw, id, size, years] => :register(parse_name(draw), parse_entry(id, size, years))
+      :open(parse_name(draw), parse_time(closes_at), :anyone, parse_text(token))
+    ["OPEN", draw, closes_at, token, "roll"] =>
+      :open(parse_name(draw), parse_time(closes_at), :roll, parse_text(token))
+    ["REGISTER", draw, id, size, years] =>
+      :register(parse_name(draw), parse_entry(id, size, years), none)
+    ["REGISTER", draw, id, size, years, code] =>
+      :register(parse_name(draw), parse_entry(id, size, years), parse_code(code))
     ["ENROLL", id, years, code, token] => :enroll(
       parse_name(id),
       Enrollment { years: parse_years(years), code_hash: parse_code(code) },

@@ -1,11 +1,13 @@
-expect parse("REGISTER sat ann-2 1 0") == :register("sat", Entry { id: "ann-2", size: 1, years: 0 })
+expect parse("REGISTER sat ann-2 1 0")
+  == :register("sat", Entry { id: "ann-2", size: 1, years: 0 }, none)
 
 expect parse(" REGISTER  sat a 100 100 ")
-  == :register("sat", Entry { id: "a", size: 100, years: 100 })
+  == :register("sat", Entry { id: "a", size: 100, years: 100 }, none)
 
 test "every valid entry is accepted" (size: Meters, years: Years) {
   id: Name = each("a", "-", "0", "abcdefghijklmnopqrstuvwxyz", "0123456789-", "z".repeat(32))
-  expect parse("REGISTER {id} {id} {size} {years}") == :register(id, Entry { id, size, years })
+  expect parse("REGISTER {id} {id} {size} {years}")
+    == :register(id, Entry { id, size, years }, none)
 }
 
 test "a name has only lowercase letters, digits and hyphens" {
@@ -31,7 +33,13 @@ test "a code is 16 to 32 lowercase letters, digits and hyphens" {
 
 test "a closing time may have an offset" {
   expect parse("OPEN sat 1970-01-01T01:01:00+01:00 word")
-    == :open("sat", Moment.epoch() + 1m, "word")
+    == :open("sat", Moment.epoch() + 1m, :anyone, "word")
+}
+
+test "a token may be the word roll" {
+  at = "1970-01-01T00:00:00Z"
+  expect parse("OPEN sat {at} roll") == :open("sat", Moment.epoch(), :anyone, "roll")
+  expect parse("OPEN sat {at} roll roll") == :open("sat", Moment.epoch(), :roll, "roll")
 }
 
 test "an argument that's missing, extra, malformed or out of range is refused" {
@@ -39,6 +47,9 @@ test "an argument that's missing, extra, malformed or out of range is refused" {
     "OPEN sat 2027-03-01T10:00:00Z",
     "OPEN sat 2027-03-01T10:00:00 word",
     "OPEN sat 2027-02-30T10:00:00Z word",
+    "OPEN sat 2027-03-01T10:00:00Z word ROLL",
+    "OPEN sat 2027-03-01T10:00:00Z roll word",
+    "OPEN sat 2027-03-01T10:00:00Z word roll roll",
     "STATUS",
     "ENTRIES sat 2",
     "REGISTER sat ann 3",
@@ -53,6 +64,8 @@ test "an argument that's missing, extra, malformed or out of range is refused" {
     "REGISTER sat ann 3 -1",
     "REGISTER sat ann 3 101",
     "REGISTER sat ann 3 18446744073709551617",
+    "REGISTER sat ann 3 1 Apple-apple-apple",
+    "REGISTER sat ann 3 1 apple-apple-apple word",
     "ENROLL ann 12 apple-apple-apple",
     "ENROLL ann 12 apple-apple-apple word word",
     "ENROLL Ann 12 apple-apple-apple word",

@@ -44,7 +44,8 @@ fn page_about(found: Draw, topic: Topic) -> Page {
     :status => {
       stage = if found.is_closed() { "closed" } else { "open" }
       commitment = codec.hex(found.commitment())
-      Page { text: "OK {stage} {commitment} {time.format(found.closes_at)} {count}\n" }
+      suffix = if found.admission == :roll { " roll" } else { "" }
+      Page { text: "OK {stage} {commitment} {time.format(found.closes_at)} {count}{suffix}\n" }
     }
     :key => Page { text: "OK {codec.hex(found.revealed_key() else fail Refusal.early)}\n" }
     :entries => Page { text: "OK {count}\n", next: :more_entries(Rows { start: 0, end: count }) }

@@ -1,12 +1,12 @@
 const now = Moment.epoch()
 
 fn register(edit state: Market, id: Name) {
-  _ = state.execute(:register("sat", Entry { id, size: 3, years: 0 }, now))
+  _ = state.execute(:register("sat", Entry { id, size: 3, years: 0 }, none, now))
 }
 
 fn market_with(vendors: Size) -> Market {
   var state = Market.new()
-  _ = state.execute(:open("sat", now + 1h, [0; 16], now))
+  _ = state.execute(:open("sat", now + 1h, :anyone, [0; 16], now))
   for number in 0..vendors { register(edit state, "v{number}") }
   state
 }

@@ -1,13 +1,15 @@
 // Why a request was refused. The client gets "ERR" and the case's name.
 pub type Refusal =
-  | unknown  // There's no such command.
-  | bad      // An argument is missing, extra, malformed or out of range.
-  | denied   // That isn't the organizer's token.
-  | limit    // The client's address has tried too often, and has to wait.
-  | exists   // A draw already has that name, with another closing time.
-  | past     // The closing time isn't in the future.
-  | missing  // There's no such draw.
-  | closed   // The entry window has closed.
-  | taken    // The draw already has that id, with another size or number of years.
-  | full     // The draw has no room for another entry, or the roll for another vendor.
-  | early    // The draw hasn't closed yet.
+  | unknown   // There's no such command.
+  | bad       // An argument is missing, extra, malformed or out of range.
+  | denied    // That isn't the organizer's token.
+  | limit     // The client's address has tried too often, and has to wait.
+  | exists    // A draw already has that name, with another closing time or admission.
+  | past      // The closing time isn't in the future.
+  | missing   // There's no such draw.
+  | closed    // The entry window has closed.
+  | unlisted  // The draw is for enrolled vendors, and the id and code aren't on the roll.
+  | taken     // The draw already has that id, with another size or number of years.
+  | years     // The roll has another number of years for that vendor.
+  | full      // The draw has no room for another entry, or the roll for another vendor.
+  | early     // The draw hasn't closed yet.

@@ -25,7 +25,11 @@ pub spec fn text_from(found: Draw, topic: Topic?) -> [u8] {
     some(:status) => {
       stage = if found.order is none { "open" } else { "closed" }
       commitment = codec.hex(found.commitment())
-      "OK {stage} {commitment} {time.format(found.closes_at)} {entries.size}\n".bytes
+      closes_at = time.format(found.closes_at)
+      match found.admission {
+        :anyone => "OK {stage} {commitment} {closes_at} {entries.size}\n".bytes
+        :roll => "OK {stage} {commitment} {closes_at} {entries.size} roll\n".bytes
+      }
     }
     some(:key) => if found.revealed_key() is some(key) { "OK {codec.hex(key)}\n".bytes } else { [] }
     some(:entries) => "OK {entries.size}\n".bytes + entry_lines(entries, 0, entries.size)

@@ -13,6 +13,12 @@ pub Roll is Bytes
 
 pub fn Roll.new() -> Roll { Roll {} }
 
+// Returns the years that the organizer vouches for, if that's the vendor's current code.
+pub fn Roll.vouched_years(self, id: Name, code_hash: CodeHash?) -> Years? {
+  enrollment = try @vendors.get(id)
+  if code_hash == enrollment.code_hash { enrollment.years } else { none }
+}
+
 // Adds a vendor, or replaces the years and code of one who's already there.
 pub fn Roll.enroll(edit self, id: Name, enrollment: Enrollment) fails Refusal {
   @check_room(id)

@@ -4,11 +4,12 @@ import ./draw { Draw }
 import ./market { Command, Event, Market }
 import ./queries { Query, answer }
 import ./refusal { Refusal }
-import ./terms { Entry, Key, Name }
+import ./terms { Admission, CodeHash, Entry, Key, Name }
 
 // The markets are the same, except that while the draw named `hidden` is open, it may have any key.
 pub spec fn differ_only_in_key(one: Market, other: Market, hidden: Name) -> Bool {
   one.draws.keys() == other.draws.keys()
+    and identical(one.roll, other.roll)
     and every name, _ in one.draws { agree_on(one, other, hidden, name) }
 }
 
@@ -24,6 +25,7 @@ spec fn are_open_twins(a: Draw, b: Draw) -> Bool {
   a.order is none
     and b.order is none
     and a.closes_at == b.closes_at
+    and a.admission == b.admission
     and identical(a.entries, b.entries)
 }
 
@@ -44,6 +46,7 @@ pub proof fn open_draw_hides_its_key(one: Market, other: Market, query: Query) {
     and a.order is none
     and b.order is none
     and a.closes_at == b.closes_at
+    and a.admission == b.admission
     and identical(a.entries, b.entries)
     and a.commitment() == b.commitment()
 
@@ -68,14 +71,15 @@ pub fn registering_ignores_the_key(
   hidden: Name,
   name: Name,
   entry: Entry,
+  code_hash: CodeHash?,
   now: Moment,
 ) -> ProofOnly<Bool> fails nothing {
   proved require differ_only_in_key(one, other, hidden)
   claim result
 
   prove agree_on(one, other, hidden, name)
-  first = outcome_of(edit one, :register(name, entry, now))
-  second = outcome_of(edit other, :register(name, entry, now))
+  first = outcome_of(edit one, :register(name, entry, code_hash, now))
+  second = outcome_of(edit other, :register(name, entry, code_hash, now))
   prove first == second
   prove one.draws.keys() == other.draws.keys()
   prove if first is :done(_) {
@@ -118,6 +122,7 @@ pub fn opening_ignores_the_key(
   hidden: Name,
   name: Name,
   closes_at: Moment,
+  admission: Admission,
   key: Key,
   other_key: Key,
   now: Moment,
@@ -126,8 +131,8 @@ pub fn opening_ignores_the_key(
   proved require name == hidden or key == other_key
   claim result
 
-  first = outcome_of(edit one, :open(name, closes_at, key, now))
-  second = outcome_of(edit other, :open(name, closes_at, other_key, now))
+  first = outcome_of(edit one, :open(name, closes_at, admission, key, now))
+  second = outcome_of(edit other, :open(name, closes_at, admission, other_key, now))
   is_own = name == hidden and first is :done(_) and second is :done(_)
   prove first == second or is_own
   prove one.draws.keys() == other.draws.keys()

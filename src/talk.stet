@@ -87,13 +87,15 @@ fn respond(edit connection: listener.Connection, line: [u8], access: Access) {
   ]
 
   match protocol.parse(line) {
-    :open(draw, closes_at, token) => {
+    :open(draw, closes_at, admission, token) => {
       check_token(connection, token, access.organizer)
-      connection.send(reply_to(engine.execute(:open(draw, closes_at, new_key(), Clock.now()))))
+      connection.send(
+        reply_to(engine.execute(:open(draw, closes_at, admission, new_key(), Clock.now())))
+      )
     }
-    :register(draw, entry) => {
+    :register(draw, entry, code_hash) => {
       if not rate.spend(access.registrations, "{connection.source()}", 1) { fail Refusal.limit }
-      connection.send(reply_to(engine.execute(:register(draw, entry, Clock.now()))))
+      connection.send(reply_to(engine.execute(:register(draw, entry, code_hash, Clock.now()))))
     }
     :enroll(id, enrollment, token) => {
       check_token(connection, token, access.organizer)

@@ -17,6 +17,9 @@ pub type CodeHash = [u8; 32]
 pub type Meters = Int where 1 <= it <= 100
 pub type Years = Int where 0 <= it <= 100
 
+// Who may enter a draw: anyone at all, or only the vendors on the roll.
+pub type Admission = anyone | roll
+
 // One vendor's registration. `size` is the stall's frontage.
 pub data Entry { id: Name, size: Meters, years: Years }
 
