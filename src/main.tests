@@ -568,6 +568,56 @@ test "a draw can be opened again only with the same admission" {
   })
 }
 
+test "when a vendor registers as they're enrolled again, their code and years go together" {
+  with_server(() => {
+    enroll("ann", 12, apple)
+    _ = open_roll_draw("sat")
+    requests = [
+      "ENROLL ann 13 {cherry} {token}",
+      "REGISTER sat ann 3 12 {apple}",
+      "REGISTER sat ann 3 13 {apple}",
+      "REGISTER sat ann 3 12 {cherry}",
+    ]
+    replies = simulate(only: [], () => tasks.map_index(4, i => send("client-{i}", requests[i])))
+
+    is_in = replies[1] == "OK"
+    expect replies[0] == "OK" and (is_in or replies[1] == "ERR unlisted")
+    expect replies[2] != "OK" and (is_in or replies[3] != "OK")
+    expect send("visitor", "ENTRIES sat") == if is_in { "OK 1\nann 3 12" } else { "OK 0" }
+  })
+}
+
+test "whatever fails, a confirmed ENROLL is kept whole, and no code is given away" {
+  with_server(() => {
+    since = checkpoint()
+    enroll("ann", 12, apple)
+    _ = open_roll_draw("sat")
+    set_disk_fault(each(:ok, :error, :full))
+    (reply, receipt) = simulate(
+      () => (
+        send("organizer", "ENROLL ann 13 {cherry} {token}"),
+        send("ann", "REGISTER sat ann 3 13 {cherry}"),
+      )
+    )
+    set_disk_fault(:ok)
+    wait(1m)
+    power_loss()
+    start([])
+
+    if receipt == "OK" { expect send("later", "ENTRIES sat") == "OK 1\nann 3 13" }
+    with_new_code = send("later", "REGISTER sat ann 3 13 {cherry}")
+    with_old_code = send("later", "REGISTER sat ann 3 12 {apple}")
+    if with_new_code == "OK" {
+      expect with_old_code == "ERR unlisted"
+    } else {
+      expect reply != "OK" and with_new_code == "ERR unlisted" and with_old_code == "OK"
+    }
+
+    told = "{reply}\n{receipt}\n{since.output()}\n{since.log_lines().join("\n")}"
+    for secret in [apple, cherry, token] { expect not told.contains(secret) }
+  })
+}
+
 test "guesses at a code count toward the daily limit" {
   with_server(() => {
     start(["--listen", "127.0.0.1:8090", "--daily-limit", "2"])
@@ -669,9 +719,15 @@ type Day = sat | sun
 type Vendor = ann | bo | cy
 type Seniority = Int where 0 <= it <= 1
 
+table Fruit | code: Str {
+  apples    | "apple-apple-apple"
+  berries   | "berry-berry-berry"
+}
+
 type Action =
-  | open(Day)
-  | register(Day, Vendor, Seniority)
+  | open(Day, is_for_roll: Bool)
+  | enroll(Vendor, Seniority, Fruit)
+  | register(Day, Vendor, Seniority, Fruit?)
   | an_hour_on
   | an_hour_back
   | restart
@@ -679,7 +735,14 @@ type Action =
 
 type Actions = List<Action> where it.size <= 12
 
-data ModelDraw { commitment: Text, is_closed: Bool = false, rows: List<Text> = [] }
+data ModelDraw {
+  commitment: Text,
+  is_for_roll: Bool,
+  is_closed: Bool = false,
+  rows: List<Text> = [],
+}
+
+type ModelRoll = Map<Vendor, (Seniority, Fruit)>
 
 // The hour that each draw closes at.
 fn closing_hour(day: Day) -> Int {
@@ -688,23 +751,43 @@ fn closing_hour(day: Day) -> Int {
 
 fn closing_time_of(day: Day) -> Text { "2027-03-01T{closing_hour(day)}:00:00.000Z" }
 
-fn open_in_both(edit model: Map<Day, ModelDraw>, day: Day, hour: Int) {
-  reply = send("auditor", "OPEN {day.name} {closing_time_of(day)} {token}")
+fn roll_word(is_for_roll: Bool) -> Str {
+  if is_for_roll { " roll" } else { "" }
+}
+
+fn enroll_in_both(edit roll: ModelRoll, vendor: Vendor, years: Seniority, fruit: Fruit) {
+  expect send("auditor", "ENROLL {vendor.name} {years} {fruit.code} {token}") == "OK"
+  roll[vendor] = (years, fruit)
+}
+
+fn open_in_both(edit model: Map<Day, ModelDraw>, day: Day, is_for_roll: Bool, hour: Int) {
+  reply = send("auditor", "OPEN {day.name} {closing_time_of(day)} {token}{roll_word(is_for_roll)}")
   if model.get(day) is some(found) {
-    expect reply == "OK {found.commitment}"
+    expect reply
+      == if found.is_for_roll == is_for_roll { "OK {found.commitment}" } else { "ERR exists" }
   } else if hour >= closing_hour(day) {
     expect reply == "ERR past"
   } else {
-    model[day] = ModelDraw { commitment: value_of(reply) }
+    model[day] = ModelDraw { commitment: value_of(reply), is_for_roll }
   }
 }
 
 // Returns the reply that the server should give.
-fn register_in(edit model: Map<Day, ModelDraw>, day: Day, vendor: Vendor, row: Str) -> Text {
+fn register_in(
+  edit model: Map<Day, ModelDraw>,
+  roll: ModelRoll,
+  day: Day,
+  vendor: Vendor,
+  years: Seniority,
+  fruit: Fruit?,
+) -> Text {
+  row = "{vendor.name} 3 {years}"
   edit found = model.get(day) else return "ERR missing"
   if found.is_closed { return "ERR closed" }
+  if found.is_for_roll and (fruit is none or roll.get(vendor)?.1 != fruit) { return "ERR unlisted" }
   if found.rows.any(other => other == row) { return "OK" }
   if found.rows.any(other => other.starts_with(vendor.name)) { return "ERR taken" }
+  if found.is_for_roll and roll[vendor].0 != years { return "ERR years" }
   found.rows.push(row)
   "OK"
 }
@@ -713,6 +796,7 @@ fn expect_to_read(day: Day, found: ModelDraw) {
   stage = if found.is_closed { "closed" } else { "open" }
   expect send("auditor", "STATUS {day.name}")
     == "OK {stage} {found.commitment} {closing_time_of(day)} {found.rows.size}"
+      + roll_word(found.is_for_roll)
 
   listing = "OK {found.rows.size}" + found.rows.map(row => "\n{row}").join("")
   expect send("auditor", "ENTRIES {day.name}") == listing
@@ -727,17 +811,22 @@ fn expect_to_read(day: Day, found: ModelDraw) {
 
 test "the server agrees with a plain model, through restarts and changes of the clock" (
   actions: Actions,
+  starts_with_roll_draw: Bool,
 ) {
   with_server(() => {
-    var model = Map<Day, ModelDraw>(), hour = 9
-    open_in_both(edit model, :sat, hour)
+    var model = Map<Day, ModelDraw>(), roll: ModelRoll = Map(), hour = 9
+    enroll_in_both(edit roll, :ann, 0, :apples)
+    enroll_in_both(edit roll, :bo, 1, :apples)
+    open_in_both(edit model, :sat, starts_with_roll_draw, hour)
     for action in actions {
       match action {
-        :open(day) => open_in_both(edit model, day, hour)
-        :register(day, vendor, years) => {
-          row = "{vendor.name} 3 {years}"
-          expect send("auditor", "REGISTER {day.name} {row}")
-            == register_in(edit model, day, vendor, row)
+        :open(day, is_for_roll) => open_in_both(edit model, day, is_for_roll, hour)
+        :enroll(vendor, years, fruit) => enroll_in_both(edit roll, vendor, years, fruit)
+        :register(day, vendor, years, fruit) => {
+          expect send(
+            "auditor",
+            "REGISTER {day.name} {vendor.name} 3 {years} {fruit?.code else ""}",
+          ) == register_in(edit model, roll, day, vendor, years, fruit)
         }
         :an_hour_on | :an_hour_back => {
           hours = if action == :an_hour_on { 1 } else { -1 }
