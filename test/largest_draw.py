@@ -1,5 +1,6 @@
 #!/usr/bin/env python3
 """Runs the largest draw on the built server, kills it halfway, and audits it as a vendor would.
+Then it fills the roll, and a draw for the vendors on it.
 
 The audit follows README.md's recipe, and shares no code with the server.
 The test runner sets PROGRAM and PORT.
@@ -92,13 +93,42 @@ def start_server():
     return server
 
 
-def register_at_once(entries):
+def send_at_once(requests):
     clients = [Client() for _ in range(CONNECTIONS)]
-    for number, entry in enumerate(entries):
-        clients[number % CONNECTIONS].send(f"REGISTER sat {entry}")
-    for number in range(len(entries)):
+    for number, request in enumerate(requests):
+        clients[number % CONNECTIONS].send(request)
+    for number in range(len(requests)):
         reply = clients[number % CONNECTIONS].read()
         assert reply == "OK", reply
+
+
+def register_at_once(entries):
+    send_at_once([f"REGISTER sat {entry}" for entry in entries])
+
+
+def code_of(entry):
+    return f"secret-{entry.split()[0][7:]}"
+
+
+def fill_roll(entries):
+    requests = []
+    for entry in entries:
+        vendor, _, years = entry.split()
+        requests.append(f"ENROLL {vendor} {years} {code_of(entry)} {TOKEN}")
+    send_at_once(requests)
+    organizer = Client()
+    assert organizer.ask(f"ENROLL one-more 0 secret-of-one-more {TOKEN}") == "ERR full"
+    assert organizer.ask(requests[0]) == "OK"
+
+
+def fill_roll_draw(entries):
+    auditor = Client()
+    closes_at = datetime.now(timezone.utc) + timedelta(days=1)
+    assert auditor.ask(f"OPEN sun {closes_at.isoformat()} {TOKEN} roll").startswith("OK ")
+    assert auditor.ask("REGISTER sun one-more 3 0 secret-of-one-more") == "ERR unlisted"
+    send_at_once([f"REGISTER sun {entry} {code_of(entry)}" for entry in entries])
+    assert sorted(auditor.ask_list("ENTRIES sun")) == entries
+    assert "secret-" not in Path("server.log").read_text(), "a code was logged"
 
 
 def check_data_is_private():
@@ -146,6 +176,13 @@ def main():
         server.terminate()
         assert server.wait(30) == 0, "the server didn't stop cleanly"
         server = start_server()
+        assert Client().ask_list("ORDER sat") == order
+
+        fill_roll(entries)
+        server.kill()
+        server.wait()
+        server = start_server()
+        fill_roll_draw(entries)
         assert Client().ask_list("ORDER sat") == order
     finally:
         server.kill()
