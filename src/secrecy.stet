@@ -1,9 +1,11 @@
 // Proves that nothing gives away an open draw's key, apart from its commitment. Each proof compares
-// two markets that differ only in that key. Nothing calls this code.
+// two markets that differ only in that key. The last shows that no query gives away the roll's
+// codes. Nothing calls this code.
 import ./draw { Draw }
 import ./market { Command, Event, Market }
 import ./queries { Query, answer }
 import ./refusal { Refusal }
+import ./roll { Enrollment }
 import ./terms { Admission, CodeHash, Entry, Key, Name }
 
 // The markets are the same, except that while the draw named `hidden` is open, it may have any key.
@@ -139,6 +141,22 @@ pub fn opening_ignores_the_key(
   proof_only((first == second or is_own) and differ_only_in_key(one, other, hidden))
 }
 
+// **ENROLL.** The same goes for each change to the roll.
+pub fn enrolling_ignores_the_key(
+  edit one: Market,
+  edit other: Market,
+  hidden: Name,
+  id: Name,
+  enrollment: Enrollment,
+) -> ProofOnly<Bool> fails nothing {
+  proved require differ_only_in_key(one, other, hidden)
+  claim result
+
+  first = outcome_of(edit one, :enroll(id, enrollment))
+  second = outcome_of(edit other, :enroll(id, enrollment))
+  proof_only(first == second and differ_only_in_key(one, other, hidden))
+}
+
 proof fn same_draw_is_due(one: Market, other: Market, hidden: Name, now: Moment) {
   require differ_only_in_key(one, other, hidden)
   claim one.first_due(now) == other.first_due(now)
@@ -147,5 +165,14 @@ proof fn same_draw_is_due(one: Market, other: Market, hidden: Name, now: Moment)
     one.draws.key_at(at) == other.draws.key_at(at)
       and one.draws.values()[at].closes_at == other.draws.values()[at].closes_at
       and (one.draws.values()[at].order is none) == (other.draws.values()[at].order is none)
+  }
+}
+
+// **Codes.** The roll makes no difference to the answer to any query.
+pub proof fn queries_ignore_the_roll(one: Market, other: Market, query: Query) {
+  require identical(one.draws, other.draws)
+
+  claim if answer(one, query) returns first {
+    if answer(other, query) returns second { first == second }
   }
 }
