@@ -17,7 +17,8 @@
 7. Once I'm told that I'm in, I get exactly one place, even if the server restarts.
 8. An entry gets into a draw only by its own REGISTER, and the market turns no valid one away.
 9. ENTRIES and ORDER show the saved lists, and a row never moves.
-10. Nobody gets into a roll draw without that id's current code, or with years other than the roll's.
+10. Nobody gets into a roll draw without that id's current code, or with years other than the
+    roll's.
 11. No reply and no log line ever shows a code.
 12. Changing the roll never changes an entry or a published order.
 13. A draw closes even when memory is too short for new entries.
@@ -28,8 +29,8 @@
 - Only the clock closes a draw. The organizer can't close it early, extend it or hold the key back.
 - Stall size is published with the order, and has no effect on it.
 - The server never chooses an id.
-- Nobody is taken off the roll. To keep a vendor out of later draws, the organizer enrolls them again
-  with a code that nobody is given. Their id still counts toward the roll's 10,000.
+- Nobody is taken off the roll. To keep a vendor out of later draws, the organizer enrolls them
+  again with a code that nobody is given. Their id still counts toward the roll's 10,000.
 - Two ids may have the same code.
 - Every ENROLL that gets `OK` is logged, even one that changes nothing.
 - When memory is short, ENROLL gets `ERR down`, as OPEN and REGISTER do.
