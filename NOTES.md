@@ -1,11 +1,7 @@
 # Notes
 
 ## Open questions
-- **What if someone uses a code as a name?** Every code is also a valid id and a valid name for a
-  draw, and those are public. So an organizer who makes a vendor's id their code has published it,
-  and so has a vendor who types their code as their id in a draw without the roll. The server
-  doesn't look for this. The alternative is to refuse a name that's anyone's code, but that refusal
-  would itself tell a guesser that they'd found one.
+None.
 
 ## Rules that must always hold
 1. Nobody gets into a draw after it has closed.
@@ -22,28 +18,41 @@
 11. No reply and no log line ever shows a code.
 12. Changing the roll never changes an entry or a published order.
 13. A draw closes even when memory is too short for new entries.
+14. Nobody waits while a pitch that fits them is free, or is held by someone placed after them.
+15. No pitch has two holders, and no vendor has two pitches or one that's too small.
+16. My pitch stays mine, even through a restart, until it's given up with my code or the organizer's
+    token.
+17. A list shows one moment, even if things change while it's sent.
 
 ## Other rules
 - Several draws can be open at once. They're kept for good, and a name can't be used twice, so a
   draw that was opened by mistake is left to close.
 - Only the clock closes a draw. The organizer can't close it early, extend it or hold the key back.
-- Stall size is published with the order, and has no effect on it.
+- Stall size is published with the order, and has no effect on it. It decides which pitches fit.
+- Draws don't share their pitches, so one vendor can hold a pitch in each of several.
+- In a draw with no pitches, any size may enter, and everyone waits after the close.
 - The server never chooses an id.
 - Nobody is taken off the roll. To keep a vendor out of later draws, the organizer enrolls them
   again with a code that nobody is given. Their id still counts toward the roll's 10,000.
 - Two ids may have the same code.
-- Every ENROLL that gets `OK` is logged, even one that changes nothing.
-- When memory is short, ENROLL gets `ERR down`, as OPEN and REGISTER do.
-- An entry can't be changed or withdrawn. Sending it again gets `OK` until the closing time, and
-  `ERR closed` after it, even for a vendor who is in. In a roll draw, that takes the current code.
+- A code that's used as an id, or as the name of a draw or a pitch, is shown like any other name.
+  The server doesn't look for this, since a refusal would confirm a guess.
+- Every ENROLL that gets `OK` is logged, even one that changes nothing. A PITCH, a RELEASE or a
+  VACATE is logged only if it changes something. The log names a pitch that's given up, and its new
+  holder.
+- When memory is short, ENROLL, PITCH, RELEASE and VACATE get `ERR down`, as OPEN and REGISTER do.
+- An entry can't be changed, and stays in ENTRIES and ORDER after its vendor has given up. Sending
+  it again gets `OK` until the closing time, and `ERR closed` after it, even for a vendor who is in.
+  In a roll draw, that takes the current code.
+- A RELEASE for a vendor who is already out still takes the current code.
 - Entries are refused from the closing time itself, by the server's clock. The key and the order
   follow within about a second, or else as soon as the server is up and can save the close. Until
-  then, STATUS says `open`.
+  then, STATUS says `open`, and RELEASE and VACATE get `ERR early`.
 - Setting the clock back doesn't reopen a closed draw.
 - ENTRIES lists vendors in the order that they arrived.
-- Every well-formed REGISTER counts toward its address's daily limit, unless that limit refuses it.
-  So a wrong code counts, and a repeat over the limit is refused. A restart resets the counts. In
-  IPv6, a whole /48 counts as one address.
+- Every well-formed REGISTER or RELEASE counts toward its address's daily limit, unless that limit
+  refuses it. So a wrong code counts, and a repeat over the limit is refused. PITCH and VACATE don't
+  count. A restart resets the counts. In IPv6, a whole /48 counts as one address.
 - A change is logged after it's saved, so a crash or a disk fault at that moment can lose its log
   line. A shutdown waits for the changes that are being saved, and logs them.
 - A connection is closed after five minutes of silence, or if a line takes 30 seconds to arrive.
