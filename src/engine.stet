@@ -102,6 +102,9 @@ fn log(event: Event) {
       logging.info("key revealed", [("draw", "{draw}"), ("key", "{codec.hex(key)}")])
     }
     :enrolled(id, years) => logging.info("enrolled", [("id", "{id}"), ("years", "{years}")])
-    :already_opened(_) | :already_registered => {}
+    :pitch_set(name, some(size)) =>
+      logging.info("pitch set", [("pitch", "{name}"), ("size", "{size}")])
+    :pitch_set(name, none) => logging.info("pitch removed", [("pitch", "{name}")])
+    :already_opened(_) | :already_registered | :pitch_already_set => {}
   }
 }

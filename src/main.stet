@@ -1,7 +1,7 @@
 // lottery --listen HOST:PORT [--data DIR] [--daily-limit N]
 //
 // Draws an order of market vendors that anyone can check. README.md describes the protocol.
-// ORGANIZER_TOKEN holds the token that lets a client open a draw or enroll a vendor.
+// ORGANIZER_TOKEN holds the token that lets a client act as the organizer.
 import cli
 import net
 import settings
@@ -27,8 +27,8 @@ claim before engine.execute(command) inside talk.respond, engine.close_due_draws
   }
 }
 
-// A draw is opened, or a vendor registered or enrolled, only as the request's own line asks.
-// Opening and enrolling also take the organizer's token.
+// Apart from a close, the market changes only as the request's own line asks. The organizer's
+// commands also take the token.
 claim before engine.execute(command) inside talk.respond, engine.close_due_draws {
   match command {
     :open(name, closes_at, admission, _, _) => any protocol.parse(_) returned request {
@@ -47,6 +47,12 @@ claim before engine.execute(command) inside talk.respond, engine.close_due_draws
         and asked_enrollment == enrollment
         and auth_throttle.verify_token_text(_, token, _) returned :valid(_)
     }
+    :set_pitch(name, size) => any protocol.parse(_) returned request {
+      request is :set_pitch(asked, asked_size, token)
+        and asked == name
+        and asked_size == size
+        and auth_throttle.verify_token_text(_, token, _) returned :valid(_)
+    }
     :close_next(_) => true
   }
 }
@@ -60,7 +66,7 @@ claim before protocol.parse(line) inside talk.handle_connection {
 claim before engine.execute(command) inside talk.respond, engine.close_due_draws {
   match command {
     :open(_, _, _, _, now) | :register(_, _, _, now) | :close_next(now) => Clock.now returned now
-    :enroll(_, _) => true
+    :enroll(_, _) | :set_pitch(_, _) => true
   }
 }
 

@@ -631,6 +631,47 @@ test "guesses at a code count toward the daily limit" {
   })
 }
 
+// ## The plan
+
+// Sends a PITCH for each name and size, as in "p1 6".
+fn set_pitches(pitches: [Str]) {
+  for pitch in pitches { expect send("organizer", "PITCH {pitch} {token}") == "OK" }
+}
+
+// Returns the reply as the ticket writes it, with a slash between its lines.
+fn ask(request: Str) -> Text { send("visitor", request).replace("\n", " / ") }
+
+fn lay_out_four_pitches() {
+  expect ask("PLAN") == "OK 0"
+  set_pitches(["p1 6", "p2 9", "p3 4", "p10 3", "p2 3", "p4 8", "p4 0", "p5 0"])
+  expect ask("PLAN") == "OK 4 / p1 6 / p10 3 / p2 3 / p3 4"
+}
+
+test "the organizer adds, changes and removes pitches, and nobody else can" {
+  with_server(() => {
+    lay_out_four_pitches()
+    expect send("organizer", "PITCH p6 101 {token}") == "ERR bad"
+    reply = write_bytes("stranger", "PITCH p6 3 wrong\n", 1s)
+    expect reply.bytes() == "ERR denied\n"
+    expect reply.is_closed()
+
+    if each(true, false) { send_sigterm() } else { power_loss() }
+    start([])
+    expect send("later", "PLAN") == "OK 4\np1 6\np10 3\np2 3\np3 4"
+  })
+}
+
+test "each change to the plan is logged, and a PITCH that changes nothing isn't" {
+  with_server(() => {
+    since = checkpoint()
+    set_pitches(["p1 6", "p1 6", "p1 100", "p1 0", "p1 0"])
+    expect since.was_logged(`pitch set pitch="p1" size=6`)
+    expect since.was_logged(`pitch set pitch="p1" size=100`)
+    expect since.was_logged(`pitch removed pitch="p1"`)
+    expect times_logged(since, "pitch=") == 3
+  })
+}
+
 // ## Stopping
 
 test "a close that's being saved as the server is stopped is still logged" {

@@ -1,21 +1,25 @@
-// The market's draws and its roll, and the commands that change them. A restart runs the logged
-// commands again, so each one carries the time and any random bytes that it needs.
+// The market's draws, its roll and its plan, and the commands that change them. A restart runs the
+// logged commands again, so each one carries the time and any random bytes that it needs.
 import bytes { Bytes }
 import sha256
 import ./draw { Commitment, Draw }
+import ./plan { Plan }
 import ./refusal { Refusal }
 import ./roll { Enrollment, Roll }
-import ./terms { Admission, CodeHash, Entry, Key, Name, Years }
+import ./terms { Admission, CodeHash, Entry, Key, Meters, Name, Years }
 
 pub type Market {
   pub readonly draws: Map<Name, Draw> = Map(),
   pub readonly roll: Roll = Roll.new(),
+  pub readonly plan: Plan = Plan.new(),
 }
 
 pub Market is Bytes
 
 pub fn Market.new() -> Market {
-  claim result.draws.is_empty() and result.roll.vendors.is_empty()
+  claim result.draws.is_empty()
+    and result.roll.vendors.is_empty()
+    and result.plan.pitches.is_empty()
 
   Market {}
 }
@@ -25,6 +29,7 @@ pub type Command =
   | register(draw: Name, entry: Entry, code_hash: CodeHash?, now: Moment)
   | close_next(now: Moment)  // Closes one draw whose time has come.
   | enroll(id: Name, enrollment: Enrollment)
+  | set_pitch(name: Name, size: Meters?)  // With no size, it removes the pitch.
 
 pub Command is Bytes
 
@@ -37,6 +42,7 @@ pub type SavedCommand =
   | register_with_code(draw: Name, entry: Entry, code_hash: CodeHash, now: Moment)
   | close_next(now: Moment)
   | enroll(id: Name, enrollment: Enrollment)
+  | set_pitch(name: Name, size: Meters?)
 
 pub Command is StandIn {
   fn stand_in(self) -> SavedCommand {
@@ -48,6 +54,7 @@ pub Command is StandIn {
         :register_with_code(name, entry, code_hash, now)
       :close_next(now) => :close_next(now)
       :enroll(id, enrollment) => :enroll(id, enrollment)
+      :set_pitch(name, size) => :set_pitch(name, size)
     }
   }
 
@@ -59,6 +66,7 @@ pub Command is StandIn {
       :register_with_code(name, entry, code_hash, now) => :register(name, entry, code_hash, now)
       :close_next(now) => :close_next(now)
       :enroll(id, enrollment) => :enroll(id, enrollment)
+      :set_pitch(name, size) => :set_pitch(name, size)
     }
   }
 }
@@ -83,6 +91,8 @@ pub type Event =
   | already_registered
   | closed(draw: Name, entry_count: Size, key: Key)
   | enrolled(id: Name, years: Years)
+  | pitch_set(name: Name, size: Meters?)
+  | pitch_already_set
 
 pub fn Market.draw(self, name: Name) -> read Draw fails Refusal {
   @draws.get(name) else fail Refusal.missing
@@ -120,6 +130,10 @@ pub spec fn Market.refusal_of(self, command: Command) -> Refusal? {
     } else {
       :full
     }
+    :set_pitch(name, size) => {
+      is_new = size is not none and every pitch in @plan.pitches { pitch.name != name }
+      if is_new and @plan.pitches.size >= 1_000 { :full } else { none }
+    }
   }
 }
 
@@ -139,7 +153,7 @@ pub fn Market.precheck(self, command: Command) fails Refusal {
   // It refuses nothing that `execute` would carry out, and gives the reason that `execute` would.
   claim if fails reason { @refusal_of(command) == reason }
 
-  // A refused REGISTER or ENROLL, or a timer with nothing to close, never reaches the disk.
+  // Apart from an OPEN, a command that's refused never reaches the disk.
   claim if succeeds and command is not :open(_, _, _, _, _) { @refusal_of(command) is none }
 
   claim never panics
@@ -150,6 +164,7 @@ pub fn Market.precheck(self, command: Command) fails Refusal {
       @draw(name).check_entry(entry, @roll.vouched_years(entry.id, code_hash), now)
     :close_next(now) => _ = @next_to_close(now)
     :enroll(id, _) => @roll.check_room(id)
+    :set_pitch(name, size) => @plan.check_room(name, size)
   }
 }
 
@@ -173,7 +188,7 @@ pub fn Market.execute(edit self, command: Command) -> Event fails Refusal {
   claim command is :open(_, _, _, _, _) or @draws.keys() == (old @draws).keys()
   claim every name, was in old @draws {
     identical(@draws[name], was) or match command {
-      :open(_, _, _, _, _) | :enroll(_, _) => false
+      :open(_, _, _, _, _) | :enroll(_, _) | :set_pitch(_, _) => false
       :register(joined, _, _, _) => name == joined
       :close_next(now) => (old self).first_due(now) == name
     }
@@ -282,11 +297,20 @@ pub fn Market.execute(edit self, command: Command) -> Event fails Refusal {
       and result == :enrolled(id, enrollment.years)
   }
 
+  // Only a PITCH changes the plan. It sets or removes its own pitch, and touches no draw.
+  claim command is :set_pitch(_, _) or identical(@plan, old @plan)
+  claim if succeeds and command is :set_pitch(name, size) {
+    @plan.is_after_setting(old @plan, name, size)
+      and identical(@draws, old @draws)
+      and result == if @plan == old @plan { :pitch_already_set } else { :pitch_set(name, size) }
+  }
+
   match command {
     :open(name, closes_at, admission, key, now) => @open(name, closes_at, admission, key, now)
     :register(name, entry, code_hash, now) => @register(name, entry, code_hash, now)
     :close_next(now) => @close_next(now)
     :enroll(id, enrollment) => @enroll(id, enrollment)
+    :set_pitch(name, size) => @set_pitch(name, size)
   }
 }
 
@@ -328,6 +352,10 @@ fn Market.register(
 fn Market.enroll(edit self, id: Name, enrollment: Enrollment) -> Event {
   @roll.enroll(id, enrollment)
   :enrolled(id, enrollment.years)
+}
+
+fn Market.set_pitch(edit self, name: Name, size: Meters?) -> Event {
+  if @plan.set(name, size) { :pitch_set(name, size) } else { :pitch_already_set }
 }
 
 fn Market.close_next(edit self, now: Moment) -> Event {

@@ -10,6 +10,7 @@ pub type Request =
   | open(draw: Name, closes_at: Moment, admission: Admission, token: Text)
   | register(draw: Name, entry: Entry, code_hash: CodeHash?)
   | enroll(id: Name, enrollment: Enrollment, token: Text)
+  | set_pitch(name: Name, size: Meters?, token: Text)
   | query(Query)
 
 // These are the words of the request, as README.md gives them.
@@ -40,7 +41,13 @@ pub spec fn spells(words: [[u8]], request: Request) -> Bool {
       and years.parse_digits(10) == enrollment.years
       and is_code_for(code, enrollment.code_hash)
       and secret_word == token.bytes
-    :query(query) => words is [verb, name] and name == query.draw.bytes and match query.topic {
+    :set_pitch(pitch, meters, token) => words is [verb, name, size, secret_word]
+      and verb == "PITCH"
+      and name == pitch.bytes
+      and size.parse_digits(10) == (meters else 0)
+      and secret_word == token.bytes
+    :query(:plan) => words is [verb] and verb == "PLAN"
+    :query(:about(draw, topic)) => words is [verb, name] and name == draw.bytes and match topic {
       :status => verb == "STATUS"
       :entries => verb == "ENTRIES"
       :key => verb == "KEY"
@@ -61,6 +68,8 @@ spec fn begins_with_command(words: [[u8]]) -> Bool {
     and (verb == "OPEN"
       or verb == "REGISTER"
       or verb == "ENROLL"
+      or verb == "PITCH"
+      or verb == "PLAN"
       or verb == "STATUS"
       or verb == "ENTRIES"
       or verb == "KEY"
@@ -95,22 +104,28 @@ pub fn parse(line: [u8]) -> Request fails Refusal {
       Enrollment { years: parse_years(years), code_hash: parse_code(code) },
       parse_text(token),
     )
-    ["STATUS", draw] => :query(Query { draw: parse_name(draw), topic: :status })
-    ["ENTRIES", draw] => :query(Query { draw: parse_name(draw), topic: :entries })
-    ["KEY", draw] => :query(Query { draw: parse_name(draw), topic: :key })
-    ["ORDER", draw] => :query(Query { draw: parse_name(draw), topic: :order })
-    ["OPEN" | "REGISTER" | "ENROLL" | "STATUS" | "ENTRIES" | "KEY" | "ORDER", ..] =>
-      fail Refusal.bad
+    ["PITCH", name, size, token] =>
+      :set_pitch(parse_name(name), parse_pitch_size(size), parse_text(token))
+    ["PLAN"] => :query(:plan)
+    ["STATUS", draw] => :query(:about(parse_name(draw), :status))
+    ["ENTRIES", draw] => :query(:about(parse_name(draw), :entries))
+    ["KEY", draw] => :query(:about(parse_name(draw), :key))
+    ["ORDER", draw] => :query(:about(parse_name(draw), :order))
+    ["OPEN" | "REGISTER" | "ENROLL" | "PITCH", ..] => fail Refusal.bad
+    ["STATUS" | "ENTRIES" | "KEY" | "ORDER" | "PLAN", ..] => fail Refusal.bad
     else => fail Refusal.unknown
   }
 }
 
 fn parse_entry(id: [u8], size: [u8], years: [u8]) -> Entry {
-  Entry {
-    id: parse_name(id),
-    size: Meters.of(parse_number(size)) else fail Refusal.bad,
-    years: parse_years(years),
-  }
+  Entry { id: parse_name(id), size: parse_meters(size), years: parse_years(years) }
+}
+
+fn parse_meters(word: [u8]) -> Meters { Meters.of(parse_number(word)) else fail Refusal.bad }
+
+// A size of 0 removes the pitch.
+fn parse_pitch_size(word: [u8]) -> Meters? {
+  if parse_number(word) == 0 { none } else { parse_meters(word) }
 }
 
 fn parse_years(word: [u8]) -> Years { Years.of(parse_number(word)) else fail Refusal.bad }

@@ -70,6 +70,12 @@ test "an argument that's missing, extra, malformed or out of range is refused" {
     "ENROLL ann 12 apple-apple-apple word word",
     "ENROLL Ann 12 apple-apple-apple word",
     "ENROLL ann 101 apple-apple-apple word",
+    "PITCH p1 3",
+    "PITCH p1 3 word word",
+    "PITCH P1 3 word",
+    "PITCH p1 -1 word",
+    "PITCH p1 101 word",
+    "PLAN sat",
   )
   expect parse(line) fails :bad
 }

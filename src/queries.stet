@@ -4,6 +4,7 @@ import codec
 import time
 import ./draw { Draw }
 import ./market { Market }
+import ./plan { Plan }
 import ./ranking { Placing }
 import ./refusal { Refusal }
 import ./replies
@@ -11,7 +12,7 @@ import ./terms { Entry, Name }
 
 const page_size = 200
 
-pub data Query { draw: Name, topic: Topic }
+pub type Query = plan | about(draw: Name, topic: Topic)
 
 pub type Topic = status | key | entries | more_entries(Rows) | order | more_order(Rows)
 
@@ -26,14 +27,29 @@ pub type Answer = page(Page) | refused(Refusal)
 
 pub fn answer(state: Market, query: Query) -> Answer {
   // A query gets its page, unless there's no such draw, or it's too soon for the key or the order.
-  claim match state.draws.get(query.draw) {
-    none => result == :refused(:missing)
-    some(found) if replies.is_too_early(found, query.topic) => result == :refused(:early)
-    some(found) => result is :page(page) and replies.is_page_about(found, query.topic, page)
+  claim match query {
+    :plan => result is :page(page)
+      and page.text.bytes == replies.plan_text(state.plan.pitches)
+      and page.next is none
+    :about(name, topic) => match state.draws.get(name) {
+      none => result == :refused(:missing)
+      some(found) if replies.is_too_early(found, topic) => result == :refused(:early)
+      some(found) => result is :page(page) and replies.is_page_about(found, topic, page)
+    }
   }
 
-  found = state.draws.get(query.draw) else return :refused(:missing)
-  :page(page_about(found, query.topic) catch reason { return :refused(reason) })
+  :about(name, topic) = query else return :page(page_of_plan(state.plan))
+  found = state.draws.get(name) else return :refused(:missing)
+  :page(page_about(found, topic) catch reason { return :refused(reason) })
+}
+
+// Any row of the plan can change, so it's all one page, of at most 37 KB.
+fn page_of_plan(plan: Plan) -> Page {
+  claim result.text.bytes == replies.plan_text(plan.pitches) and result.next is none
+
+  var text = "OK {plan.pitches.size}\n"
+  for pitch in plan.pitches { text.add("{pitch.name} {pitch.size}\n") }
+  Page { text }
 }
 
 fn page_about(found: Draw, topic: Topic) -> Page {
@@ -108,8 +124,8 @@ fn describe(entry: Entry) -> Text { "{entry.id} {entry.size} {entry.years}" }
 
 // Nothing calls this. It shows that no query ends the server, as a panic in `answer` would.
 pub fn answer_never_panics(state: Market, query: Query) {
-  proved require if state.draws.get(query.draw) is some(found) {
-    replies.has_rows_for(found, query.topic)
+  proved require if query is :about(name, topic) and state.draws.get(name) is some(found) {
+    replies.has_rows_for(found, topic)
   }
 
   claim never panics

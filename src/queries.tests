@@ -12,7 +12,7 @@ fn market_with(vendors: Size) -> Market {
 }
 
 fn page_of(state: Market, topic: Topic) -> Page {
-  :page(page) = answer(state, Query { draw: "sat", topic }) else panic("it was refused")
+  :page(page) = answer(state, :about("sat", topic)) else panic("it was refused")
   page
 }
 

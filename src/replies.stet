@@ -2,9 +2,14 @@
 import codec
 import time
 import ./draw { Draw }
+import ./plan { Pitch }
 import ./queries { Page, Topic }
 import ./ranking { Placing }
 import ./terms { Entry }
+
+pub spec fn plan_text(pitches: [Pitch]) -> [u8] {
+  "OK {pitches.size}\n".bytes + pitches.flat_map(pitch => "{pitch.name} {pitch.size}\n".bytes)
+}
 
 pub spec fn is_too_early(found: Draw, topic: Topic) -> Bool {
   found.order is none and topic is :key | :order | :more_order(_)

@@ -3,7 +3,7 @@
 // codes. Nothing calls this code.
 import ./draw { Draw }
 import ./market { Command, Event, Market }
-import ./queries { Query, answer }
+import ./queries { Query, Topic, answer }
 import ./refusal { Refusal }
 import ./roll { Enrollment }
 import ./terms { Admission, CodeHash, Entry, Key, Name }
@@ -12,6 +12,7 @@ import ./terms { Admission, CodeHash, Entry, Key, Name }
 pub spec fn differ_only_in_key(one: Market, other: Market, hidden: Name) -> Bool {
   one.draws.keys() == other.draws.keys()
     and identical(one.roll, other.roll)
+    and identical(one.plan, other.plan)
     and every name, _ in one.draws { agree_on(one, other, hidden, name) }
 }
 
@@ -34,7 +35,7 @@ spec fn are_open_twins(a: Draw, b: Draw) -> Bool {
 // **Queries.** The key makes no difference to any answer about any draw, except its own STATUS.
 pub proof fn queries_ignore_the_key(one: Market, other: Market, hidden: Name, query: Query) {
   require differ_only_in_key(one, other, hidden)
-  require query.draw != hidden or query.topic is not :status
+  require query != :about(hidden, :status)
 
   claim if answer(one, query) returns first {
     if answer(other, query) returns second { first == second }
@@ -42,9 +43,9 @@ pub proof fn queries_ignore_the_key(one: Market, other: Market, hidden: Name, qu
 }
 
 // **STATUS.** An open draw's own answers depend on its key only through the commitment.
-pub proof fn open_draw_hides_its_key(one: Market, other: Market, query: Query) {
-  require one.draws.get(query.draw) is some(a)
-    and other.draws.get(query.draw) is some(b)
+pub proof fn open_draw_hides_its_key(one: Market, other: Market, name: Name, topic: Topic) {
+  require one.draws.get(name) is some(a)
+    and other.draws.get(name) is some(b)
     and a.order is none
     and b.order is none
     and a.closes_at == b.closes_at
@@ -52,8 +53,8 @@ pub proof fn open_draw_hides_its_key(one: Market, other: Market, query: Query) {
     and identical(a.entries, b.entries)
     and a.commitment() == b.commitment()
 
-  claim if answer(one, query) returns first {
-    if answer(other, query) returns second { first == second }
+  claim if answer(one, :about(name, topic)) returns first {
+    if answer(other, :about(name, topic)) returns second { first == second }
   }
 }
 
@@ -170,7 +171,7 @@ proof fn same_draw_is_due(one: Market, other: Market, hidden: Name, now: Moment)
 
 // **Codes.** The roll makes no difference to the answer to any query.
 pub proof fn queries_ignore_the_roll(one: Market, other: Market, query: Query) {
-  require identical(one.draws, other.draws)
+  require identical(one.draws, other.draws), identical(one.plan, other.plan)
 
   claim if answer(one, query) returns first {
     if answer(other, query) returns second { first == second }

@@ -26,8 +26,8 @@ pub const options: listener.Options = listener.Options {
   memory_per_connection: 160 << 10,
 }
 
-// Only the organizer may open a draw or enroll a vendor. Anyone may send REGISTER, so each address
-// is held to a pace that keeps it from filling a draw at once.
+// The organizer's commands take a token. Anyone may send REGISTER, so each address is held to a
+// pace that keeps it from filling a draw at once.
 pub data Access { organizer: config.Tokens, registrations: rate.Rate }
 
 pub fn handle_connection(edit connection: listener.Connection, access: Access) {
@@ -101,6 +101,10 @@ fn respond(edit connection: listener.Connection, line: [u8], access: Access) {
       check_token(connection, token, access.organizer)
       connection.send(reply_to(engine.execute(:enroll(id, enrollment))))
     }
+    :set_pitch(name, size, token) => {
+      check_token(connection, token, access.organizer)
+      connection.send(reply_to(engine.execute(:set_pitch(name, size))))
+    }
     :query(query) => send_pages(edit connection, query)
   }
 }
@@ -108,12 +112,14 @@ fn respond(edit connection: listener.Connection, line: [u8], access: Access) {
 fn send_pages(edit connection: listener.Connection, query: Query) {
   // It asks for the query, and then for the page that each one names.
   claim before engine.look_up(asked) {
-    asked.draw == query.draw
-      and if engine.look_up called {
-        last engine.look_up returned page and page.next == asked.topic
-      } else {
-        asked == query
-      }
+    if engine.look_up called {
+      query is :about(draw, _)
+        and last engine.look_up returned page
+        and page.next is some(topic)
+        and asked == :about(draw, topic)
+    } else {
+      asked == query
+    }
   }
 
   // It sends each page once, before it asks for the next, and goes on to the last.
@@ -139,9 +145,10 @@ fn send_pages(edit connection: listener.Connection, query: Query) {
 
     connection.send(page.text)
     topic = page.next else return
+    :about(draw, _) = query else panic("the plan is all one page")
 
     // An error's line could pass for a row here, so the connection is reset instead.
-    page = engine.look_up(Query { draw: query.draw, topic }) catch e {
+    page = engine.look_up(:about(draw, topic)) catch e {
       logging.error("a list was cut short", [("reason", "{e}")])
       fail listener.EndReason.aborted
     }
@@ -169,6 +176,7 @@ spec fn is_reply_to(event: Event, sent: [u8]) -> Bool {
     :opened(_, _, commitment) | :already_opened(commitment) =>
       sent == "OK {codec.hex(commitment)}\n".bytes
     :registered(_, _) | :already_registered | :enrolled(_, _) => sent == "OK\n".bytes
+    :pitch_set(_, _) | :pitch_already_set => sent == "OK\n".bytes
     :closed(_, _, _) => false
   }
 }
@@ -177,6 +185,7 @@ fn reply_to(event: Event) -> Text {
   match event {
     :opened(_, _, commitment) | :already_opened(commitment) => "OK {codec.hex(commitment)}\n"
     :registered(_, _) | :already_registered | :enrolled(_, _) => "OK\n"
+    :pitch_set(_, _) | :pitch_already_set => "OK\n"
     :closed(_, _, _) => panic("only the timer closes a draw")
   }
 }
