@@ -1,6 +1,7 @@
 // One draw. Its key is private to this module, and other modules can't write its fields.
 import bytes { Bytes }
 import sha256
+import ./plan { Plan }
 import ./ranking { Placing }
 import ./refusal { Refusal }
 import ./terms { Admission, Entry, Key, Name, Years }
@@ -13,6 +14,7 @@ pub type Draw {
   key: Key,
   pub readonly closes_at: Moment,
   pub readonly admission: Admission = :anyone,
+  pub readonly plan: Plan = Plan.new(),            // as it was when the draw was opened
   pub readonly entries: Map<Name, Entry> = Map(),  // by id, in the order that they arrived
   pub readonly order: List<Placing>? = none,       // none until the draw has closed
 }
@@ -20,12 +22,13 @@ pub type Draw {
 
 pub Draw is Bytes
 
-// A draw keeps its key, its closing time, who may enter, and each entry in its row. Once it has
-// closed it never changes.
+// A draw keeps its key, its closing time, who may enter, its pitches, and each entry in its row.
+// Once it has closed it never changes.
 pub spec fn Draw.keeps_promises_of(self, earlier: Draw) -> Bool {
   @key == earlier.key
     and @closes_at == earlier.closes_at
     and @admission == earlier.admission
+    and @plan == earlier.plan
     and (every id, entry in earlier.entries { @entries.get(id) == entry })
     and earlier.entries.values().is_prefix_of(@entries.values())
     and (earlier.order is none or identical(self, earlier))
@@ -38,10 +41,17 @@ pub proof fn promises_last(first: Draw, second: Draw, third: Draw) {
 }
 
 // The draw is as it was when it was opened with this key.
-pub spec fn Draw.is_new(self, key: Key, closes_at: Moment, admission: Admission) -> Bool {
+pub spec fn Draw.is_new(
+  self,
+  key: Key,
+  closes_at: Moment,
+  admission: Admission,
+  plan: Plan,
+) -> Bool {
   @key == key
     and @closes_at == closes_at
     and @admission == admission
+    and @plan == plan
     and @entries.is_empty()
     and @order is none
 }
@@ -53,8 +63,8 @@ pub spec fn Draw.is_drawn_fairly(self) -> Bool {
     and ranking.is_in_order(order)
 }
 
-pub fn Draw.new(key: Key, closes_at: Moment, admission: Admission) -> Draw {
-  Draw { key, closes_at, admission }
+pub fn Draw.new(key: Key, closes_at: Moment, admission: Admission, plan: Plan) -> Draw {
+  Draw { key, closes_at, admission, plan }
 }
 
 pub fn Draw.commitment(self) -> Commitment {
@@ -94,7 +104,12 @@ pub fn Draw.close(edit self, now: Moment) -> Key {
 pub fn Draw.register(edit self, entry: Entry, vouched_years: Years?, now: Moment) -> Bool
     fails Refusal {
   spec is_new = not (old @entries).has(entry.id)
-  spec fits = if is_new { old @entries.size < 10_000 } else { (old @entries)[entry.id] == entry }
+  spec fits = if is_new {
+    old @entries.size < 10_000 and not (old @plan).is_too_small_for(entry.size)
+  } else {
+    (old @entries)[entry.id] == entry
+  }
+
   spec is_vouched_for = if is_new {
     vouched_years == entry.years
   } else {
@@ -122,6 +137,8 @@ pub fn Draw.check_entry(self, entry: Entry, vouched_years: Years?, now: Moment) 
     if existing != entry { fail Refusal.taken }
   } else if @admission == :roll and vouched_years != entry.years {
     fail Refusal.years
+  } else if @plan.is_too_small_for(entry.size) {
+    fail Refusal.size
   } else if @entries.size >= max_entries {
     fail Refusal.full
   }

@@ -4,7 +4,7 @@ const closes_at = Moment.epoch() + 1h
 
 const key: Key = [0, 1, 2, 3, 4, 5, 6, 7, 8, 9, 10, 11, 12, 13, 14, 15]
 
-fn new_draw() -> Draw { Draw.new(key, closes_at, :anyone) }
+fn new_draw() -> Draw { Draw.new(key, closes_at, :anyone, Plan.new()) }
 
 fn entry_for(id: Name) -> Entry { Entry { id, size: 3, years: 0 } }
 
@@ -26,4 +26,15 @@ test "a full draw refuses a new vendor, and still confirms one who is in" {
 
   expect sat.register(entry_for("ann"), none, Moment.epoch()) fails :full
   expect not sat.register(entry_for("v0"), none, Moment.epoch())
+}
+
+test "a stall that's too large is refused for that, even if the draw is full" {
+  var plan = Plan.new()
+  expect plan.set("p1", 3)
+  var sat = Draw.new(key, closes_at, :anyone, plan)
+  for number in 0..10_000 {
+    expect sat.register(entry_for("v{number}"), none, Moment.epoch())
+  }
+
+  expect sat.register(Entry { id: "ann", size: 4, years: 0 }, none, Moment.epoch()) fails :size
 }

@@ -672,6 +672,56 @@ test "each change to the plan is logged, and a PITCH that changes nothing isn't"
   })
 }
 
+fn code_of(id: Str) -> Text { "{id}-0123456789abcdef" }
+
+const years_on_roll: Map<Text, Int> = Map.of_pairs([
+  ("ann", 12),
+  ("bo", 0),
+  ("cy", 12),
+  ("di", 3),
+  ("ed", 7),
+  ("flo", 1),
+  ("gus", 20),
+  ("hal", 5),
+])
+
+// Opens the roll draw "sat" with the four pitches, and enters seven vendors. That leaves out hal.
+fn enter_seven_vendors() {
+  lay_out_four_pitches()
+  for id, years in years_on_roll { enroll(id, years, code_of(id)) }
+  commitment = open_roll_draw("sat")
+  set_pitches(["p1 0", "p9 12"])
+  expect open_roll_draw("sat") == commitment
+
+  expect ask("REGISTER sat bo 7 1 {code_of("bo")}") == "ERR years"
+  expect ask("REGISTER sat bo 7 0 {code_of("bo")}") == "ERR size"
+  for (id, size) in [
+    ("ann", 3),
+    ("bo", 6),
+    ("cy", 3),
+    ("di", 4),
+    ("ed", 2),
+    ("flo", 5),
+    ("gus", 3),
+  ] {
+    expect ask("REGISTER sat {id} {size} {years_on_roll[id]} {code_of(id)}") == "OK"
+  }
+
+  expect ask("REGISTER sat bo 7 0 {code_of("bo")}") == "ERR taken"
+}
+
+test "a stall has to fit one of the pitches that its draw was opened with" {
+  with_server(() => {
+    enter_seven_vendors()
+    _ = open_draw("sun")
+    if each(true, false) { send_sigterm() } else { power_loss() }
+    start([])
+    expect send("later", "REGISTER sat hal 7 5 {code_of("hal")}") == "ERR size"
+    expect send("later", "REGISTER sun hal 13 5") == "ERR size"
+    expect send("later", "REGISTER sun hal 12 5") == "OK"
+  })
+}
+
 // ## Stopping
 
 test "a close that's being saved as the server is stopped is still logged" {

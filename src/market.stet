@@ -118,6 +118,9 @@ pub spec fn Market.refusal_of(self, command: Command) -> Refusal? {
         some(existing) => if existing == entry { none } else { :taken }
         none if found.admission == :roll and @roll.vendors.get(entry.id)?.years != entry.years =>
           :years
+        none
+          if found.plan.pitches.size > 0
+            and (every pitch in found.plan.pitches { entry.size > pitch.size }) => :size
         none => if found.entries.size < 10_000 { none } else { :full }
       }
     }
@@ -194,12 +197,13 @@ pub fn Market.execute(edit self, command: Command) -> Event fails Refusal {
     }
   }
 
-  // A draw appears only by its own OPEN, with that command's key and terms, and no entries.
+  // A draw appears only by its own OPEN, with that command's key and terms, the plan as it stood,
+  // and no entries.
   claim every name, found in @draws {
     if not (old @draws).has(name) {
       command is :open(opened, closes_at, admission, key, _)
         and opened == name
-        and found.is_new(key, closes_at, admission)
+        and found.is_new(key, closes_at, admission, old @plan)
     }
   }
 
@@ -314,7 +318,7 @@ pub fn Market.execute(edit self, command: Command) -> Event fails Refusal {
   }
 }
 
-// An organizer whose reply was lost can ask again, and the draw keeps its first key.
+// An organizer whose reply was lost can ask again, and the draw keeps its first key and plan.
 fn Market.open(
   edit self,
   name: Name,
@@ -329,7 +333,7 @@ fn Market.open(
   }
 
   if closes_at <= now { fail Refusal.past }
-  @draws[name] = Draw.new(key, closes_at, admission)
+  @draws[name] = Draw.new(key, closes_at, admission, @plan)
   :opened(name, closes_at, @draws[name].commitment())
 }
 

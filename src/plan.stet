@@ -43,3 +43,8 @@ pub fn Plan.check_room(self, name: Name, size: Meters?) fails Refusal {
   if size is none or @pitches.size < max_pitches { return }
   if not @pitches.any(pitch => pitch.name == name) { fail Refusal.full }
 }
+
+// A plan with no pitches sets no limit on a stall.
+pub fn Plan.is_too_small_for(self, stall: Meters) -> Bool {
+  not @pitches.is_empty() and @pitches.all(pitch => pitch.size < stall)
+}

@@ -11,5 +11,6 @@ pub type Refusal =
   | unlisted  // The draw is for enrolled vendors, and the id and code aren't on the roll.
   | taken     // The draw already has that id, with another size or number of years.
   | years     // The roll has another number of years for that vendor.
+  | size      // The stall is larger than all of the draw's pitches.
   | full      // The draw, the roll or the plan has no room for another entry, vendor or pitch.
   | early     // The draw hasn't closed yet.

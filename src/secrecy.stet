@@ -29,6 +29,7 @@ spec fn are_open_twins(a: Draw, b: Draw) -> Bool {
     and b.order is none
     and a.closes_at == b.closes_at
     and a.admission == b.admission
+    and identical(a.plan, b.plan)
     and identical(a.entries, b.entries)
 }
 
@@ -50,6 +51,7 @@ pub proof fn open_draw_hides_its_key(one: Market, other: Market, name: Name, top
     and b.order is none
     and a.closes_at == b.closes_at
     and a.admission == b.admission
+    and identical(a.plan, b.plan)
     and identical(a.entries, b.entries)
     and a.commitment() == b.commitment()
 
