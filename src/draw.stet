@@ -1,6 +1,7 @@
 // One draw. Its key is private to this module, and other modules can't write its fields.
 import bytes { Bytes }
 import sha256
+import ./allotment { Allotment }
 import ./plan { Plan }
 import ./ranking { Placing }
 import ./refusal { Refusal }
@@ -17,8 +18,12 @@ pub type Draw {
   pub readonly plan: Plan = Plan.new(),            // as it was when the draw was opened
   pub readonly entries: Map<Name, Entry> = Map(),  // by id, in the order that they arrived
   pub readonly order: List<Placing>? = none,       // none until the draw has closed
+  pub readonly allotment: Allotment = Allotment.empty(),
 }
   claim every id, entry in @entries { entry.id == id }
+  // allow(slow-guard): A draw has at most 1,000 pitches and 10,000 vendors.
+  claim @allotment.is_valid(@plan.pitches, @order else [])
+  claim @allotment.passes_nobody_over(@plan.pitches, @order else [])
 
 pub Draw is Bytes
 
@@ -56,15 +61,17 @@ pub spec fn Draw.is_new(
     and @order is none
 }
 
-// The order has each entry with its score under this draw's key, and nothing else, best first.
+// The order has each entry with its score under this draw's key, and nothing else, best first. Each
+// holder has the smallest pitch that was left for them.
 pub spec fn Draw.is_drawn_fairly(self) -> Bool {
   @order is some(order)
     and is_permutation(order, @entries.values().map(entry => ranking.placing_of(@key, entry)))
     and ranking.is_in_order(order)
+    and @allotment.wastes_no_space(@plan.pitches, order)
 }
 
 pub fn Draw.new(key: Key, closes_at: Moment, admission: Admission, plan: Plan) -> Draw {
-  Draw { key, closes_at, admission, plan }
+  Draw { key, closes_at, admission, plan, allotment: allotment.hand_out(plan, []) }
 }
 
 pub fn Draw.commitment(self) -> Commitment {
@@ -84,7 +91,7 @@ pub fn Draw.revealed_key(self) -> Key? {
 
 pub fn Draw.is_due_to_close(self, now: Moment) -> Bool { not @is_closed() and now >= @closes_at }
 
-// Draws the order, and returns the key, which is now public.
+// Draws the order and hands out the pitches. Returns the key, which is now public.
 pub fn Draw.close(edit self, now: Moment) -> Key {
   proved require @order is none and now >= @closes_at
   claim result == @revealed_key() and @is_drawn_fairly()
@@ -95,7 +102,9 @@ pub fn Draw.close(edit self, now: Moment) -> Key {
     and order.all_distinct(placing => placing.entry.id)
     and every _, entry in @entries { order.any(placing => placing.entry == entry) }
 
-  @order = ranking.rank(@key, @entries.values())
+  drawn = ranking.rank(@key, @entries.values())
+  @allotment = allotment.hand_out(@plan, drawn)
+  @order = drawn
   @key
 }
 

@@ -689,6 +689,7 @@ const years_on_roll: Map<Text, Int> = Map.of_pairs([
 fn enter_seven_vendors() {
   lay_out_four_pitches()
   for id, years in years_on_roll { enroll(id, years, code_of(id)) }
+  Random.bytes.answer_next(List.filled_by(16, at => u8(at)))
   commitment = open_roll_draw("sat")
   set_pitches(["p1 0", "p9 12"])
   expect open_roll_draw("sat") == commitment
@@ -719,6 +720,41 @@ test "a stall has to fit one of the pitches that its draw was opened with" {
     expect send("later", "REGISTER sat hal 7 5 {code_of("hal")}") == "ERR size"
     expect send("later", "REGISTER sun hal 13 5") == "ERR size"
     expect send("later", "REGISTER sun hal 12 5") == "OK"
+  })
+}
+
+// ## Handing out the pitches
+
+// Closes "sat" with the ticket's key, so that the order is gus, flo, bo, ed, ann, di, cy.
+fn close_with_seven_vendors() {
+  enter_seven_vendors()
+  skip_to(0s)
+  wait(2s)
+  expect ask("KEY sat") == "OK 000102030405060708090a0b0c0d0e0f"
+}
+
+test "until the close, a draw shows just its pitches" {
+  with_server(() => {
+    for request in ["PITCHES sat", "WAITING sat", "RESULT sat hal"] {
+      expect ask(request) == "ERR missing"
+    }
+
+    enter_seven_vendors()
+    expect ask("PITCHES sat") == "OK 4 / p1 6 / p10 3 / p2 3 / p3 4"
+    for request in ["WAITING sat", "RESULT sat hal", "RESULT sat ann"] {
+      expect ask(request) == "ERR early"
+    }
+  })
+}
+
+test "at the close, each vendor in turn gets the smallest free pitch that fits, or waits" {
+  with_server(() => {
+    close_with_seven_vendors()
+    expect ask("RESULT sat hal") == "ERR absent"
+    expect ask("PITCHES sat") == "OK 4 / p1 6 flo / p10 3 gus / p2 3 ed / p3 4 ann"
+    expect ask("WAITING sat") == "OK 3 / 3 bo 6 / 6 di 4 / 7 cy 3"
+    expect ask("RESULT sat gus") == "OK 1 pitch p10"
+    expect ask("RESULT sat cy") == "OK 7 waiting 3"
   })
 }
 

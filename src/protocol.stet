@@ -47,12 +47,16 @@ pub spec fn spells(words: [[u8]], request: Request) -> Bool {
       and size.parse_digits(10) == (meters else 0)
       and secret_word == token.bytes
     :query(:plan) => words is [verb] and verb == "PLAN"
+    :query(:about(draw, :result(vendor))) =>
+      words is [verb, name, id] and verb == "RESULT" and name == draw.bytes and id == vendor.bytes
     :query(:about(draw, topic)) => words is [verb, name] and name == draw.bytes and match topic {
       :status => verb == "STATUS"
       :entries => verb == "ENTRIES"
       :key => verb == "KEY"
       :order => verb == "ORDER"
-      :more_entries(_) | :more_order(_) => false  // Only the server chooses rows.
+      :pitches => verb == "PITCHES"
+      :waiting => verb == "WAITING"
+      else => false  // Only the server chooses rows.
     }
   }
 }
@@ -73,7 +77,10 @@ spec fn begins_with_command(words: [[u8]]) -> Bool {
       or verb == "STATUS"
       or verb == "ENTRIES"
       or verb == "KEY"
-      or verb == "ORDER")
+      or verb == "ORDER"
+      or verb == "PITCHES"
+      or verb == "WAITING"
+      or verb == "RESULT")
 }
 
 pub fn parse(line: [u8]) -> Request fails Refusal {
@@ -111,8 +118,12 @@ pub fn parse(line: [u8]) -> Request fails Refusal {
     ["ENTRIES", draw] => :query(:about(parse_name(draw), :entries))
     ["KEY", draw] => :query(:about(parse_name(draw), :key))
     ["ORDER", draw] => :query(:about(parse_name(draw), :order))
+    ["PITCHES", draw] => :query(:about(parse_name(draw), :pitches))
+    ["WAITING", draw] => :query(:about(parse_name(draw), :waiting))
+    ["RESULT", draw, id] => :query(:about(parse_name(draw), :result(parse_name(id))))
     ["OPEN" | "REGISTER" | "ENROLL" | "PITCH", ..] => fail Refusal.bad
-    ["STATUS" | "ENTRIES" | "KEY" | "ORDER" | "PLAN", ..] => fail Refusal.bad
+    ["STATUS" | "ENTRIES" | "KEY" | "ORDER", ..] => fail Refusal.bad
+    ["PLAN" | "PITCHES" | "WAITING" | "RESULT", ..] => fail Refusal.bad
     else => fail Refusal.unknown
   }
 }

@@ -76,6 +76,10 @@ test "an argument that's missing, extra, malformed or out of range is refused" {
     "PITCH p1 -1 word",
     "PITCH p1 101 word",
     "PLAN sat",
+    "PITCHES",
+    "WAITING sat ann",
+    "RESULT sat",
+    "RESULT sat Ann",
   )
   expect parse(line) fails :bad
 }

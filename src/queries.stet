@@ -4,7 +4,7 @@ import codec
 import time
 import ./draw { Draw }
 import ./market { Market }
-import ./plan { Plan }
+import ./plan { Pitch, Plan }
 import ./ranking { Placing }
 import ./refusal { Refusal }
 import ./replies
@@ -14,7 +14,20 @@ const page_size = 200
 
 pub type Query = plan | about(draw: Name, topic: Topic)
 
-pub type Topic = status | key | entries | more_entries(Rows) | order | more_order(Rows)
+// Pitches change hands, so the rest of PITCHES or WAITING carries who held them, or who was
+// waiting, when its first line was made.
+pub type Topic =
+  | status
+  | key
+  | result(id: Name)
+  | entries
+  | more_entries(Rows)
+  | order
+  | more_order(Rows)
+  | pitches
+  | more_pitches(rows: Rows, holders: List<Size?>)
+  | waiting
+  | more_waiting(rows: Rows, is_waiting: List<Bool>)
 
 // The rows of a list that are still to be sent. A draw never loses a row or moves one, so a list
 // ends at the size that it had when its first line was sent.
@@ -26,7 +39,7 @@ pub data Page { text: Text, next: Topic? = none }
 pub type Answer = page(Page) | refused(Refusal)
 
 pub fn answer(state: Market, query: Query) -> Answer {
-  // A query gets its page, unless there's no such draw, or it's too soon for the key or the order.
+  // A query gets its page, unless there's no such draw, it's too soon, or the vendor never entered.
   claim match query {
     :plan => result is :page(page)
       and page.text.bytes == replies.plan_text(state.plan.pitches)
@@ -34,6 +47,7 @@ pub fn answer(state: Market, query: Query) -> Answer {
     :about(name, topic) => match state.draws.get(name) {
       none => result == :refused(:missing)
       some(found) if replies.is_too_early(found, topic) => result == :refused(:early)
+      some(found) if replies.is_absent(found, topic) => result == :refused(:absent)
       some(found) => result is :page(page) and replies.is_page_about(found, topic, page)
     }
   }
@@ -87,10 +101,35 @@ fn page_about(found: Draw, topic: Topic) -> Page {
       )
       page_of_order(order_of(found), rows)
     }
+    :result(id) => Page { text: result_for(found, id) }
+    :pitches => {
+      rows = Rows { start: 0, end: found.plan.pitches.size }
+      Page { text: "OK {rows.end}\n", next: :more_pitches(rows, found.allotment.holders) }
+    }
+    :more_pitches(rows, holders) =>
+      page_of_pitches(found.plan.pitches, found.order else [], holders, rows)
+    :waiting => {
+      rows = Rows { start: 0, end: order_of(found).size }
+      is_waiting = found.allotment.who_waits(rows.end)
+      Page {
+        text: "OK {is_waiting.count(waits => waits)}\n",
+        next: :more_waiting(rows, is_waiting),
+      }
+    }
+    :more_waiting(rows, is_waiting) => page_of_waiting(order_of(found), is_waiting, rows)
   }
 }
 
 fn order_of(found: Draw) -> [Placing] { found.order else fail Refusal.early }
+
+fn result_for(found: Draw, id: Name) -> Text {
+  row = order_of(found).find_where(placing => placing.entry.id == id) else fail Refusal.absent
+  if found.allotment.holders.find(row) is some(at) {
+    return "OK {row + 1} pitch {found.plan.pitches[at].name}\n"
+  }
+
+  "OK {row + 1} waiting {found.allotment.who_waits(row + 1).count(waits => waits)}\n"
+}
 
 fn page_of_entries(entries: Map<Name, Entry>, rows: Rows) -> Page {
   spec cut = min(rows.start + page_size, rows.end)
@@ -98,7 +137,7 @@ fn page_of_entries(entries: Map<Name, Entry>, rows: Rows) -> Page {
   claim result.next
     == if cut < rows.end { Topic.more_entries(Rows { start: cut, end: rows.end }) } else { none }
 
-  (text, rest) = next_lines(rows, at => describe(entries.value_at(at)))
+  (text, rest) = next_lines(rows, at => "{describe(entries.value_at(at))}\n")
   Page { text, next: rest.map(left => Topic.more_entries(left)) }
 }
 
@@ -108,15 +147,32 @@ fn page_of_order(order: [Placing], rows: Rows) -> Page {
   claim result.next
     == if cut < rows.end { Topic.more_order(Rows { start: cut, end: rows.end }) } else { none }
 
-  (text, rest) = next_lines(rows, at => "{at + 1} {describe(order[at].entry)} {order[at].score}")
+  (text, rest) = next_lines(rows, at => "{at + 1} {describe(order[at].entry)} {order[at].score}\n")
   Page { text, next: rest.map(left => Topic.more_order(left)) }
 }
 
-// Returns a page of lines, and the rows that are left after it.
+fn page_of_pitches(pitches: [Pitch], order: [Placing], holders: [Size?], rows: Rows) -> Page {
+  (text, rest) = next_lines(rows, at => match holders[at] {
+    none => "{pitches[at].name} {pitches[at].size}\n"
+    some(row) => "{pitches[at].name} {pitches[at].size} {order[row].entry.id}\n"
+  })
+
+  Page { text, next: rest.map(left => Topic.more_pitches(left, copy holders)) }
+}
+
+fn page_of_waiting(order: [Placing], is_waiting: [Bool], rows: Rows) -> Page {
+  (text, rest) = next_lines(rows, at => {
+    if is_waiting[at] { "{at + 1} {order[at].entry.id} {order[at].entry.size}\n" } else { "" }
+  })
+
+  Page { text, next: rest.map(left => Topic.more_waiting(left, copy is_waiting)) }
+}
+
+// Returns the text for a page of rows, and the rows that are left after it.
 fn next_lines(rows: Rows, line_at: fn(Int) -> Text) -> (Text, Rows?) {
   page_end = min(rows.start + page_size, rows.end)
   var text = ""
-  for at in rows.start..page_end { text.add("{line_at(at)}\n") }
+  for at in rows.start..page_end { text.add(line_at(at)) }
   (text, if page_end < rows.end { Rows { start: page_end, end: rows.end } } else { none })
 }
 

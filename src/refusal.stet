@@ -14,3 +14,4 @@ pub type Refusal =
   | size      // The stall is larger than all of the draw's pitches.
   | full      // The draw, the roll or the plan has no room for another entry, vendor or pitch.
   | early     // The draw hasn't closed yet.
+  | absent    // That id never entered the draw.

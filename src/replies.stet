@@ -1,18 +1,24 @@
 // The reply to each query as README.md gives it, for the claims. None of this is built.
 import codec
 import time
+import ./allotment { Allotment }
 import ./draw { Draw }
 import ./plan { Pitch }
 import ./queries { Page, Topic }
 import ./ranking { Placing }
-import ./terms { Entry }
+import ./terms { Entry, Name }
 
 pub spec fn plan_text(pitches: [Pitch]) -> [u8] {
   "OK {pitches.size}\n".bytes + pitches.flat_map(pitch => "{pitch.name} {pitch.size}\n".bytes)
 }
 
 pub spec fn is_too_early(found: Draw, topic: Topic) -> Bool {
-  found.order is none and topic is :key | :order | :more_order(_)
+  found.order is none
+    and topic is :key | :result(_) | :order | :more_order(_) | :waiting | :more_waiting(_, _)
+}
+
+pub spec fn is_absent(found: Draw, topic: Topic) -> Bool {
+  topic is :result(id) and every placing in found.order else [] { placing.entry.id != id }
 }
 
 // This page and those that follow it make up the whole reply, with each row once and in order.
@@ -25,6 +31,7 @@ pub spec fn is_page_about(found: Draw, topic: Topic, page: Page) -> Bool {
 pub spec fn text_from(found: Draw, topic: Topic?) -> [u8] {
   entries = found.entries.values()
   order = found.order else []
+  pitches = found.plan.pitches
   match topic {
     none => []
     some(:status) => {
@@ -41,7 +48,29 @@ pub spec fn text_from(found: Draw, topic: Topic?) -> [u8] {
     some(:more_entries(rows)) => entry_lines(entries, rows.start, rows.end)
     some(:order) => "OK {order.size}\n".bytes + order_lines(order, 0, order.size)
     some(:more_order(rows)) => order_lines(order, rows.start, rows.end)
+    some(:result(id)) => result_line(pitches, order, found.allotment, id)
+    some(:pitches) => "OK {pitches.size}\n".bytes
+      + pitch_lines(pitches, order, found.allotment.holders, 0, pitches.size)
+    some(:more_pitches(rows, holders)) => pitch_lines(pitches, order, holders, rows.start, rows.end)
+    some(:waiting) => {
+      is_waiting = range_list(0, order.size).map(row => found.allotment.is_waiting(row))
+      "OK {is_waiting.count(waits => waits)}\n".bytes
+        + waiting_lines(order, is_waiting, 0, order.size)
+    }
+    some(:more_waiting(rows, is_waiting)) => waiting_lines(order, is_waiting, rows.start, rows.end)
   }
+}
+
+pub spec fn result_line(pitches: [Pitch], order: [Placing], allotted: Allotment, id: Name) -> [u8] {
+  row = order.find_where(placing => placing.entry.id == id) else return []
+  if allotted.is_waiting(row) {
+    ahead = range_list(0, row).count(other => allotted.is_waiting(other))
+    return "OK {row + 1} waiting {ahead + 1}\n".bytes
+  }
+
+  at = allotted.holders.find_where(holder => holder == row) else return []
+  pitch = pitches.get(at) else return []
+  "OK {row + 1} pitch {pitch.name}\n".bytes
 }
 
 pub spec fn entry_lines(entries: [Entry], start: Int, end: Int) -> [u8] {
@@ -63,12 +92,48 @@ spec fn order_line(order: [Placing], at: Int) -> [u8] {
   "{at + 1} {entry.id} {entry.size} {entry.years} {placing.score}\n".bytes
 }
 
+pub spec fn pitch_lines(
+  pitches: [Pitch],
+  order: [Placing],
+  holders: [Size?],
+  start: Int,
+  end: Int,
+) -> [u8] {
+  range_list(start, end).flat_map(at => pitch_line(pitches, order, holders, at))
+}
+
+spec fn pitch_line(pitches: [Pitch], order: [Placing], holders: [Size?], at: Int) -> [u8] {
+  pitch = pitches.get(at) else return []
+  holder = holders.get(at) else return []
+  row = holder else return "{pitch.name} {pitch.size}\n".bytes
+  placing = order.get(row) else return []
+  "{pitch.name} {pitch.size} {placing.entry.id}\n".bytes
+}
+
+pub spec fn waiting_lines(order: [Placing], is_waiting: [Bool], start: Int, end: Int) -> [u8] {
+  range_list(start, end).flat_map(at => waiting_line(order, is_waiting, at))
+}
+
+spec fn waiting_line(order: [Placing], is_waiting: [Bool], at: Int) -> [u8] {
+  placing = order.get(at) else return []
+  if is_waiting.get(at) != true { return [] }
+  "{at + 1} {placing.entry.id} {placing.entry.size}\n".bytes
+}
+
 // The draw has each row that the topic asks for.
 pub spec fn has_rows_for(found: Draw, topic: Topic) -> Bool {
   match topic {
     :more_entries(rows) => rows.start <= rows.end <= found.entries.size
     :more_order(rows) => found.order is some(order) and rows.start <= rows.end <= order.size
-    :status | :key | :entries | :order => true
+    :more_pitches(rows, holders) => rows.start <= rows.end <= found.plan.pitches.size
+      and holders.size == found.plan.pitches.size
+      and every holder in holders {
+        if holder is some(row) { row < (found.order else []).size }
+      }
+    :more_waiting(rows, is_waiting) => found.order is some(order)
+      and rows.start <= rows.end <= order.size
+      and is_waiting.size == order.size
+    :status | :key | :result(_) | :entries | :order | :pitches | :waiting => true
   }
 }
 
@@ -81,6 +146,14 @@ pub spec fn can_follow(found: Draw, topic: Topic, next: Topic?) -> Bool {
     (:more_entries(rows), some(:more_entries(rest)))
       | (:more_order(rows), some(:more_order(rest))) =>
         rows.start < rest.start < rest.end and rest.end == rows.end
+    (:pitches, some(:more_pitches(rest, holders))) =>
+      rest.start == 0 and rest.end == found.plan.pitches.size and holders == found.allotment.holders
+    (:waiting, some(:more_waiting(rest, is_waiting))) =>
+      rest.start == 0 and rest.end == found.order?.size and is_waiting.size == rest.end
+    (:more_pitches(rows, holders), some(:more_pitches(rest, same))) =>
+      rows.start < rest.start < rest.end and rest.end == rows.end and same == holders
+    (:more_waiting(rows, is_waiting), some(:more_waiting(rest, same))) =>
+      rows.start < rest.start < rest.end and rest.end == rows.end and same == is_waiting
     else => false
   }
 }

@@ -30,6 +30,7 @@ spec fn are_open_twins(a: Draw, b: Draw) -> Bool {
     and a.closes_at == b.closes_at
     and a.admission == b.admission
     and identical(a.plan, b.plan)
+    and identical(a.allotment, b.allotment)
     and identical(a.entries, b.entries)
 }
 
@@ -52,6 +53,7 @@ pub proof fn open_draw_hides_its_key(one: Market, other: Market, name: Name, top
     and a.closes_at == b.closes_at
     and a.admission == b.admission
     and identical(a.plan, b.plan)
+    and identical(a.allotment, b.allotment)
     and identical(a.entries, b.entries)
     and a.commitment() == b.commitment()
 
