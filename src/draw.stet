@@ -5,7 +5,7 @@ import ./allotment { Allotment }
 import ./plan { Plan }
 import ./ranking { Placing }
 import ./refusal { Refusal }
-import ./terms { Admission, Entry, Key, Name, Years }
+import ./terms { Admission, Entry, Key, Name, Releaser, Years }
 
 const max_entries = 10_000
 
@@ -28,7 +28,7 @@ pub type Draw {
 pub Draw is Bytes
 
 // A draw keeps its key, its closing time, who may enter, its pitches, and each entry in its row.
-// Once it has closed it never changes.
+// Once it has closed, all that changes is who has given up and who has their pitches.
 pub spec fn Draw.keeps_promises_of(self, earlier: Draw) -> Bool {
   @key == earlier.key
     and @closes_at == earlier.closes_at
@@ -36,7 +36,9 @@ pub spec fn Draw.keeps_promises_of(self, earlier: Draw) -> Bool {
     and @plan == earlier.plan
     and (every id, entry in earlier.entries { @entries.get(id) == entry })
     and earlier.entries.values().is_prefix_of(@entries.values())
-    and (earlier.order is none or identical(self, earlier))
+    and (earlier.order is none
+      or (@order == earlier.order and identical(@entries, earlier.entries)))
+    and @allotment.keeps_promises_of(earlier.allotment)
 }
 
 // So what each command keeps, any number of them keep.
@@ -150,5 +152,35 @@ pub fn Draw.check_entry(self, entry: Entry, vouched_years: Years?, now: Moment) 
     fail Refusal.size
   } else if @entries.size >= max_entries {
     fail Refusal.full
+  }
+}
+
+// The vendor's row in the order, which is one less than their place.
+pub fn Draw.row_of(self, id: Name) -> Size fails Refusal {
+  drawn = @order else fail Refusal.early
+  drawn.find_where(placing => placing.entry.id == id) else fail Refusal.absent
+}
+
+// Returns the row of the vendor who is to be taken out, or fails if they can't be. `has_code` says
+// whether the request came with that id's current code.
+pub fn Draw.row_to_release(self, id: Name, releaser: Releaser, has_code: Bool) -> Size
+    fails Refusal {
+  if not @is_closed() { fail Refusal.early }
+  if releaser == :vendor and not (@admission == :roll and has_code) { fail Refusal.unlisted }
+  @row_of(id)
+}
+
+// A pitch that was given up, and who has it now.
+pub data Handover { pitch: Name, heir: Name? }
+
+// Takes out a vendor who is still in. Returns none if they were waiting.
+pub fn Draw.release(edit self, row: Size, releaser: Releaser) -> Handover? {
+  proved require @order is some(drawn) and row < drawn.size and not @allotment.releases.has(row)
+
+  drawn = @order else panic("the draw has closed")
+  at = try @allotment.release(@plan.pitches, drawn, row, releaser)
+  Handover {
+    pitch: @plan.pitches[at].name,
+    heir: @allotment.holders[at].map(heir => drawn[heir].entry.id),
   }
 }

@@ -5,9 +5,11 @@ import logging
 import tasks
 import time
 import server/state_machine
+import ./draw { Handover }
 import ./market { Command, Event, Market }
 import ./queries { Answer, Page, Query }
 import ./refusal { Refusal }
+import ./terms { Name }
 
 pub shared port Engine = state_machine.Machine<Market, Command, Query, Event, Refusal, Answer>
 
@@ -105,6 +107,19 @@ fn log(event: Event) {
     :pitch_set(name, some(size)) =>
       logging.info("pitch set", [("pitch", "{name}"), ("size", "{size}")])
     :pitch_set(name, none) => logging.info("pitch removed", [("pitch", "{name}")])
-    :already_opened(_) | :already_registered | :pitch_already_set => {}
+    :released(draw, id, releaser, handover) => {
+      logging.info("released", [("draw", "{draw}"), ("id", "{id}"), ("by", "{releaser.name}")])
+      if handover is some(passed) { log_handover(draw, passed) }
+    }
+    :already_opened(_) | :already_registered | :pitch_already_set | :already_released => {}
+  }
+}
+
+fn log_handover(draw: Name, handover: Handover) {
+  pitch = handover.pitch
+  if handover.heir is some(id) {
+    logging.info("pitch passed on", [("draw", "{draw}"), ("pitch", "{pitch}"), ("id", "{id}")])
+  } else {
+    logging.info("pitch left free", [("draw", "{draw}"), ("pitch", "{pitch}")])
   }
 }

@@ -53,6 +53,15 @@ claim before engine.execute(command) inside talk.respond, engine.close_due_draws
         and asked_size == size
         and auth_throttle.verify_token_text(_, token, _) returned :valid(_)
     }
+    :release(name, id, code_hash) => any protocol.parse(_) returned request {
+      request == :release(name, id, code_hash)
+    }
+    :vacate(name, id) => any protocol.parse(_) returned request {
+      request is :vacate(asked, asked_id, token)
+        and asked == name
+        and asked_id == id
+        and auth_throttle.verify_token_text(_, token, _) returned :valid(_)
+    }
     :close_next(_) => true
   }
 }
@@ -66,7 +75,7 @@ claim before protocol.parse(line) inside talk.handle_connection {
 claim before engine.execute(command) inside talk.respond, engine.close_due_draws {
   match command {
     :open(_, _, _, _, now) | :register(_, _, _, now) | :close_next(now) => Clock.now returned now
-    :enroll(_, _) | :set_pitch(_, _) => true
+    :enroll(_, _) | :set_pitch(_, _) | :release(_, _, _) | :vacate(_, _) => true
   }
 }
 
@@ -75,7 +84,7 @@ type DailyLimit = Int where 1 <= it <= 1_000_000
 data Options is cli.Cli {
   listen: net.Address,              // where clients connect
   data: cli.File?,                  // the folder that holds the draws (data by default)
-  daily_limit: DailyLimit = 1_000,  // how many times one address may send REGISTER in 24 hours
+  daily_limit: DailyLimit = 1_000,  // how many REGISTERs and RELEASEs an address gets in 24 hours
 }
 
 fn serve(address: net.Address, access: talk.Access) {

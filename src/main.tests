@@ -733,17 +733,21 @@ fn close_with_seven_vendors() {
   expect ask("KEY sat") == "OK 000102030405060708090a0b0c0d0e0f"
 }
 
-test "until the close, a draw shows just its pitches" {
+test "until the close, a draw shows just its pitches, and nobody can give up" {
   with_server(() => {
-    for request in ["PITCHES sat", "WAITING sat", "RESULT sat hal"] {
-      expect ask(request) == "ERR missing"
-    }
+    too_early: List<Text> = [
+      "WAITING sat",
+      "RELEASES sat",
+      "RESULT sat hal",
+      "RESULT sat ann",
+      "RELEASE sat ann {code_of("bo")}",
+      "VACATE sat ann {token}",
+    ]
+    for request in too_early + ["PITCHES sat"] { expect ask(request) == "ERR missing" }
 
     enter_seven_vendors()
     expect ask("PITCHES sat") == "OK 4 / p1 6 / p10 3 / p2 3 / p3 4"
-    for request in ["WAITING sat", "RESULT sat hal", "RESULT sat ann"] {
-      expect ask(request) == "ERR early"
-    }
+    for request in too_early { expect ask(request) == "ERR early" }
   })
 }
 
@@ -755,6 +759,117 @@ test "at the close, each vendor in turn gets the smallest free pitch that fits, 
     expect ask("WAITING sat") == "OK 3 / 3 bo 6 / 6 di 4 / 7 cy 3"
     expect ask("RESULT sat gus") == "OK 1 pitch p10"
     expect ask("RESULT sat cy") == "OK 7 waiting 3"
+    expect ask("RELEASES sat") == "OK 0"
+  })
+}
+
+// ## Giving up
+
+fn published_draw() -> List<Text> {
+  ["STATUS", "ENTRIES", "KEY", "ORDER"].map(verb => ask("{verb} sat"))
+}
+
+test "a pitch that's given up goes to the first waiting vendor who fits it, and nobody else moves" {
+  with_server(() => {
+    since = checkpoint()
+    close_with_seven_vendors()
+    at_the_close = published_draw()
+
+    // None of these refusals hangs up.
+    expect ask("RELEASE sat gus {code_of("ann")}") == "ERR unlisted"
+    expect ask("RELEASE sat zed {code_of("zed")}") == "ERR unlisted"
+    expect ask("RELEASE sat hal {code_of("hal")}") == "ERR absent"
+    expect ask("VACATE sat hal {token}") == "ERR absent"
+
+    // p10 is too small for bo and di.
+    expect ask("RELEASE sat gus {code_of("gus")}") == "OK"
+    expect ask("RESULT sat gus") == "OK 1 out"
+    expect ask("RESULT sat cy") == "OK 7 pitch p10"
+    expect ask("VACATE sat gus {token}") == "OK"
+    expect ask("RELEASES sat") == "OK 1 / gus vendor"
+
+    // p2 is too small for di, and ann isn't moved to make room.
+    expect ask("VACATE sat bo {token}") == "OK"
+    expect ask("RESULT sat di") == "OK 6 waiting 1"
+    enroll("ed", 7, cherry)
+    expect ask("RELEASE sat ed {code_of("ed")}") == "ERR unlisted"
+    expect ask("RELEASE sat ed {cherry}") == "OK"
+    expect ask("PITCHES sat") == "OK 4 / p1 6 flo / p10 3 cy / p2 3 / p3 4 ann"
+    expect ask("WAITING sat") == "OK 1 / 6 di 4"
+
+    if each(true, false) { scenarios.kill() } else { send_sigterm() }
+    start([])
+    scenarios.close("visitor")
+    expect ask("VACATE sat flo {token}") == "OK"
+    expect ask("PITCHES sat") == "OK 4 / p1 6 di / p10 3 cy / p2 3 / p3 4 ann"
+    expect ask("WAITING sat") == "OK 0"
+    expect ask("RELEASES sat") == "OK 4 / gus vendor / bo organizer / ed vendor / flo organizer"
+    expect ask("PLAN") == "OK 4 / p10 3 / p2 3 / p3 4 / p9 12"
+    expect published_draw() == at_the_close
+    for secret in ["-0123456789abcdef", cherry, token] {
+      expect not since.was_logged(secret)
+      expect scenarios.count_files_containing(secret) == 0
+    }
+  })
+}
+
+test "each release is logged once, with what became of the pitch" {
+  with_server(() => {
+    close_with_seven_vendors()
+    since = checkpoint()
+    for id in ["gus", "gus", "ed"] { expect ask("RELEASE sat {id} {code_of(id)}") == "OK" }
+    expect ask("VACATE sat bo {token}") == "OK"
+
+    expect since.log_lines().size == 5
+    expect since.was_logged(`released draw="sat" id="gus" by="vendor"`)
+    expect since.was_logged(`pitch passed on draw="sat" pitch="p10" id="cy"`)
+    expect since.was_logged(`released draw="sat" id="ed" by="vendor"`)
+    expect since.was_logged(`pitch left free draw="sat" pitch="p2"`)
+    expect since.was_logged(`released draw="sat" id="bo" by="organizer"`)
+  })
+}
+
+test "a wrong token takes nobody out, and closes the connection" {
+  with_server(() => {
+    close_with_seven_vendors()
+    reply = write_bytes("stranger", "VACATE {each("sat", "sun")} gus {code_of("gus")}\n", 1s)
+    expect reply.bytes() == "ERR denied\n"
+    expect reply.is_closed()
+    expect ask("RESULT sat gus") == "OK 1 pitch p10"
+  })
+}
+
+test "with no pitches everyone waits, and without the roll only the organizer takes them out" {
+  with_server(() => {
+    enroll("ann", 12, code_of("ann"))
+    _ = open_draw("sun")
+    expect ask("REGISTER sun ann 100 12") == "OK"
+    skip_to(0s)
+    wait(2s)
+    expect ask("PITCHES sun") == "OK 0"
+    expect ask("RESULT sun ann") == "OK 1 waiting 1"
+    expect ask("RELEASE sun ann {code_of("ann")}") == "ERR unlisted"
+    expect ask("VACATE sun ann {token}") == "OK"
+    expect ask("RESULT sun ann") == "OK 1 out"
+  })
+}
+
+test "RELEASE shares the daily limit with REGISTER, and VACATE is outside it" {
+  with_server(() => {
+    start(["--listen", "127.0.0.1:8090", "--daily-limit", "2"])
+    enroll("ann", 12, apple)
+    _ = open_roll_draw("sat")
+    expect ask("REGISTER sat ann 3 12 {apple}") == "OK"
+    skip_to(0s)
+    wait(2s)
+    expect ask("VACATE sat bo {token}") == "ERR absent"
+    expect ask("RELEASE sat ann apple") == "ERR bad"
+    expect ask("RELEASE sat ann {berry}") == "ERR unlisted"
+
+    expect ask("RELEASE {each("sat", "sun")} ann {apple}") == "ERR limit"
+    expect ask("REGISTER sat ann 3 12 {apple}") == "ERR limit"
+    expect ask("RESULT sat ann") == "OK 1 waiting 1"
+    expect ask("VACATE sat ann {token}") == "OK"
   })
 }
 

@@ -2,11 +2,11 @@
 // logged commands again, so each one carries the time and any random bytes that it needs.
 import bytes { Bytes }
 import sha256
-import ./draw { Commitment, Draw }
+import ./draw { Commitment, Draw, Handover }
 import ./plan { Plan }
 import ./refusal { Refusal }
 import ./roll { Enrollment, Roll }
-import ./terms { Admission, CodeHash, Entry, Key, Meters, Name, Years }
+import ./terms { Admission, CodeHash, Entry, Key, Meters, Name, Releaser, Years }
 
 pub type Market {
   pub readonly draws: Map<Name, Draw> = Map(),
@@ -30,6 +30,8 @@ pub type Command =
   | close_next(now: Moment)  // Closes one draw whose time has come.
   | enroll(id: Name, enrollment: Enrollment)
   | set_pitch(name: Name, size: Meters?)  // With no size, it removes the pitch.
+  | release(draw: Name, id: Name, code_hash: CodeHash)
+  | vacate(draw: Name, id: Name)
 
 pub Command is Bytes
 
@@ -43,6 +45,8 @@ pub type SavedCommand =
   | close_next(now: Moment)
   | enroll(id: Name, enrollment: Enrollment)
   | set_pitch(name: Name, size: Meters?)
+  | release(draw: Name, id: Name, code_hash: CodeHash)
+  | vacate(draw: Name, id: Name)
 
 pub Command is StandIn {
   fn stand_in(self) -> SavedCommand {
@@ -55,6 +59,8 @@ pub Command is StandIn {
       :close_next(now) => :close_next(now)
       :enroll(id, enrollment) => :enroll(id, enrollment)
       :set_pitch(name, size) => :set_pitch(name, size)
+      :release(name, id, code_hash) => :release(name, id, code_hash)
+      :vacate(name, id) => :vacate(name, id)
     }
   }
 
@@ -67,6 +73,8 @@ pub Command is StandIn {
       :close_next(now) => :close_next(now)
       :enroll(id, enrollment) => :enroll(id, enrollment)
       :set_pitch(name, size) => :set_pitch(name, size)
+      :release(name, id, code_hash) => :release(name, id, code_hash)
+      :vacate(name, id) => :vacate(name, id)
     }
   }
 }
@@ -93,6 +101,8 @@ pub type Event =
   | enrolled(id: Name, years: Years)
   | pitch_set(name: Name, size: Meters?)
   | pitch_already_set
+  | released(draw: Name, id: Name, releaser: Releaser, handover: Handover?)
+  | already_released
 
 pub fn Market.draw(self, name: Name) -> read Draw fails Refusal {
   @draws.get(name) else fail Refusal.missing
@@ -137,6 +147,18 @@ pub spec fn Market.refusal_of(self, command: Command) -> Refusal? {
       is_new = size is not none and every pitch in @plan.pitches { pitch.name != name }
       if is_new and @plan.pitches.size >= 1_000 { :full } else { none }
     }
+    :release(name, id, _) | :vacate(name, id) => match @draws.get(name) {
+      none => :missing
+      some(found) if found.order is none => :early
+      some(found)
+        if command is :release(_, _, code_hash)
+          and (found.admission != :roll or not @is_current_code(id, code_hash)) => :unlisted
+      some(found) => if any placing in found.order else [] { placing.entry.id == id } {
+        none
+      } else {
+        :absent
+      }
+    }
   }
 }
 
@@ -168,6 +190,9 @@ pub fn Market.precheck(self, command: Command) fails Refusal {
     :close_next(now) => _ = @next_to_close(now)
     :enroll(id, _) => @roll.check_room(id)
     :set_pitch(name, size) => @plan.check_room(name, size)
+    :release(name, id, code_hash) =>
+      _ = @draw(name).row_to_release(id, :vendor, @roll.has_code(id, code_hash))
+    :vacate(name, id) => _ = @draw(name).row_to_release(id, :organizer, false)
   }
 }
 
@@ -181,8 +206,8 @@ pub fn Market.execute(edit self, command: Command) -> Event fails Refusal {
     (old self).refusal_of(command) == reason and identical(self, old self)
   }
 
-  // No command loses a draw, loses or moves an entry, swaps a key, moves a closing time or changes
-  // a closed draw.
+  // No command loses a draw, loses or moves an entry, swaps a key, moves a closing time, changes a
+  // draw's pitches or changes a published order.
   claim every name, was in old @draws {
     @draws.get(name) is some(found) and found.keeps_promises_of(was)
   }
@@ -192,7 +217,7 @@ pub fn Market.execute(edit self, command: Command) -> Event fails Refusal {
   claim every name, was in old @draws {
     identical(@draws[name], was) or match command {
       :open(_, _, _, _, _) | :enroll(_, _) | :set_pitch(_, _) => false
-      :register(joined, _, _, _) => name == joined
+      :register(own, _, _, _) | :release(own, _, _) | :vacate(own, _) => name == own
       :close_next(now) => (old self).first_due(now) == name
     }
   }
@@ -309,12 +334,52 @@ pub fn Market.execute(edit self, command: Command) -> Event fails Refusal {
       and result == if @plan == old @plan { :pitch_already_set } else { :pitch_set(name, size) }
   }
 
+  // My pitch stays mine until it's given up with my code, or by the organizer.
+  claim every name, was in old @draws {
+    every at, holder in was.allotment.holders {
+      if holder is some(row) and @draws[name].allotment.holders[at] != row {
+        (was.order else []).get(row) is some(placing) and match command {
+          :release(own, id, code_hash) => own == name
+            and id == placing.entry.id
+            and (old @roll).vendors.get(id)?.code_hash == code_hash
+          :vacate(own, id) => own == name and id == placing.entry.id
+          else => false
+        }
+      }
+    }
+  }
+
+  // Nobody is out of a draw until it has closed and a RELEASE or a VACATE names them.
+  claim every name, was in old @draws {
+    identical(@draws[name].allotment.releases, was.allotment.releases)
+      or command is :release(_, _, _) | :vacate(_, _)
+  }
+
+  // Those take that vendor out and pass on their pitch, or change nothing if it's a repeat.
+  claim if succeeds and command is :release(name, id, _) | :vacate(name, id) {
+    releaser = if command is :vacate(_, _) { Releaser.organizer } else { Releaser.vendor }
+    was = (old @draws)[name]
+    drawn = was.order else []
+    drawn.find_where(placing => placing.entry.id == id) is some(row)
+      and if was.allotment.releases.has(row) {
+        identical(self, old self) and result == :already_released
+      } else {
+        @draws[name].allotment.is_after_release(
+          was.allotment, was.plan.pitches, drawn, row, releaser,
+        )
+          and result is :released(told_name, told_id, told_releaser, _)
+          and (told_name, told_id, told_releaser) == (name, id, releaser)
+      }
+  }
+
   match command {
     :open(name, closes_at, admission, key, now) => @open(name, closes_at, admission, key, now)
     :register(name, entry, code_hash, now) => @register(name, entry, code_hash, now)
     :close_next(now) => @close_next(now)
     :enroll(id, enrollment) => @enroll(id, enrollment)
     :set_pitch(name, size) => @set_pitch(name, size)
+    :release(name, id, code_hash) => @release(name, id, :vendor, @roll.has_code(id, code_hash))
+    :vacate(name, id) => @release(name, id, :organizer, false)
   }
 }
 
@@ -360,6 +425,13 @@ fn Market.enroll(edit self, id: Name, enrollment: Enrollment) -> Event {
 
 fn Market.set_pitch(edit self, name: Name, size: Meters?) -> Event {
   if @plan.set(name, size) { :pitch_set(name, size) } else { :pitch_already_set }
+}
+
+fn Market.release(edit self, name: Name, id: Name, releaser: Releaser, has_code: Bool) -> Event {
+  edit found = @draws.get(name) else fail Refusal.missing
+  row = found.row_to_release(id, releaser, has_code)
+  if found.allotment.releases.has(row) { return :already_released }
+  :released(name, id, releaser, found.release(row, releaser))
 }
 
 fn Market.close_next(edit self, now: Moment) -> Event {

@@ -11,6 +11,8 @@ pub type Request =
   | register(draw: Name, entry: Entry, code_hash: CodeHash?)
   | enroll(id: Name, enrollment: Enrollment, token: Text)
   | set_pitch(name: Name, size: Meters?, token: Text)
+  | release(draw: Name, id: Name, code_hash: CodeHash)
+  | vacate(draw: Name, id: Name, token: Text)
   | query(Query)
 
 // These are the words of the request, as README.md gives them.
@@ -46,6 +48,16 @@ pub spec fn spells(words: [[u8]], request: Request) -> Bool {
       and name == pitch.bytes
       and size.parse_digits(10) == (meters else 0)
       and secret_word == token.bytes
+    :release(draw, vendor, code_hash) => words is [verb, name, id, code]
+      and verb == "RELEASE"
+      and name == draw.bytes
+      and id == vendor.bytes
+      and is_code_for(code, code_hash)
+    :vacate(draw, vendor, token) => words is [verb, name, id, secret_word]
+      and verb == "VACATE"
+      and name == draw.bytes
+      and id == vendor.bytes
+      and secret_word == token.bytes
     :query(:plan) => words is [verb] and verb == "PLAN"
     :query(:about(draw, :result(vendor))) =>
       words is [verb, name, id] and verb == "RESULT" and name == draw.bytes and id == vendor.bytes
@@ -56,6 +68,7 @@ pub spec fn spells(words: [[u8]], request: Request) -> Bool {
       :order => verb == "ORDER"
       :pitches => verb == "PITCHES"
       :waiting => verb == "WAITING"
+      :releases => verb == "RELEASES"
       else => false  // Only the server chooses rows.
     }
   }
@@ -73,6 +86,8 @@ spec fn begins_with_command(words: [[u8]]) -> Bool {
       or verb == "REGISTER"
       or verb == "ENROLL"
       or verb == "PITCH"
+      or verb == "RELEASE"
+      or verb == "VACATE"
       or verb == "PLAN"
       or verb == "STATUS"
       or verb == "ENTRIES"
@@ -80,6 +95,7 @@ spec fn begins_with_command(words: [[u8]]) -> Bool {
       or verb == "ORDER"
       or verb == "PITCHES"
       or verb == "WAITING"
+      or verb == "RELEASES"
       or verb == "RESULT")
 }
 
@@ -113,6 +129,8 @@ pub fn parse(line: [u8]) -> Request fails Refusal {
     )
     ["PITCH", name, size, token] =>
       :set_pitch(parse_name(name), parse_pitch_size(size), parse_text(token))
+    ["RELEASE", draw, id, code] => :release(parse_name(draw), parse_name(id), parse_code(code))
+    ["VACATE", draw, id, token] => :vacate(parse_name(draw), parse_name(id), parse_text(token))
     ["PLAN"] => :query(:plan)
     ["STATUS", draw] => :query(:about(parse_name(draw), :status))
     ["ENTRIES", draw] => :query(:about(parse_name(draw), :entries))
@@ -120,10 +138,11 @@ pub fn parse(line: [u8]) -> Request fails Refusal {
     ["ORDER", draw] => :query(:about(parse_name(draw), :order))
     ["PITCHES", draw] => :query(:about(parse_name(draw), :pitches))
     ["WAITING", draw] => :query(:about(parse_name(draw), :waiting))
+    ["RELEASES", draw] => :query(:about(parse_name(draw), :releases))
     ["RESULT", draw, id] => :query(:about(parse_name(draw), :result(parse_name(id))))
-    ["OPEN" | "REGISTER" | "ENROLL" | "PITCH", ..] => fail Refusal.bad
+    ["OPEN" | "REGISTER" | "ENROLL" | "PITCH" | "RELEASE" | "VACATE", ..] => fail Refusal.bad
     ["STATUS" | "ENTRIES" | "KEY" | "ORDER", ..] => fail Refusal.bad
-    ["PLAN" | "PITCHES" | "WAITING" | "RESULT", ..] => fail Refusal.bad
+    ["PLAN" | "PITCHES" | "WAITING" | "RELEASES" | "RESULT", ..] => fail Refusal.bad
     else => fail Refusal.unknown
   }
 }

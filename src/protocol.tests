@@ -78,6 +78,12 @@ test "an argument that's missing, extra, malformed or out of range is refused" {
     "PLAN sat",
     "PITCHES",
     "WAITING sat ann",
+    "RELEASES",
+    "RELEASE sat ann",
+    "RELEASE sat ann apple",
+    "RELEASE sat ann apple-apple-apple word",
+    "VACATE sat ann",
+    "VACATE sat Ann word",
     "RESULT sat",
     "RESULT sat Ann",
   )

@@ -8,7 +8,7 @@ import ./plan { Pitch, Plan }
 import ./ranking { Placing }
 import ./refusal { Refusal }
 import ./replies
-import ./terms { Entry, Name }
+import ./terms { Entry, Name, Releaser }
 
 const page_size = 200
 
@@ -28,6 +28,8 @@ pub type Topic =
   | more_pitches(rows: Rows, holders: List<Size?>)
   | waiting
   | more_waiting(rows: Rows, is_waiting: List<Bool>)
+  | releases
+  | more_releases(Rows)
 
 // The rows of a list that are still to be sent. A draw never loses a row or moves one, so a list
 // ends at the size that it had when its first line was sent.
@@ -117,13 +119,20 @@ fn page_about(found: Draw, topic: Topic) -> Page {
       }
     }
     :more_waiting(rows, is_waiting) => page_of_waiting(order_of(found), is_waiting, rows)
+    :releases => {
+      if not found.is_closed() { fail Refusal.early }
+      rows = Rows { start: 0, end: found.allotment.releases.size }
+      Page { text: "OK {rows.end}\n", next: :more_releases(rows) }
+    }
+    :more_releases(rows) => page_of_releases(order_of(found), found.allotment.releases, rows)
   }
 }
 
 fn order_of(found: Draw) -> [Placing] { found.order else fail Refusal.early }
 
 fn result_for(found: Draw, id: Name) -> Text {
-  row = order_of(found).find_where(placing => placing.entry.id == id) else fail Refusal.absent
+  row = found.row_of(id)
+  if found.allotment.releases.has(row) { return "OK {row + 1} out\n" }
   if found.allotment.holders.find(row) is some(at) {
     return "OK {row + 1} pitch {found.plan.pitches[at].name}\n"
   }
@@ -166,6 +175,14 @@ fn page_of_waiting(order: [Placing], is_waiting: [Bool], rows: Rows) -> Page {
   })
 
   Page { text, next: rest.map(left => Topic.more_waiting(left, copy is_waiting)) }
+}
+
+fn page_of_releases(order: [Placing], releases: Map<Size, Releaser>, rows: Rows) -> Page {
+  (text, rest) = next_lines(rows, at => {
+    "{order[releases.key_at(at)].entry.id} {releases.value_at(at).name}\n"
+  })
+
+  Page { text, next: rest.map(left => Topic.more_releases(left)) }
 }
 
 // Returns the text for a page of rows, and the rows that are left after it.

@@ -6,7 +6,7 @@ import ./draw { Draw }
 import ./plan { Pitch }
 import ./queries { Page, Topic }
 import ./ranking { Placing }
-import ./terms { Entry, Name }
+import ./terms { Entry, Name, Releaser }
 
 pub spec fn plan_text(pitches: [Pitch]) -> [u8] {
   "OK {pitches.size}\n".bytes + pitches.flat_map(pitch => "{pitch.name} {pitch.size}\n".bytes)
@@ -14,7 +14,7 @@ pub spec fn plan_text(pitches: [Pitch]) -> [u8] {
 
 pub spec fn is_too_early(found: Draw, topic: Topic) -> Bool {
   found.order is none
-    and topic is :key | :result(_) | :order | :more_order(_) | :waiting | :more_waiting(_, _)
+    and topic is not :status | :entries | :more_entries(_) | :pitches | :more_pitches(_, _)
 }
 
 pub spec fn is_absent(found: Draw, topic: Topic) -> Bool {
@@ -32,6 +32,7 @@ pub spec fn text_from(found: Draw, topic: Topic?) -> [u8] {
   entries = found.entries.values()
   order = found.order else []
   pitches = found.plan.pitches
+  releases = found.allotment.releases.entry_list()
   match topic {
     none => []
     some(:status) => {
@@ -58,11 +59,15 @@ pub spec fn text_from(found: Draw, topic: Topic?) -> [u8] {
         + waiting_lines(order, is_waiting, 0, order.size)
     }
     some(:more_waiting(rows, is_waiting)) => waiting_lines(order, is_waiting, rows.start, rows.end)
+    some(:releases) =>
+      "OK {releases.size}\n".bytes + release_lines(order, releases, 0, releases.size)
+    some(:more_releases(rows)) => release_lines(order, releases, rows.start, rows.end)
   }
 }
 
 pub spec fn result_line(pitches: [Pitch], order: [Placing], allotted: Allotment, id: Name) -> [u8] {
   row = order.find_where(placing => placing.entry.id == id) else return []
+  if allotted.releases.has(row) { return "OK {row + 1} out\n".bytes }
   if allotted.is_waiting(row) {
     ahead = range_list(0, row).count(other => allotted.is_waiting(other))
     return "OK {row + 1} waiting {ahead + 1}\n".bytes
@@ -120,6 +125,24 @@ spec fn waiting_line(order: [Placing], is_waiting: [Bool], at: Int) -> [u8] {
   "{at + 1} {placing.entry.id} {placing.entry.size}\n".bytes
 }
 
+pub spec fn release_lines(
+  order: [Placing],
+  releases: [MapEntry<Size, Releaser>],
+  start: Int,
+  end: Int,
+) -> [u8] {
+  range_list(start, end).flat_map(at => release_line(order, releases, at))
+}
+
+spec fn release_line(order: [Placing], releases: [MapEntry<Size, Releaser>], at: Int) -> [u8] {
+  release = releases.get(at) else return []
+  placing = order.get(release.key) else return []
+  match release.value {
+    :vendor => "{placing.entry.id} vendor\n".bytes
+    :organizer => "{placing.entry.id} organizer\n".bytes
+  }
+}
+
 // The draw has each row that the topic asks for.
 pub spec fn has_rows_for(found: Draw, topic: Topic) -> Bool {
   match topic {
@@ -133,7 +156,9 @@ pub spec fn has_rows_for(found: Draw, topic: Topic) -> Bool {
     :more_waiting(rows, is_waiting) => found.order is some(order)
       and rows.start <= rows.end <= order.size
       and is_waiting.size == order.size
-    :status | :key | :result(_) | :entries | :order | :pitches | :waiting => true
+    :more_releases(rows) =>
+      found.order is not none and rows.start <= rows.end <= found.allotment.releases.size
+    :status | :key | :result(_) | :entries | :order | :pitches | :waiting | :releases => true
   }
 }
 
@@ -143,7 +168,10 @@ pub spec fn can_follow(found: Draw, topic: Topic, next: Topic?) -> Bool {
     (_, none) => true
     (:entries, some(:more_entries(rest))) => rest.start == 0 and rest.end == found.entries.size
     (:order, some(:more_order(rest))) => rest.start == 0 and rest.end == found.order?.size
+    (:releases, some(:more_releases(rest))) =>
+      rest.start == 0 and rest.end == found.allotment.releases.size
     (:more_entries(rows), some(:more_entries(rest)))
+      | (:more_releases(rows), some(:more_releases(rest)))
       | (:more_order(rows), some(:more_order(rest))) =>
         rows.start < rest.start < rest.end and rest.end == rows.end
     (:pitches, some(:more_pitches(rest, holders))) =>

@@ -19,6 +19,10 @@ pub fn Roll.vouched_years(self, id: Name, code_hash: CodeHash?) -> Years? {
   if code_hash == enrollment.code_hash { enrollment.years } else { none }
 }
 
+pub fn Roll.has_code(self, id: Name, code_hash: CodeHash) -> Bool {
+  @vouched_years(id, code_hash) is not none
+}
+
 // Adds a vendor, or replaces the years and code of one who's already there.
 pub fn Roll.enroll(edit self, id: Name, enrollment: Enrollment) fails Refusal {
   @check_room(id)

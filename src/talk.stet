@@ -26,8 +26,8 @@ pub const options: listener.Options = listener.Options {
   memory_per_connection: 160 << 10,
 }
 
-// The organizer's commands take a token. Anyone may send REGISTER, so each address is held to a
-// pace that keeps it from filling a draw at once.
+// The organizer's commands take a token. Anyone may send REGISTER or RELEASE, so each address is
+// held to a pace that keeps it from filling a draw at once, or guessing at many codes.
 pub data Access { organizer: config.Tokens, registrations: rate.Rate }
 
 pub fn handle_connection(edit connection: listener.Connection, access: Access) {
@@ -94,7 +94,7 @@ fn respond(edit connection: listener.Connection, line: [u8], access: Access) {
       )
     }
     :register(draw, entry, code_hash) => {
-      if not rate.spend(access.registrations, "{connection.source()}", 1) { fail Refusal.limit }
+      check_limit(connection, access.registrations)
       connection.send(reply_to(engine.execute(:register(draw, entry, code_hash, Clock.now()))))
     }
     :enroll(id, enrollment, token) => {
@@ -104,6 +104,14 @@ fn respond(edit connection: listener.Connection, line: [u8], access: Access) {
     :set_pitch(name, size, token) => {
       check_token(connection, token, access.organizer)
       connection.send(reply_to(engine.execute(:set_pitch(name, size))))
+    }
+    :release(draw, id, code_hash) => {
+      check_limit(connection, access.registrations)
+      connection.send(reply_to(engine.execute(:release(draw, id, code_hash))))
+    }
+    :vacate(draw, id, token) => {
+      check_token(connection, token, access.organizer)
+      connection.send(reply_to(engine.execute(:vacate(draw, id))))
     }
     :query(query) => send_pages(edit connection, query)
   }
@@ -155,6 +163,10 @@ fn send_pages(edit connection: listener.Connection, query: Query) {
   }
 }
 
+fn check_limit(connection: listener.Connection, limit: rate.Rate) {
+  if not rate.spend(limit, "{connection.source()}", 1) { fail Refusal.limit }
+}
+
 fn check_token(connection: listener.Connection, token: Str, organizer: config.Tokens) {
   match auth_throttle.verify_token_text(connection.socket, token, organizer) {
     :valid(_) => {}
@@ -177,6 +189,7 @@ spec fn is_reply_to(event: Event, sent: [u8]) -> Bool {
       sent == "OK {codec.hex(commitment)}\n".bytes
     :registered(_, _) | :already_registered | :enrolled(_, _) => sent == "OK\n".bytes
     :pitch_set(_, _) | :pitch_already_set => sent == "OK\n".bytes
+    :released(_, _, _, _) | :already_released => sent == "OK\n".bytes
     :closed(_, _, _) => false
   }
 }
@@ -186,6 +199,7 @@ fn reply_to(event: Event) -> Text {
     :opened(_, _, commitment) | :already_opened(commitment) => "OK {codec.hex(commitment)}\n"
     :registered(_, _) | :already_registered | :enrolled(_, _) => "OK\n"
     :pitch_set(_, _) | :pitch_already_set => "OK\n"
+    :released(_, _, _, _) | :already_released => "OK\n"
     :closed(_, _, _) => panic("only the timer closes a draw")
   }
 }

@@ -20,6 +20,9 @@ pub type Years = Int where 0 <= it <= 100
 // Who may enter a draw: anyone at all, or only the vendors on the roll.
 pub type Admission = anyone | roll
 
+// Who took a vendor out of a draw: they themselves with RELEASE, or the organizer with VACATE.
+pub type Releaser = vendor | organizer
+
 // One vendor's registration. `size` is the stall's frontage.
 pub data Entry { id: Name, size: Meters, years: Years }
 
