@@ -873,6 +873,181 @@ test "RELEASE shares the daily limit with REGISTER, and VACATE is outside it" {
   })
 }
 
+test "when vendors give up at once, the pitches end up as RELEASES says they should" {
+  with_server(() => {
+    close_with_seven_vendors()
+    requests = [
+      "RELEASE sat gus {code_of("gus")}",
+      "VACATE sat gus {token}",
+      "RELEASE sat cy {code_of("cy")}",
+      "RELEASE sat flo {code_of("flo")}",
+      "VACATE sat bo {token}",
+    ]
+    replies = simulate(only: [], () => tasks.map_index(5, i => send("client-{i}", requests[i])))
+    expect replies.all(reply => reply == "OK")
+
+    releases = rows_of("RELEASES sat")
+    expect releases.map(words => words[0]).sorted() == ["bo", "cy", "flo", "gus"]
+    var model = hand_out_in_model(Map.of_pairs([("p1", 6), ("p10", 3), ("p2", 3), ("p3", 4)]))
+    for words in releases { model.take_out(words[0], words[1]) }
+    expect_to_match(model)
+  })
+}
+
+test "whatever fails, a confirmed release is kept whole, and nobody else loses a pitch" {
+  with_server(() => {
+    close_with_seven_vendors()
+    since = checkpoint()
+    request = "RELEASE sat gus {code_of("gus")}"
+    set_disk_fault(each(:ok, :error, :full))
+    reply = simulate(() => send("gus", request))
+    set_disk_fault(:ok)
+    wait(1m)
+    power_loss()
+    start([])
+    scenarios.close("visitor")
+
+    holder = if reply != "OK" and ask("RELEASES sat") == "OK 0" { "gus" } else { "cy" }
+    expect ask("PITCHES sat") == "OK 4 / p1 6 flo / p10 3 {holder} / p2 3 ed / p3 4 ann"
+    expect ask(request) == "OK"
+    expect ask("RELEASES sat") == "OK 1 / gus vendor"
+    expect not since.was_logged(code_of("gus"))
+  })
+}
+
+// ## Pitches against a plain model
+
+data ModelVendor { place: Int, id: Text, size: Int }
+
+data ModelPitches {
+  sizes: Map<Text, Int>,
+  holders: Map<Text, ModelVendor> = Map(),
+  waiting: List<ModelVendor> = [],
+  out: List<(ModelVendor, Text)> = [],
+}
+
+// Asks for a list, and returns the words of each row.
+fn rows_of(request: Str) -> List<List<Text>> {
+  send("visitor", request).lines()[1..].map(line => line.words().map(word => copy word))
+}
+
+fn list_of(rows: [Text]) -> Text { "OK {rows.size}" + rows.map(row => " / {row}").join("") }
+
+// Follows README.md's recipe, from the reply to "ORDER sat".
+fn hand_out_in_model(sizes: Map<Text, Int>) -> ModelPitches {
+  var model = ModelPitches { sizes }
+  smallest_first = sizes.map((name, size) => (size, copy name)).sorted()
+  for at, words in rows_of("ORDER sat") {
+    vendor = ModelVendor {
+      place: at + 1,
+      id: words[1],
+      size: words[2].to_int() else panic("a size"),
+    }
+
+    match smallest_first.first_where(
+      ((size, name)) => size >= vendor.size and not model.holders.has(name)
+    ) {
+      some((_, name)) => model.holders[name] = vendor
+      none => model.waiting.push(vendor)
+    }
+  }
+
+  model
+}
+
+fn ModelPitches.take_out(edit self, id: Str, releaser: Str) {
+  if @waiting.find_where(vendor => vendor.id == id) is some(at) {
+    @out.push((@waiting.remove(at), copy releaser))
+  }
+
+  for name, holder in copy @holders {
+    if holder.id != id { continue }
+    @out.push((holder, copy releaser))
+    @holders.swap_remove(name)
+    if @waiting.find_where(vendor => vendor.size <= @sizes[name]) is some(at) {
+      @holders[name] = @waiting.remove(at)
+    }
+  }
+}
+
+fn expect_to_match(model: ModelPitches) {
+  expect ask("PITCHES sat") == list_of(model.sizes.keys().sorted().map(name => {
+    "{name} {model.sizes[name]} {model.holders.get(name)?.id else ""}".trim_end()
+  }))
+
+  expect ask("WAITING sat") == list_of(model.waiting.map(it => "{it.place} {it.id} {it.size}"))
+  expect ask("RELEASES sat")
+    == list_of(model.out.map(((vendor, releaser)) => "{vendor.id} {releaser}"))
+  for name, vendor in model.holders {
+    expect ask("RESULT sat {vendor.id}") == "OK {vendor.place} pitch {name}"
+  }
+
+  for at, vendor in model.waiting {
+    expect ask("RESULT sat {vendor.id}") == "OK {vendor.place} waiting {at + 1}"
+  }
+
+  for (vendor, _) in model.out {
+    expect ask("RESULT sat {vendor.id}") == "OK {vendor.place} out"
+  }
+}
+
+type PitchNumber = Int where 8 <= it <= 12
+type PitchSize = Int where 0 <= it <= 4
+type PlanChanges = List<(PitchNumber, PitchSize)> where it.size <= 12
+type StallSize = Int where 1 <= it <= 4
+type VendorNumber = Int where 0 <= it <= 6
+type Departure = release(VendorNumber) | vacate(VendorNumber) | restart | power_cut
+type Departures = List<Departure> where it.size <= 10
+
+test "the pitches agree with a plain model, through releases and restarts" (
+  changes: PlanChanges,
+  stalls: [StallSize; 7],
+  departures: Departures,
+) {
+  with_server(() => {
+    var sizes = Map<Text, Int>(), entered = Set<Int>()
+    for (number, size) in changes {
+      set_pitches(["p{number} {size}"])
+      if size == 0 { sizes.swap_remove("p{number}") } else { sizes["p{number}"] = size }
+    }
+
+    expect ask("PLAN") == list_of(sizes.keys().sorted().map(name => "{name} {sizes[name]}"))
+    _ = open_roll_draw("sat")
+    for number, stall in stalls {
+      enroll("v{number}", 0, apple)
+      fits = stall <= (sizes.values().max() else 100)
+      expect ask("REGISTER sat v{number} {stall} 0 {apple}") == if fits { "OK" } else { "ERR size" }
+      if fits { entered.add(number) }
+    }
+
+    skip_to(0s)
+    wait(2s)
+    var model = hand_out_in_model(sizes)
+    expect_to_match(model)
+    for departure in departures {
+      match departure {
+        :release(number) | :vacate(number) => {
+          (request, releaser) = if departure is :release(_) {
+            ("RELEASE sat v{number} {apple}", "vendor")
+          } else {
+            ("VACATE sat v{number} {token}", "organizer")
+          }
+
+          expect ask(request) == if entered.has(number) { "OK" } else { "ERR absent" }
+          model.take_out("v{number}", releaser)
+        }
+        :restart | :power_cut => {
+          if departure == :restart { send_sigterm() } else { power_loss() }
+          start([])
+          scenarios.close("visitor")
+        }
+      }
+
+      expect_to_match(model)
+    }
+  })
+}
+
 // ## Stopping
 
 test "a close that's being saved as the server is stopped is still logged" {

@@ -1,5 +1,6 @@
 import bytes
 import codec
+import ./queries { Topic }
 
 const opened_at = Moment.epoch()
 const closes_at = opened_at + 1h
@@ -29,4 +30,33 @@ test "a draw that was saved without an admission is open to anyone" {
   bo = Entry { id: "bo", size: 6, years: 0 }
   expect state.execute(:register("sat", bo, none, opened_at)) == :registered("sat", bo)
   expect state.execute(:close_next(closes_at)) == :closed("sat", 2, [7; 16])
+}
+
+// The first page of the answer about the draw "sun".
+fn reply_about(state: Market, topic: Topic) -> Text {
+  :page(page) = queries.answer(state, :about("sun", topic)) else panic("it was refused")
+  page.text
+}
+
+// A build that had no pitches wrote these. In both, ann is on the roll and has entered "sun".
+const saved_open = "827107e12b624373756e85bb632e8779a0abed74f6e0c0d7d95007070707070707070707070707"
+  + "0707076243616e6e83d85ddbc4fcfa43616e6e0c18641b00a493d68124556243616e6e82dbc492e80c5820"
+  + "0909090909090909090909090909090909090909090909090909090909090909"
+
+const saved_closed = "827107e12b624373756e85bb632e8779a0abed74f6a102501dba4283d85ddbc4fcfa43616e6e"
+  + "0c186462041f96d04b0295e89c49c0d7d950070707070707070707070707070707076243616e6e83d85ddbc4fcfa"
+  + "43616e6e0c18641b00a493d68124556243616e6e82dbc492e80c5820"
+  + "0909090909090909090909090909090909090909090909090909090909090909"
+
+test "a draw that was saved without pitches has none, and its vendors wait" {
+  var state = decode<Market>(each(saved_open, saved_closed))
+  expect state.plan.pitches.is_empty()
+  _ = state.execute(:set_pitch("p1", 100))
+  if not state.draws["sun"].is_closed() { _ = state.execute(:close_next(closes_at)) }
+
+  expect reply_about(state, :pitches) == "OK 0\n"
+  expect reply_about(state, :result("ann")) == "OK 1 waiting 1\n"
+  expect state.execute(:release("sun", "ann", [9; 32])) fails :unlisted
+  expect state.execute(:vacate("sun", "ann")) == :released("sun", "ann", :organizer, none)
+  expect reply_about(state, :result("ann")) == "OK 1 out\n"
 }

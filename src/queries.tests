@@ -28,3 +28,34 @@ test "a list has as many rows as its first line says, even if vendors register m
 
   expect reply == "OK {vendors}\n" + List.filled_by(vendors, number => "v{number} 3 0\n").join("")
 }
+
+fn whole_reply(state: Market, topic: Topic) -> Text {
+  page = page_of(state, topic)
+  if page.next is some(next) { page.text + whole_reply(state, next) } else { page.text }
+}
+
+test "a list shows one moment, even if pitches change hands between its pages" {
+  var state = Market.new()
+  for number in 0..450 { _ = state.execute(:set_pitch("p{number}", 3)) }
+  _ = state.execute(:open("sat", now + 1h, :anyone, [0; 16], now))
+  for number in 0..1_100 { register(edit state, "v{number}") }
+  _ = state.execute(:close_next(now + 1h))
+  ids = order_of(state.draws["sat"]).map(placing => placing.entry.id)
+  for id in ids[..250] { _ = state.execute(:vacate("sat", id)) }
+
+  (topic, rows) = each((Topic.pitches, 450), (Topic.waiting, 400), (Topic.releases, 250))
+  expected = whole_reply(state, topic)
+  expect expected.starts_with("OK {rows}\n") and expected.lines().size == 1 + rows
+
+  // After each page, a vendor with one of the last pitches gives up, and so does the last in line.
+  var page = page_of(state, topic), reply = copy page.text, pages = 0
+  while page.next is some(next) {
+    for id in [ids[449 - pages], ids[1_099 - pages]] { _ = state.execute(:vacate("sat", id)) }
+    page = page_of(state, next)
+    reply.add(page.text)
+    pages += 1
+  }
+
+  expect reply == expected
+  expect whole_reply(state, topic) != expected
+}
