@@ -21,7 +21,7 @@ pub const options: listener.Options = listener.Options {
   request_read_timeout: 30s,
   shutdown_timeout: 4s,
   files_per_connection: 0,
-  // A client that sends many requests and reads nothing holds about 130 KB, in requests that are
+  // A client that sends many requests and reads nothing holds up to 155 KB, in requests that are
   // waiting, replies that are held back and a page of a list.
   memory_per_connection: 160 << 10,
 }
@@ -75,6 +75,7 @@ fn respond(edit connection: listener.Connection, line: [u8], access: Access) {
   claim never uses Console
   claim never uses network.io except [
     listener.Connection.send,
+    listener.Connection.flush,
     listener.Connection.source,
     auth_throttle.verify_token_text,
   ]
@@ -146,6 +147,9 @@ fn send_pages(edit connection: listener.Connection, query: Query) {
       and last engine.look_up returned page
       and page.next is none
   }
+
+  // A client that doesn't read mustn't hold the plan's large page as well as a backlog of replies.
+  if query is :plan { connection.flush() }
 
   var page = engine.look_up(query)
   loop {

@@ -17,8 +17,10 @@ MIN_READERS = 90
 MAX_READERS = 900
 
 # Each kind of request that anyone can repeat, and then all of them in turn.
-REQUESTS = ["ORDER old", "ENTRIES old", "STATUS old", "KEY old", "REGISTER old ann 3 0", "KEY"]
+REQUESTS = ["ORDER old", "ENTRIES old", "STATUS old", "KEY old", "REGISTER old ann 3 0", "KEY",
+            "PLAN", "PITCHES old", "WAITING old", "RELEASES old"]
 BACKLOGS = [f"{request}\n" for request in REQUESTS] + ["\n".join(reversed(REQUESTS)) + "\n"]
+BACKLOGS.append("STATUS old\n" * 100 + "PLAN\n")  # The largest page follows held-back replies.
 
 
 def connect(address="127.0.0.1"):
@@ -42,19 +44,27 @@ def open_draw(client, name, seconds):
     assert ask(client, f"OPEN {name} {closes_at.isoformat()} {TOKEN}").startswith("OK")
 
 
-def publish_long_order():
-    """Closes the draw "old" with more than a page of the longest rows."""
-    clients = [connect() for _ in range(50)]
-    open_draw(clients[0], "old", 10)
-    for batch in range(6):
+def send_for_each(clients, request, count):
+    """Sends the request with each of `count` names of the longest kind."""
+    for batch in range(count // len(clients)):
         for number, client in enumerate(clients):
-            client.sendall(f"REGISTER old {batch:02}{number:030} 100 100\n".encode())
+            client.sendall(f"{request.format(f'{batch:02}{number:030}')}\n".encode())
         for client in clients:
             assert client.makefile().readline() == "OK\n"
+
+
+def publish_long_lists():
+    """Fills the plan, and closes the draw "old" with more than a page of the longest rows in each
+    of its lists."""
+    clients = [connect() for _ in range(50)]
+    send_for_each(clients, f"PITCH {{}} 100 {TOKEN}", 1_000)
+    open_draw(clients[0], "old", 10)
+    send_for_each(clients, "REGISTER old {} 100 100", 2_000)
     deadline = time.monotonic() + 30
     while ask(clients[0], "KEY old") == "ERR early":
         assert time.monotonic() < deadline, "the draw didn't close"
         time.sleep(0.2)
+    send_for_each(clients, f"VACATE old {{}} {TOKEN}", 300)
 
 
 def take_every_slot():
@@ -95,13 +105,13 @@ def peak_kb(server):
 def main():
     with open("server.log", "w") as log:
         server = subprocess.Popen(
-            [os.environ["PROGRAM"], "--listen", f"127.0.0.1:{PORT}"],
+            [os.environ["PROGRAM"], "--listen", f"127.0.0.1:{PORT}", "--daily-limit", "2500"],
             env={**os.environ, "ORGANIZER_TOKEN": TOKEN, "STET_MEMORY": f"{MEMORY_MB}M"},
             stdout=subprocess.PIPE, stderr=log)
     try:
         assert server.stdout.readline().startswith(b"listening on"), "the server didn't start"
         open_draw(connect(), "sat", 3600)
-        publish_long_order()
+        publish_long_lists()
 
         # The readers use up their own address's daily limit, which mustn't count against this one.
         vendors = [connect("127.0.0.2") for _ in range(5)]
