@@ -51,11 +51,14 @@ pub spec fn Allotment.wastes_no_space(self, pitches: [Pitch], order: [Placing]) 
     every other, pitch in pitches {
       if holder is some(row) and pitch.size >= order[row].entry.size {
         (@holders[other] is some(earlier) and earlier <= row)
-          or pitches[at].size < pitch.size
-          or (pitches[at].size == pitch.size and pitches[at].name < pitch.name)
+          or is_chosen_before(pitches[at], pitch)
       }
     }
   }
+}
+
+spec fn is_chosen_before(one: Pitch, other: Pitch) -> Bool {
+  one.size < other.size or (one.size == other.size and one.name < other.name)
 }
 
 // Going down the order, each vendor gets the smallest free pitch that fits them, if there is one.
@@ -65,19 +68,52 @@ pub fn hand_out(plan: Plan, order: [Placing]) -> Allotment {
 
   var holders = List.filled<Size?>(plan.pitches.size, none)
   for row, placing in order {
-    if smallest_free(plan.pitches, holders, placing.entry.size) is some(at) { holders[at] = row }
+    invariant holders.size == plan.pitches.size
+    invariant Allotment { holders }.is_valid(plan.pitches, order[..row])
+    invariant Allotment { holders }.passes_nobody_over(plan.pitches, order[..row])
+    invariant Allotment { holders }.wastes_no_space(plan.pitches, order[..row])
+
+    if smallest_free(plan, holders, placing.entry.size) is some(at) { holders[at] = row }
   }
 
   Allotment { holders }
 }
 
 // Between equal sizes it's the first, since a plan is in order of name.
-fn smallest_free(pitches: [Pitch], holders: [Size?], stall: Meters) -> Size? {
+fn smallest_free(plan: Plan, holders: [Size?], stall: Meters) -> Size? {
+  spec pitches = plan.pitches
+  proved require holders.size == pitches.size
+  claim if result is some(best) {
+    best < pitches.size and holders[best] is none and stall <= pitches[best].size
+  }
+
+  claim every at, pitch in pitches {
+    if holders[at] is none and stall <= pitch.size {
+      result is some(best) and (best == at or is_chosen_before(pitches[best], pitch))
+    }
+  }
+
   var best: Size? = none
-  for at, pitch in pitches {
+  for at, pitch in plan.pitches {
+    invariant if best is some(found) {
+      found < at and holders[found] is none and stall <= pitches[found].size
+    }
+
+    invariant every other in 0..at {
+      if holders[other] is none and stall <= pitches[other].size {
+        best is some(found)
+          and (pitches[found].size < pitches[other].size
+            or (pitches[found].size == pitches[other].size and found <= other))
+      }
+    }
+
     if holders[at] is not none or pitch.size < stall { continue }
-    if best is some(found) and pitches[found].size <= pitch.size { continue }
+    if best is some(found) and plan.pitches[found].size <= pitch.size { continue }
     best = at
+  }
+
+  prove every later in 0..pitches.size {
+    every earlier in 0..later { pitches[earlier].name < pitches[later].name }
   }
 
   best

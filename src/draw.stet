@@ -132,6 +132,7 @@ pub fn Draw.register(edit self, entry: Entry, vouched_years: Years?, now: Moment
   claim succeeds == (old @order is none and now < @closes_at and fits and is_admitted)
   claim if succeeds { result == is_new and @entries.get(entry.id) == entry }
   claim if fails { identical(self, old self) }
+  claim identical(@allotment, old @allotment)
 
   @check_entry(entry, vouched_years, now)
   if @entries.has(entry.id) { return false }

@@ -349,13 +349,18 @@ pub fn Market.execute(edit self, command: Command) -> Event fails Refusal {
     }
   }
 
-  // Nobody is out of a draw until it has closed and a RELEASE or a VACATE names them.
-  claim every name, was in old @draws {
-    identical(@draws[name].allotment.releases, was.allotment.releases)
-      or command is :release(_, _, _) | :vacate(_, _)
+  // Pitches change hands only at the close, which leaves nobody out, and by a RELEASE or a VACATE.
+  claim if command is not :release(_, _, _) | :vacate(_, _) {
+    every name, was in old @draws {
+      identical(@draws[name].allotment, was.allotment)
+        or (was.order is none
+          and @draws[name].is_closed()
+          and @draws[name].allotment.releases.is_empty())
+    }
   }
 
-  // Those take that vendor out and pass on their pitch, or change nothing if it's a repeat.
+  // Each of those takes its vendor out and passes on their pitch, or changes nothing if it's a
+  // repeat.
   claim if succeeds and command is :release(name, id, _) | :vacate(name, id) {
     releaser = if command is :vacate(_, _) { Releaser.organizer } else { Releaser.vendor }
     was = (old @draws)[name]

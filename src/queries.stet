@@ -108,29 +108,62 @@ fn page_about(found: Draw, topic: Topic) -> Page {
       rows = Rows { start: 0, end: found.plan.pitches.size }
       Page { text: "OK {rows.end}\n", next: :more_pitches(rows, found.allotment.holders) }
     }
-    :more_pitches(rows, holders) =>
+    :more_pitches(rows, holders) => {
+      proof replies.pitch_lines_join(
+        found.plan.pitches,
+        found.order else [],
+        holders,
+        rows.start,
+        rows.start + page_size,
+        rows.end,
+      )
       page_of_pitches(found.plan.pitches, found.order else [], holders, rows)
+    }
     :waiting => {
       rows = Rows { start: 0, end: order_of(found).size }
       is_waiting = found.allotment.who_waits(rows.end)
+      prove is_waiting == range_list(0, rows.end).map(row => found.allotment.is_waiting(row))
       Page {
         text: "OK {is_waiting.count(waits => waits)}\n",
         next: :more_waiting(rows, is_waiting),
       }
     }
-    :more_waiting(rows, is_waiting) => page_of_waiting(order_of(found), is_waiting, rows)
+    :more_waiting(rows, is_waiting) => {
+      proof replies.waiting_lines_join(
+        found.order else [],
+        is_waiting,
+        rows.start,
+        rows.start + page_size,
+        rows.end,
+      )
+      page_of_waiting(order_of(found), is_waiting, rows)
+    }
     :releases => {
       if not found.is_closed() { fail Refusal.early }
       rows = Rows { start: 0, end: found.allotment.releases.size }
       Page { text: "OK {rows.end}\n", next: :more_releases(rows) }
     }
-    :more_releases(rows) => page_of_releases(order_of(found), found.allotment.releases, rows)
+    :more_releases(rows) => {
+      proof replies.release_lines_join(
+        found.order else [],
+        found.allotment.releases.entry_list(),
+        rows.start,
+        rows.start + page_size,
+        rows.end,
+      )
+      page_of_releases(order_of(found), found.allotment.releases, rows)
+    }
   }
 }
 
 fn order_of(found: Draw) -> [Placing] { found.order else fail Refusal.early }
 
 fn result_for(found: Draw, id: Name) -> Text {
+  claim if succeeds {
+    result.bytes
+      == replies.result_line(found.plan.pitches, found.order else [], found.allotment, id)
+  }
+
   row = found.row_of(id)
   if found.allotment.releases.has(row) { return "OK {row + 1} out\n" }
   if found.allotment.holders.find(row) is some(at) {
@@ -161,6 +194,16 @@ fn page_of_order(order: [Placing], rows: Rows) -> Page {
 }
 
 fn page_of_pitches(pitches: [Pitch], order: [Placing], holders: [Size?], rows: Rows) -> Page {
+  spec cut = min(rows.start + page_size, rows.end)
+  claim result.text.bytes == replies.pitch_lines(pitches, order, holders, rows.start, cut)
+  claim if cut < rows.end {
+    result.next is some(:more_pitches(left, same))
+      and left == Rows { start: cut, end: rows.end }
+      and same == holders
+  } else {
+    result.next is none
+  }
+
   (text, rest) = next_lines(rows, at => match holders[at] {
     none => "{pitches[at].name} {pitches[at].size}\n"
     some(row) => "{pitches[at].name} {pitches[at].size} {order[row].entry.id}\n"
@@ -170,6 +213,16 @@ fn page_of_pitches(pitches: [Pitch], order: [Placing], holders: [Size?], rows: R
 }
 
 fn page_of_waiting(order: [Placing], is_waiting: [Bool], rows: Rows) -> Page {
+  spec cut = min(rows.start + page_size, rows.end)
+  claim result.text.bytes == replies.waiting_lines(order, is_waiting, rows.start, cut)
+  claim if cut < rows.end {
+    result.next is some(:more_waiting(left, same))
+      and left == Rows { start: cut, end: rows.end }
+      and same == is_waiting
+  } else {
+    result.next is none
+  }
+
   (text, rest) = next_lines(rows, at => {
     if is_waiting[at] { "{at + 1} {order[at].entry.id} {order[at].entry.size}\n" } else { "" }
   })
@@ -178,6 +231,14 @@ fn page_of_waiting(order: [Placing], is_waiting: [Bool], rows: Rows) -> Page {
 }
 
 fn page_of_releases(order: [Placing], releases: Map<Size, Releaser>, rows: Rows) -> Page {
+  spec cut = min(rows.start + page_size, rows.end)
+  claim result.text.bytes == replies.release_lines(order, releases.entry_list(), rows.start, cut)
+  claim if cut < rows.end {
+    result.next == Topic.more_releases(Rows { start: cut, end: rows.end })
+  } else {
+    result.next is none
+  }
+
   (text, rest) = next_lines(rows, at => {
     "{order[releases.key_at(at)].entry.id} {releases.value_at(at).name}\n"
   })

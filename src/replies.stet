@@ -169,7 +169,7 @@ pub spec fn can_follow(found: Draw, topic: Topic, next: Topic?) -> Bool {
     (:entries, some(:more_entries(rest))) => rest.start == 0 and rest.end == found.entries.size
     (:order, some(:more_order(rest))) => rest.start == 0 and rest.end == found.order?.size
     (:releases, some(:more_releases(rest))) =>
-      rest.start == 0 and rest.end == found.allotment.releases.size
+      found.order is not none and rest.start == 0 and rest.end == found.allotment.releases.size
     (:more_entries(rows), some(:more_entries(rest)))
       | (:more_releases(rows), some(:more_releases(rest)))
       | (:more_order(rows), some(:more_order(rest))) =>
@@ -203,5 +203,46 @@ pub proof fn entry_lines_join(entries: [Entry], start: Int, cut: Int, end: Int) 
 pub proof fn order_lines_join(order: [Placing], start: Int, cut: Int, end: Int) {
   claim if start <= cut <= end {
     order_lines(order, start, cut) + order_lines(order, cut, end) == order_lines(order, start, end)
+  }
+}
+
+pub proof fn pitch_lines_join(
+  pitches: [Pitch],
+  order: [Placing],
+  holders: [Size?],
+  start: Int,
+  cut: Int,
+  end: Int,
+) {
+  claim if start <= cut <= end {
+    pitch_lines(pitches, order, holders, start, cut)
+        + pitch_lines(pitches, order, holders, cut, end)
+      == pitch_lines(pitches, order, holders, start, end)
+  }
+}
+
+pub proof fn waiting_lines_join(
+  order: [Placing],
+  is_waiting: [Bool],
+  start: Int,
+  cut: Int,
+  end: Int,
+) {
+  claim if start <= cut <= end {
+    waiting_lines(order, is_waiting, start, cut) + waiting_lines(order, is_waiting, cut, end)
+      == waiting_lines(order, is_waiting, start, end)
+  }
+}
+
+pub proof fn release_lines_join(
+  order: [Placing],
+  releases: [MapEntry<Size, Releaser>],
+  start: Int,
+  cut: Int,
+  end: Int,
+) {
+  claim if start <= cut <= end {
+    release_lines(order, releases, start, cut) + release_lines(order, releases, cut, end)
+      == release_lines(order, releases, start, end)
   }
 }

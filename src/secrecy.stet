@@ -6,7 +6,7 @@ import ./market { Command, Event, Market }
 import ./queries { Query, Topic, answer }
 import ./refusal { Refusal }
 import ./roll { Enrollment }
-import ./terms { Admission, CodeHash, Entry, Key, Name }
+import ./terms { Admission, CodeHash, Entry, Key, Meters, Name }
 
 // The markets are the same, except that while the draw named `hidden` is open, it may have any key.
 pub spec fn differ_only_in_key(one: Market, other: Market, hidden: Name) -> Bool {
@@ -159,6 +159,46 @@ pub fn enrolling_ignores_the_key(
 
   first = outcome_of(edit one, :enroll(id, enrollment))
   second = outcome_of(edit other, :enroll(id, enrollment))
+  proof_only(first == second and differ_only_in_key(one, other, hidden))
+}
+
+// **PITCH.** The same goes for each change to the plan.
+pub fn planning_ignores_the_key(
+  edit one: Market,
+  edit other: Market,
+  hidden: Name,
+  name: Name,
+  size: Meters?,
+) -> ProofOnly<Bool> fails nothing {
+  proved require differ_only_in_key(one, other, hidden)
+  claim result
+
+  first = outcome_of(edit one, :set_pitch(name, size))
+  second = outcome_of(edit other, :set_pitch(name, size))
+  prove first == second
+  prove identical(one.plan, other.plan)
+  proof_only(first == second and differ_only_in_key(one, other, hidden))
+}
+
+// **RELEASE and VACATE.** The same goes for taking a vendor out, of this draw or any other.
+pub fn releasing_ignores_the_key(
+  edit one: Market,
+  edit other: Market,
+  hidden: Name,
+  command: Command,
+) -> ProofOnly<Bool> fails nothing {
+  proved require differ_only_in_key(one, other, hidden)
+  proved require command is :release(_, _, _) | :vacate(_, _)
+  claim result
+
+  (:release(name, _, _) | :vacate(name, _)) = command else panic("it's one of those")
+  prove agree_on(one, other, hidden, name)
+  first = outcome_of(edit one, command)
+  second = outcome_of(edit other, command)
+  prove first == second
+  prove one.draws.keys() == other.draws.keys()
+  prove agree_on(one, other, hidden, name)
+  prove every rest, _ in one.draws { rest == name or agree_on(one, other, hidden, rest) }
   proof_only(first == second and differ_only_in_key(one, other, hidden))
 }
 
