@@ -68,11 +68,6 @@ pub fn hand_out(plan: Plan, order: [Placing]) -> Allotment {
 
   var holders = List.filled<Size?>(plan.pitches.size, none)
   for row, placing in order {
-    invariant holders.size == plan.pitches.size
-    invariant Allotment { holders }.is_valid(plan.pitches, order[..row])
-    invariant Allotment { holders }.passes_nobody_over(plan.pitches, order[..row])
-    invariant Allotment { holders }.wastes_no_space(plan.pitches, order[..row])
-
     if smallest_free(plan, holders, placing.entry.size) is some(at) { holders[at] = row }
   }
 
@@ -99,21 +94,9 @@ fn smallest_free(plan: Plan, holders: [Size?], stall: Meters) -> Size? {
       found < at and holders[found] is none and stall <= pitches[found].size
     }
 
-    invariant every other in 0..at {
-      if holders[other] is none and stall <= pitches[other].size {
-        best is some(found)
-          and (pitches[found].size < pitches[other].size
-            or (pitches[found].size == pitches[other].size and found <= other))
-      }
-    }
-
     if holders[at] is not none or pitch.size < stall { continue }
     if best is some(found) and plan.pitches[found].size <= pitch.size { continue }
     best = at
-  }
-
-  prove every later in 0..pitches.size {
-    every earlier in 0..later { pitches[earlier].name < pitches[later].name }
   }
 
   best

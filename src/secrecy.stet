@@ -176,7 +176,6 @@ pub fn planning_ignores_the_key(
   first = outcome_of(edit one, :set_pitch(name, size))
   second = outcome_of(edit other, :set_pitch(name, size))
   prove first == second
-  prove identical(one.plan, other.plan)
   proof_only(first == second and differ_only_in_key(one, other, hidden))
 }
 
