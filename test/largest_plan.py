@@ -71,7 +71,8 @@ def fill_draw(name, closes_at, choose_size):
     organizer = Client()
     largest = max(int(size) for _, size in organizer.ask_rows("PLAN"))
     assert organizer.ask(f"OPEN {name} {closes_at.isoformat()} {TOKEN}").startswith("OK ")
-    send_at_once([f"REGISTER {name} {vendor} {min(choose_size(), largest)} 0" for vendor in VENDORS])
+    send_at_once([
+        f"REGISTER {name} {vendor} {min(choose_size(), largest)} 0" for vendor in VENDORS])
 
 
 def check_plan_is_full():

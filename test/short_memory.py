@@ -64,6 +64,8 @@ def check_close(window):
     """Returns False if the draw was due before memory was short, which shows nothing."""
     auditor = connect()
     closes_at = datetime.now(timezone.utc) + window
+    assert ask(auditor, f"PITCH p1 3 {TOKEN}") == "OK"
+    assert ask(auditor, f"PITCH p2 6 {TOKEN}") == "OK"
     commitment = open_draw(auditor, "sat", closes_at)
     for entry in ["ann 3 12", "bo 6 0"]:
         assert ask(auditor, f"REGISTER sat {entry}") == "OK"
@@ -79,6 +81,9 @@ def check_close(window):
     assert hashlib.sha256(bytes.fromhex(reply.removeprefix("OK "))).hexdigest() == commitment
     assert ask(auditor, "ORDER sat") == "OK 2"
     assert sorted(read(auditor).split()[1] for _ in range(2)) == ["ann", "bo"]
+    assert ask(auditor, "PITCHES sat") == "OK 2"
+    assert [read(auditor) for _ in range(2)] == ["p1 3 ann", "p2 6 bo"]
+    assert ask(connect(), f"VACATE sat ann {TOKEN}") == "ERR down"
     assert ask(auditor, "REGISTER filler-0 late 3 0") == "ERR down", "memory wasn't short"
     return True
 
