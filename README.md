@@ -1,7 +1,8 @@
 # Market stall lottery
 A TCP server that draws an order of market vendors, which anyone can check afterward. The organizer
 opens a draw, and the server makes a secret key and publishes a commitment to it. Vendors register
-until the closing time. Then the server reveals the key and publishes the order.
+until the closing time. Then the server reveals the key, publishes the order and hands out the
+market's pitches. Those who get none wait for one to be given up.
 
 **Use roll draws.** The organizer puts each vendor on the market's roll, with their years and a
 secret code, and a roll draw admits only those vendors, with that code and those years. Any other
@@ -13,14 +14,15 @@ vendor's id before they do, or fill the draw.
     export ORGANIZER_TOKEN=$(openssl rand -hex 16)
     tmp/main --listen 127.0.0.1:7000 &
 
-Draws and the roll are saved in `./data`, or in the folder given by `--data`. `--daily-limit` says
-how many times one address may send REGISTER in 24 hours (1000 by default). Raise it behind a proxy,
-where all clients share one address. Enrollments, openings, registrations, closes and key reveals
-are logged to standard error. The token has to be one word of at most 400 bytes, so that a line can
-carry it. Otherwise the server exits with 2 before it listens.
+The draws, the roll and the plan are saved in `./data`, or in the folder given by `--data`.
+`--daily-limit` says how many times one address may send REGISTER or RELEASE in 24 hours (1000 in
+all by default). Raise it behind a proxy, where all clients share one address. Enrollments, changes
+to the plan, openings, registrations, closes, key reveals and releases are logged to standard error.
+The token has to be one word of at most 400 bytes, so that a line can carry it. Otherwise the server
+exits with 2 before it listens.
 
 SIGTERM stops the server. Stop it that way before an upgrade, since a new build refuses the data
-that an old one left in a crash. A build that has no roll can't read what this one saves.
+that an old one left in a crash. A build that has no pitches can't read what this one saves.
 
 The server keeps within the machine's memory, or a limit such as `STET_MEMORY=1G`. Half of that is
 for connections, at about 3,200 for each GB of the limit, and any more get `ERR busy`. Keep the
@@ -37,12 +39,15 @@ This runs a ten-second draw from bash:
     ann=$(openssl rand -hex 12) bo=$(openssl rand -hex 12)
     echo "ENROLL ann 12 $ann $ORGANIZER_TOKEN" >&3
     echo "ENROLL bo 0 $bo $ORGANIZER_TOKEN" >&3
+    echo "PITCH p1 6 $ORGANIZER_TOKEN" >&3
     echo "OPEN sat $(date -u -d '+10 seconds' +%FT%TZ) $ORGANIZER_TOKEN roll" >&3
     echo "REGISTER sat ann 3 12 $ann" >&3
     echo "REGISTER sat bo 6 0 $bo" >&3
     sleep 12
     echo "KEY sat" >&3
     echo "ORDER sat" >&3
+    echo "PITCHES sat" >&3
+    echo "WAITING sat" >&3
 
 ## The protocol
 A request is one line of words.
@@ -50,16 +55,32 @@ A request is one line of words.
 | Request | Reply |
 |-|-|
 | `ENROLL id years code token` | `OK` |
+| `PITCH name size token` | `OK` |
 | `OPEN draw closes_at token`, and then `roll` for a roll draw | `OK commitment` |
 | `REGISTER draw id size years`, and then `code` for a roll draw | `OK` |
+| `RELEASE draw id code`, after the close of a roll draw | `OK` |
+| `VACATE draw id token`, after the close | `OK` |
+| `PLAN` | `OK n`, then n lines of `name size`, in byte order of name |
 | `STATUS draw` | `OK stage commitment closes_at entry_count`, and then `roll` for a roll draw. The stage is `open` or `closed` |
 | `ENTRIES draw` | `OK n`, then n lines of `id size years` |
 | `KEY draw`, after the close | `OK key` |
 | `ORDER draw`, after the close | `OK n`, then n lines of `place id size years score`, best first |
+| `PITCHES draw` | The same as PLAN, for that draw's pitches. A held pitch's line ends with its holder's id |
+| `WAITING draw`, after the close | `OK n`, then n lines of `place id size`, best first |
+| `RELEASES draw`, after the close | `OK n`, then n lines of `id vendor` for a RELEASE or `id organizer` for a VACATE, oldest first |
+| `RESULT draw id`, after the close | `OK place pitch name`, `OK place waiting n` (1 is the head of the list) or `OK place out` |
 
-A draw's name and a vendor's id are 1 to 32 of `a-z`, `0-9` and `-`. `closes_at` is an RFC 3339
-time, such as `2027-01-08T18:00:00Z`. `size` is the stall's frontage in whole meters, from 1 to 100,
-and `years` is from 0 to 100. The key and the commitment are in hex.
+A vendor's id and the name of a draw or a pitch are 1 to 32 of `a-z`, `0-9` and `-`. `closes_at` is
+an RFC 3339 time, such as `2027-01-08T18:00:00Z`. `size` is the frontage of a stall or a pitch in
+whole meters, from 1 to 100, and `years` is from 0 to 100. The key and the commitment are in hex. A
+place is always the one in ORDER. A list shows one moment, even if things change while it's sent.
+
+PITCH puts a pitch on the market's one plan, or replaces its size. Size 0 removes it, if it's there.
+A draw keeps the plan as it was when the draw was first opened, so **lay out the pitches first.**
+
+RELEASE and VACATE take a vendor out of that draw for good, whether they hold a pitch or are
+waiting. Doing it again changes nothing. RELEASE takes the id's current code, and the organizer can
+know or replace that. So `vendor` in RELEASES says that the code was used, and not who used it.
 
 A code is 16 to 32 of `a-z`, `0-9` and `-`. The organizer chooses it, and should make it random and
 never use it as an id. The server saves only its SHA-256, so a lost code has to be replaced.
@@ -73,22 +94,26 @@ A refusal is `ERR` and one word:
 | `bad` | An argument is missing, extra, malformed or out of range |
 | `missing` | There's no such draw |
 | `exists`, `past` | A draw has that name and differs in its closing time or the word `roll`, or the time isn't in the future |
-| `closed`, `early` | It's too late to register, or too soon for the key or the order |
-| `unlisted` | It's a roll draw, and the id isn't enrolled, or the code is missing or wrong |
+| `closed`, `early` | It's too late to register, or too soon for a request that comes after the close |
+| `unlisted` | It's a roll draw, and the id isn't enrolled, or the code is missing or wrong. Or it's a RELEASE in any other draw |
 | `taken` | The draw has that id, with another size or number of years |
 | `years` | It's a roll draw, and the roll has another number of years for that id |
-| `full` | The draw has 10,000 entries, or the roll has 10,000 ids |
+| `size` | The draw has pitches, and the stall is larger than all of them |
+| `full` | The draw has 10,000 entries, the roll has 10,000 ids, or the plan has 1,000 pitches |
+| `absent` | That id never entered the draw |
 | `limit` | Your address has tried too often |
 | `unknown`, `too_long`, `denied` | There's no such command, the line is over 512 bytes, or the token is wrong |
 | `busy`, `down` | The server has too many connections, or can't save or read its data |
 
 A well-formed REGISTER is checked for `limit`, `missing`, `closed` and `unlisted`, in that order.
-Then an id that's already in gets `OK` or `taken`, and a new one is checked for `years` and `full`.
+Then an id that's already in gets `OK` or `taken`, and a new one is checked for `years`, `size` and
+`full`. A RELEASE is checked for `limit`, `missing`, `early`, `unlisted` and `absent`. A VACATE is
+checked for its token, and then for `missing`, `early` and `absent`.
 
-The server hangs up after the words in the last two rows. After `ERR down` or no reply, an ENROLL,
-an OPEN or a REGISTER may have been saved. It's safe to send the same line again. If a REGISTER then
-gets `ERR closed`, `ERR limit` or `ERR unlisted`, the first one may still have got in, so look in
-ENTRIES.
+The server hangs up after the words in the last two rows. After `ERR down` or no reply, a change may
+have been saved. It's safe to send the same line again. If a REGISTER then gets `ERR closed`,
+`ERR limit` or `ERR unlisted`, the first one may still have got in, so look in ENTRIES. If a RELEASE
+is refused then, look at RESULT.
 
 ## Checking a draw
 1. Before the close, keep the commitment from STATUS, and see that you're in ENTRIES.
@@ -107,6 +132,31 @@ For example, this prints a key's commitment, and then the score of `cy`, who has
 They're `be45cb26…3a8991` and 57980115019499553826. test/largest_draw.py checks a whole draw this
 way.
 
+## Checking the pitches
+1. Before the close, keep the names and sizes from PITCHES. They never change.
+2. After it, fetch ORDER, RELEASES, PITCHES, and RELEASES again. If the two lists of releases
+   differ, someone gave up meanwhile, so start again.
+3. Go down ORDER. Give each vendor the smallest free pitch that's at least their size. Between equal
+   sizes, take the first name in byte order, where `p10` is before `p2`. If none fits, they wait.
+4. Go down RELEASES, and cross out each vendor. If they held a pitch, give it to the best-placed
+   waiting vendor who fits it, or else leave it free. Move nobody else.
+5. The holders are now those in PITCHES, and those who still wait are those in WAITING.
+
+For example, take the pitches `p1 6`, `p10 3`, `p2 3` and `p3 4`. In this draw, RELEASES has gus and
+then flo.
+
+| Place | Id | Size | At the close | After gus | After flo |
+|-|-|-|-|-|-|
+| 1 | gus | 3 | p10 | out | out |
+| 2 | flo | 5 | p1 | p1 | out |
+| 3 | bo | 6 | waits | waits | p1 |
+| 4 | ed | 2 | p2 | p2 | p2 |
+| 5 | ann | 3 | p3 | p3 | p3 |
+| 6 | di | 4 | waits | waits | waits |
+| 7 | cy | 3 | waits | p10 | p10 |
+
+`audit` in test/largest_plan.py does steps 3 to 5 in Python.
+
 ## What's proved
 **Getting in** (src/market.stet, src/protocol.stet and the rules in src/main.stet)
 - A draw appears only by an OPEN whose token passed the check, and an entry only by its own
@@ -119,15 +169,15 @@ way.
   reason in the table above, and changes nothing. The check that comes before the disk refuses
   nothing more.
 - No command loses an entry, moves its row, replaces a key, moves a closing time, changes whether a
-  draw uses the roll, or changes a closed draw.
+  draw uses the roll, or changes a closed draw's entries or order.
 
 **The roll** (src/market.stet, src/secrecy.stet and the rules in src/main.stet)
 - Nobody gets into a roll draw without a code that has the SHA-256 of that id's current code, or
   with years other than the roll's.
 - The roll changes only by an ENROLL whose token passed the check. That sets one id's years and code
   to those on its line, and changes no draw, so no entry and no published order.
-- The market is given only a code's SHA-256. The roll makes no difference to the answer to STATUS,
-  KEY, ENTRIES or ORDER, and a successful ENROLL or REGISTER is answered with just `OK`.
+- The market is given only a code's SHA-256. The roll makes no difference to the answer to any
+  query, and a successful ENROLL, REGISTER or RELEASE is answered with just `OK`.
 
 **The key** (src/secrecy.stet and the rules in src/main.stet)
 - All 16 bytes come from the system's random source, which is asked during the draw's own OPEN.
@@ -141,10 +191,22 @@ way.
 - The same key and entries give the same order, whoever registered first.
 - With the same hash, more years never give a lower score.
 
+**The pitches** (src/plan.stet, src/allotment.stet, src/draw.stet, src/market.stet and the rules in
+src/main.stet)
+- The plan changes only by a PITCH whose token passed the check. That sets or removes the pitch on
+  its line, and changes no draw. A draw keeps the plan that it was opened with.
+- The close hands out the pitches as in step 3 above, and a RELEASE or a VACATE passes one on as in
+  step 4. No other command moves a pitch or takes a vendor out, and nobody who's out comes back.
+- Nobody waits while a pitch that fits them is free, or is held by someone placed after them.
+- No pitch has two holders, and no vendor has two pitches or one that's too small.
+- A vendor loses their pitch or their turn only by a line that names them: a RELEASE whose code has
+  the SHA-256 of their current code, or a VACATE whose token passed the check. That a pitch stays
+  theirs through a restart is only tested.
+
 **The replies** (src/replies.stet, src/queries.stet, src/engine.stet and src/talk.stet)
-- The answers to STATUS, KEY, ENTRIES and ORDER are, byte for byte, what the first table gives for
-  the saved draw. A long list is sent in pages. Unless it's cut short by a failure, they make up the
-  list as it was at its first line, even if vendors register meanwhile.
+- The answer to each query is, byte for byte, what the first table gives for the saved draw or plan.
+  A long list is sent in pages. Unless it's cut short by a failure, they make up the list as it was
+  at its first line, even if vendors register or give up meanwhile.
 - The code that carries out a request sends only what the market answered to it, so an `OK` follows
   the command's success. If the request doesn't fail, something is sent.
 
@@ -158,14 +220,16 @@ way.
   that it then does.
 - A failed request is answered by other code, so the `ERR` lines are only tested. So is the wording
   of the log, though it's proved that a command's log lines are made from the market's report of it.
-  That a failed OPEN doesn't log its key, and that no log line shows a code, are only tested too.
+  That a failed OPEN doesn't log its key, that no log line shows a code, and that a release's log
+  line names the right pitch and its new holder, are only tested too.
 
 Also only tested: the daily limit, the timeouts, that an unusable token stops the start, that the
 timer closes each draw, that a shutdown loses no log line, that clients who don't read stay within
 their share of memory, that no other user can read the data folder, that SipHash and SHA-256 agree
-with other implementations, that an earlier build's data still opens, and that confirmed enrollments
-and entries, their rows and published orders survive crashes, power failures and disk faults.
-src/main.tests also compares the whole server with a plain model.
+with other implementations, that an earlier build's data still opens, and that confirmed
+enrollments, pitches, entries and releases, their rows and published orders survive crashes, power
+failures and disk faults. src/main.tests also compares the whole server with a plain model.
 
 The limits on a name, a size and a number of years are checked at run time, as a line is parsed and
-as saved data is loaded.
+as saved data is loaded. Loading also checks that nobody is passed over, and that each holder has
+one pitch that fits.
