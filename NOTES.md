@@ -1,7 +1,11 @@
 # Notes
 
 ## Open questions
-None.
+- **Should a vendor be able to correct their size after the close?** The ticket for RESIZE gives no
+  deadline. But ORDER shows each size and the pitches go by them, so a late change would break rules
+  3, 14 and 15. For now it gets `ERR closed`, from the closing time itself, as an entry does. The
+  ticket's other answers stand after the close: its refusals come first, and asking for the size
+  that the entry already has gets `OK`.
 
 ## Rules that must always hold
 1. Nobody gets into a draw after it has closed.
@@ -23,6 +27,9 @@ None.
 16. My pitch stays mine, even through a restart, until it's given up with my code or the organizer's
     token.
 17. A list shows one moment, even if things change while it's sent.
+18. Nobody changes my size without my current code.
+19. A correction that got `OK` survives a restart.
+20. Correcting a size never changes anyone's score.
 
 ## Other rules
 - Several draws can be open at once. They're kept for good, and a name can't be used twice, so a
@@ -37,22 +44,24 @@ None.
 - Two ids may have the same code.
 - A code that's used as an id, or as the name of a draw or a pitch, is shown like any other name.
   The server doesn't look for this, since a refusal would confirm a guess.
-- Every ENROLL that gets `OK` is logged, even one that changes nothing. A PITCH, a RELEASE or a
-  VACATE is logged only if it changes something. The log names a pitch that's given up, and its new
-  holder.
-- When memory is short, ENROLL, PITCH, RELEASE and VACATE get `ERR down`, as OPEN and REGISTER do.
-- An entry can't be changed, and stays in ENTRIES and ORDER after its vendor has given up. Sending
-  it again gets `OK` until the closing time, and `ERR closed` after it, even for a vendor who is in.
-  In a roll draw, that takes the current code.
+- Every ENROLL that gets `OK` is logged, even one that changes nothing. A PITCH, a RESIZE, a
+  RELEASE or a VACATE is logged only if it changes something. The log gives a corrected entry's old
+  size and its new one. It names a pitch that's given up, and its new holder.
+- When memory is short, ENROLL, PITCH, RESIZE, RELEASE and VACATE get `ERR down`, as OPEN and
+  REGISTER do.
+- Only an entry's size can be changed, and only in a roll draw. An entry stays in ENTRIES and ORDER
+  after its vendor has given up. Sending it again, as it now stands, gets `OK` until the closing
+  time, and `ERR closed` after it, even for a vendor who is in. In a roll draw, that takes the
+  current code.
 - A RELEASE for a vendor who is already out still takes the current code.
 - Entries are refused from the closing time itself, by the server's clock. The key and the order
   follow within about a second, or else as soon as the server is up and can save the close. Until
   then, STATUS says `open`, and RELEASE and VACATE get `ERR early`.
 - Setting the clock back doesn't reopen a closed draw.
 - ENTRIES lists vendors in the order that they arrived.
-- Every well-formed REGISTER or RELEASE counts toward its address's daily limit, unless that limit
-  refuses it. So a wrong code counts, and a repeat over the limit is refused. PITCH and VACATE don't
-  count. A restart resets the counts. In IPv6, a whole /48 counts as one address.
+- Every well-formed REGISTER, RESIZE or RELEASE counts toward its address's daily limit, unless that
+  limit refuses it. So a wrong code counts, and a repeat over the limit is refused. PITCH and VACATE
+  don't count. A restart resets the counts. In IPv6, a whole /48 counts as one address.
 - A change is logged after it's saved, so a crash or a disk fault at that moment can lose its log
   line. A shutdown waits for the changes that are being saved, and logs them.
 - A connection is closed after five minutes of silence, or if a line takes 30 seconds to arrive.
