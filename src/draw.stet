@@ -5,7 +5,7 @@ import ./allotment { Allotment }
 import ./plan { Plan }
 import ./ranking { Placing }
 import ./refusal { Refusal }
-import ./terms { Admission, Entry, Key, Name, Releaser, Years }
+import ./terms { Admission, Entry, Key, Meters, Name, Releaser, Years }
 
 const max_entries = 10_000
 
@@ -27,15 +27,19 @@ pub type Draw {
 
 pub Draw is Bytes
 
-// A draw keeps its key, its closing time, who may enter, its pitches, and each entry in its row.
-// Once it has closed, all that changes is who has given up and who has their pitches.
+// A draw keeps its key, its closing time, who may enter, its pitches, and each entry in its row,
+// where only the size can change. Once it has closed, all that changes is who has given up and who
+// has their pitches.
 pub spec fn Draw.keeps_promises_of(self, earlier: Draw) -> Bool {
   @key == earlier.key
     and @closes_at == earlier.closes_at
     and @admission == earlier.admission
     and @plan == earlier.plan
-    and (every id, entry in earlier.entries { @entries.get(id) == entry })
-    and earlier.entries.values().is_prefix_of(@entries.values())
+    and (every id, entry in earlier.entries { @entries.get(id)?.years == entry.years })
+    and earlier.entries.size <= @entries.size
+    and (every at, entry in earlier.entries.values() {
+      @entries.values()[at].id == entry.id and @entries.values()[at].years == entry.years
+    })
     and (earlier.order is none
       or (@order == earlier.order and identical(@entries, earlier.entries)))
     and @allotment.keeps_promises_of(earlier.allotment)
@@ -154,6 +158,27 @@ pub fn Draw.check_entry(self, entry: Entry, vouched_years: Years?, now: Moment) 
   } else if @entries.size >= max_entries {
     fail Refusal.full
   }
+}
+
+// Sets the size of a vendor's entry, and returns the size that it had. `has_code` says whether the
+// request came with that id's current code.
+pub fn Draw.resize(edit self, id: Name, size: Meters, has_code: Bool, now: Moment) -> Meters
+    fails Refusal {
+  old_size = @size_to_correct(id, size, has_code, now)
+  if size != old_size { @entries[id].size = size }
+  old_size
+}
+
+// Returns the size that the entry has now, or fails if `resize` would.
+pub fn Draw.size_to_correct(self, id: Name, size: Meters, has_code: Bool, now: Moment) -> Meters
+    fails Refusal {
+  if not (@admission == :roll and has_code) { fail Refusal.unlisted }
+  entry = @entries.get(id) else fail Refusal.absent
+  if @plan.is_too_small_for(size) { fail Refusal.size }
+
+  // The order shows each size and the pitches go by them, so the close makes them final.
+  if size != entry.size and (@is_closed() or now >= @closes_at) { fail Refusal.closed }
+  entry.size
 }
 
 // The vendor's row in the order, which is one less than their place.

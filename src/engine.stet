@@ -99,6 +99,12 @@ fn log(event: Event) {
       ("size", "{entry.size}"),
       ("years", "{entry.years}"),
     ])
+    :resized(draw, id, old_size, new_size) => logging.info("resized", [
+      ("draw", "{draw}"),
+      ("id", "{id}"),
+      ("old_size", "{old_size}"),
+      ("new_size", "{new_size}"),
+    ])
     :closed(draw, entry_count, key) => {
       logging.info("closed", [("draw", "{draw}"), ("entries", "{entry_count}")])
       logging.info("key revealed", [("draw", "{draw}"), ("key", "{codec.hex(key)}")])
@@ -111,7 +117,8 @@ fn log(event: Event) {
       logging.info("released", [("draw", "{draw}"), ("id", "{id}"), ("by", "{releaser.name}")])
       if handover is some(passed) { log_handover(draw, passed) }
     }
-    :already_opened(_) | :already_registered | :pitch_already_set | :already_released => {}
+    :already_opened(_) | :already_registered | :already_that_size => {}
+    :pitch_already_set | :already_released => {}
   }
 }
 

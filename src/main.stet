@@ -41,6 +41,9 @@ claim before engine.execute(command) inside talk.respond, engine.close_due_draws
     :register(name, entry, code_hash, _) => any protocol.parse(_) returned request {
       request == :register(name, entry, code_hash)
     }
+    :resize(name, id, size, code_hash, _) => any protocol.parse(_) returned request {
+      request == :resize(name, id, size, code_hash)
+    }
     :enroll(id, enrollment) => any protocol.parse(_) returned request {
       request is :enroll(asked, asked_enrollment, token)
         and asked == id
@@ -75,6 +78,7 @@ claim before protocol.parse(line) inside talk.handle_connection {
 claim before engine.execute(command) inside talk.respond, engine.close_due_draws {
   match command {
     :open(_, _, _, _, now) | :register(_, _, _, now) | :close_next(now) => Clock.now returned now
+    :resize(_, _, _, _, now) => Clock.now returned now
     :enroll(_, _) | :set_pitch(_, _) | :release(_, _, _) | :vacate(_, _) => true
   }
 }
@@ -84,7 +88,7 @@ type DailyLimit = Int where 1 <= it <= 1_000_000
 data Options is cli.Cli {
   listen: net.Address,              // where clients connect
   data: cli.File?,                  // the folder that holds the draws (data by default)
-  daily_limit: DailyLimit = 1_000,  // how many REGISTERs and RELEASEs an address gets in 24 hours
+  daily_limit: DailyLimit = 1_000,  // REGISTERs, RESIZEs and RELEASEs per address in 24 hours
 }
 
 fn serve(address: net.Address, access: talk.Access) {

@@ -915,6 +915,125 @@ test "whatever fails, a confirmed release is kept whole, and nobody else loses a
   })
 }
 
+// ## Correcting a size
+
+// Sends a RESIZE for the draw "sat", with the vendor's first code.
+fn resize(id: Str, size: Int) -> Text { ask("RESIZE sat {id} {size} {code_of(id)}") }
+
+// Opens the roll draw "sat" with three pitches, and enters ann, bo and cy. That leaves out hal.
+fn enter_three_vendors() {
+  set_pitches(["p1 6", "p2 3", "p3 4"])
+  for id in ["ann", "bo", "cy", "hal"] { enroll(id, years_on_roll[id], code_of(id)) }
+  Random.bytes.answer_next(List.filled_by(16, at => u8(at)))
+  _ = open_roll_draw("sat")
+  for (id, size) in [("ann", 6), ("bo", 6), ("cy", 2)] {
+    expect ask("REGISTER sat {id} {size} {years_on_roll[id]} {code_of(id)}") == "OK"
+  }
+}
+
+test "a vendor corrects their size with their current code, and it decides their pitch" {
+  with_server(() => {
+    since = checkpoint()
+    enter_three_vendors()
+    corrected = "OK 3 / ann 3 12 / bo 6 0 / cy 2 12"
+    expect resize("ann", 3) == "OK"
+    expect ask("ENTRIES sat") == corrected
+    expect resize("ann", 3) == "OK"
+    expect since.was_logged(`resized draw="sat" id="ann" old_size=6 new_size=3`)
+    expect times_logged(since, "resized") == 1
+
+    expect ask("REGISTER sat ann 3 12 {code_of("ann")}") == "OK"
+    expect ask("REGISTER sat ann 6 12 {code_of("ann")}") == "ERR taken"
+    expect ask("STATUS sat").ends_with(" 3 roll")
+
+    // None of these refusals hangs up.
+    for size in [0, 101] { expect resize("ann", size) == "ERR bad" }
+    expect ask("RESIZE sat ann 3") == "ERR bad"
+    expect ask("RESIZE none ann 3 {code_of("ann")}") == "ERR missing"
+    expect ask("RESIZE sat ann 7 {code_of("bo")}") == "ERR unlisted"
+    expect resize("zed", 3) == "ERR unlisted"
+    expect resize("hal", 7) == "ERR absent"
+    expect resize("ann", 7) == "ERR size"
+    expect ask("ENTRIES sat") == corrected
+
+    // The entry keeps its years, though the roll's have changed.
+    enroll("cy", 13, cherry)
+    expect resize("cy", 4) == "ERR unlisted"
+    expect ask("RESIZE sat cy 4 {cherry}") == "OK"
+    if each(true, false) { scenarios.kill() } else { send_sigterm() }
+    start([])
+    scenarios.close("visitor")
+    expect ask("ENTRIES sat") == "OK 3 / ann 3 12 / bo 6 0 / cy 4 12"
+
+    skip_to(0s)
+    wait(2s)
+    expect ask("PITCHES sat") == "OK 3 / p1 6 bo / p2 3 ann / p3 4 cy"
+    expect ask("WAITING sat") == "OK 0"
+    expect ask("ORDER sat") == list_of([
+      "1 bo 6 0 167318588081542902250",
+      "2 ann 3 12 87561781762951618078",
+      "3 cy 4 12 57980115019499553826",
+    ])
+    for code in ["-0123456789abcdef", cherry] {
+      expect not since.was_logged(code)
+      expect scenarios.count_files_containing(code) == 0
+    }
+  })
+}
+
+test "only a roll draw takes corrections, and with no pitches any size will do" {
+  with_server(() => {
+    enroll("ann", 12, code_of("ann"))
+    _ = open_draw("sun")
+    _ = open_roll_draw("mon")
+    for name in ["sun", "mon"] {
+      expect ask("REGISTER {name} ann 3 12 {code_of("ann")}") == "OK"
+    }
+
+    expect ask("RESIZE sun ann 4 {code_of("ann")}") == "ERR unlisted"
+    expect ask("RESIZE mon ann 100 {code_of("ann")}") == "OK"
+    expect ask("ENTRIES sun") == "OK 1 / ann 3 12"
+    expect ask("ENTRIES mon") == "OK 1 / ann 100 12"
+  })
+}
+
+test "RESIZE shares the daily limit with REGISTER, unless it's malformed" {
+  with_server(() => {
+    start(["--listen", "127.0.0.1:8090", "--daily-limit", "3"])
+    enroll("ann", 12, code_of("ann"))
+    _ = open_roll_draw("sat")
+    expect ask("REGISTER sat ann 3 12 {code_of("ann")}") == "OK"
+    expect resize("ann", 0) == "ERR bad"
+    expect ask("RESIZE sat ann 4 {code_of("bo")}") == "ERR unlisted"
+    expect resize("ann", 4) == "OK"
+    expect resize("ann", 5) == "ERR limit"
+    expect ask("RESIZE none ann 5 {code_of("ann")}") == "ERR limit"
+    expect ask("ENTRIES sat") == "OK 1 / ann 4 12"
+  })
+}
+
+test "after the close, no correction changes what was published" {
+  with_server(() => {
+    close_with_seven_vendors()
+    at_the_close = published_draw()
+    since = checkpoint()
+
+    // gus would outgrow p10, and bo would wait for pitches that later vendors hold.
+    expect resize("gus", 6) == "ERR closed"
+    expect resize("bo", 2) == "ERR closed"
+
+    // A request that would change nothing anyway gets the same answer as before the close.
+    expect resize("gus", 3) == "OK"
+    expect ask("RESIZE sat gus 3 {code_of("bo")}") == "ERR unlisted"
+    expect resize("hal", 3) == "ERR absent"
+    expect resize("gus", 7) == "ERR size"
+
+    expect published_draw() == at_the_close
+    expect ask("PITCHES sat") == "OK 4 / p1 6 flo / p10 3 gus / p2 3 ed / p3 4 ann"
+    expect since.log_lines().is_empty()
+  })
+}
+
 // ## Pitches against a plain model
 
 data ModelVendor { place: Int, id: Text, size: Int }

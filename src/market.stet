@@ -32,6 +32,7 @@ pub type Command =
   | set_pitch(name: Name, size: Meters?)  // With no size, it removes the pitch.
   | release(draw: Name, id: Name, code_hash: CodeHash)
   | vacate(draw: Name, id: Name)
+  | resize(draw: Name, id: Name, size: Meters, code_hash: CodeHash, now: Moment)
 
 pub Command is Bytes
 
@@ -47,6 +48,7 @@ pub type SavedCommand =
   | set_pitch(name: Name, size: Meters?)
   | release(draw: Name, id: Name, code_hash: CodeHash)
   | vacate(draw: Name, id: Name)
+  | resize(draw: Name, id: Name, size: Meters, code_hash: CodeHash, now: Moment)
 
 pub Command is StandIn {
   fn stand_in(self) -> SavedCommand {
@@ -61,6 +63,7 @@ pub Command is StandIn {
       :set_pitch(name, size) => :set_pitch(name, size)
       :release(name, id, code_hash) => :release(name, id, code_hash)
       :vacate(name, id) => :vacate(name, id)
+      :resize(name, id, size, code_hash, now) => :resize(name, id, size, code_hash, now)
     }
   }
 
@@ -75,6 +78,7 @@ pub Command is StandIn {
       :set_pitch(name, size) => :set_pitch(name, size)
       :release(name, id, code_hash) => :release(name, id, code_hash)
       :vacate(name, id) => :vacate(name, id)
+      :resize(name, id, size, code_hash, now) => :resize(name, id, size, code_hash, now)
     }
   }
 }
@@ -103,6 +107,8 @@ pub type Event =
   | pitch_already_set
   | released(draw: Name, id: Name, releaser: Releaser, handover: Handover?)
   | already_released
+  | resized(draw: Name, id: Name, old_size: Meters, new_size: Meters)
+  | already_that_size
 
 pub fn Market.draw(self, name: Name) -> read Draw fails Refusal {
   @draws.get(name) else fail Refusal.missing
@@ -159,6 +165,18 @@ pub spec fn Market.refusal_of(self, command: Command) -> Refusal? {
         :absent
       }
     }
+    :resize(name, id, size, code_hash, now) => match @draws.get(name) {
+      none => :missing
+      some(found) if found.admission != :roll or not @is_current_code(id, code_hash) => :unlisted
+      some(found) => match found.entries.get(id) {
+        none => :absent
+        some(_)
+          if found.plan.pitches.size > 0
+            and (every pitch in found.plan.pitches { size > pitch.size }) => :size
+        some(entry) if entry.size == size => none
+        some(_) => if found.order is none and now < found.closes_at { none } else { :closed }
+      }
+    }
   }
 }
 
@@ -193,6 +211,8 @@ pub fn Market.precheck(self, command: Command) fails Refusal {
     :release(name, id, code_hash) =>
       _ = @draw(name).row_to_release(id, :vendor, @roll.has_code(id, code_hash))
     :vacate(name, id) => _ = @draw(name).row_to_release(id, :organizer, false)
+    :resize(name, id, size, code_hash, now) =>
+      _ = @draw(name).size_to_correct(id, size, @roll.has_code(id, code_hash), now)
   }
 }
 
@@ -218,6 +238,7 @@ pub fn Market.execute(edit self, command: Command) -> Event fails Refusal {
     identical(@draws[name], was) or match command {
       :open(_, _, _, _, _) | :enroll(_, _) | :set_pitch(_, _) => false
       :register(own, _, _, _) | :release(own, _, _) | :vacate(own, _) => name == own
+      :resize(own, _, _, _, _) => name == own
       :close_next(now) => (old self).first_due(now) == name
     }
   }
@@ -256,6 +277,32 @@ pub fn Market.execute(edit self, command: Command) -> Event fails Refusal {
           and enrollment.years == entry.years
       }
     }
+  }
+
+  // Nobody changes my entry without my current code, or once the window has closed.
+  claim every name, was in old @draws {
+    every id, entry in was.entries {
+      if @draws[name].entries[id] != entry {
+        command is :resize(own, vendor, _, code_hash, now)
+          and own == name
+          and vendor == id
+          and was.admission == :roll
+          and (old @roll).vendors.get(id)?.code_hash == code_hash
+          and was.order is none
+          and now < was.closes_at
+      }
+    }
+  }
+
+  // A RESIZE sets its entry's size and reports both sizes, or changes nothing if they're the same.
+  claim if succeeds and command is :resize(name, id, size, _, _) {
+    (old @draws)[name].entries.get(id) is some(entry)
+      and @draws[name].entries.get(id) == Entry { ..entry, size }
+      and if entry.size == size {
+        identical(self, old self) and result == :already_that_size
+      } else {
+        result == :resized(name, id, entry.size, size)
+      }
   }
 
   // A draw closes only when its time has come, and its order is then the one that the key gives.
@@ -385,6 +432,8 @@ pub fn Market.execute(edit self, command: Command) -> Event fails Refusal {
     :set_pitch(name, size) => @set_pitch(name, size)
     :release(name, id, code_hash) => @release(name, id, :vendor, @roll.has_code(id, code_hash))
     :vacate(name, id) => @release(name, id, :organizer, false)
+    :resize(name, id, size, code_hash, now) =>
+      @resize(name, id, size, @roll.has_code(id, code_hash), now)
   }
 }
 
@@ -421,6 +470,19 @@ fn Market.register(
   } else {
     :already_registered
   }
+}
+
+fn Market.resize(
+  edit self,
+  name: Name,
+  id: Name,
+  size: Meters,
+  has_code: Bool,
+  now: Moment,
+) -> Event {
+  edit found = @draws.get(name) else fail Refusal.missing
+  old_size = found.resize(id, size, has_code, now)
+  if size == old_size { :already_that_size } else { :resized(name, id, old_size, size) }
 }
 
 fn Market.enroll(edit self, id: Name, enrollment: Enrollment) -> Event {

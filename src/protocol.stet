@@ -9,6 +9,7 @@ import ./terms { Admission, Code, CodeHash, Entry, Meters, Name, Years }
 pub type Request =
   | open(draw: Name, closes_at: Moment, admission: Admission, token: Text)
   | register(draw: Name, entry: Entry, code_hash: CodeHash?)
+  | resize(draw: Name, id: Name, size: Meters, code_hash: CodeHash)
   | enroll(id: Name, enrollment: Enrollment, token: Text)
   | set_pitch(name: Name, size: Meters?, token: Text)
   | release(draw: Name, id: Name, code_hash: CodeHash)
@@ -37,6 +38,12 @@ pub spec fn spells(words: [[u8]], request: Request) -> Bool {
         none => words.size == 5
         some(hash) => words.size == 6 and is_code_for(words[5], hash)
       }
+    :resize(draw, vendor, meters, code_hash) => words is [verb, name, id, size, code]
+      and verb == "RESIZE"
+      and name == draw.bytes
+      and id == vendor.bytes
+      and size.parse_digits(10) == meters
+      and is_code_for(code, code_hash)
     :enroll(id, enrollment, token) => words is [verb, name, years, code, secret_word]
       and verb == "ENROLL"
       and name == id.bytes
@@ -84,6 +91,7 @@ spec fn begins_with_command(words: [[u8]]) -> Bool {
   words is [verb, ..]
     and (verb == "OPEN"
       or verb == "REGISTER"
+      or verb == "RESIZE"
       or verb == "ENROLL"
       or verb == "PITCH"
       or verb == "RELEASE"
@@ -122,6 +130,8 @@ pub fn parse(line: [u8]) -> Request fails Refusal {
       :register(parse_name(draw), parse_entry(id, size, years), none)
     ["REGISTER", draw, id, size, years, code] =>
       :register(parse_name(draw), parse_entry(id, size, years), parse_code(code))
+    ["RESIZE", draw, id, size, code] =>
+      :resize(parse_name(draw), parse_name(id), parse_meters(size), parse_code(code))
     ["ENROLL", id, years, code, token] => :enroll(
       parse_name(id),
       Enrollment { years: parse_years(years), code_hash: parse_code(code) },
@@ -140,7 +150,8 @@ pub fn parse(line: [u8]) -> Request fails Refusal {
     ["WAITING", draw] => :query(:about(parse_name(draw), :waiting))
     ["RELEASES", draw] => :query(:about(parse_name(draw), :releases))
     ["RESULT", draw, id] => :query(:about(parse_name(draw), :result(parse_name(id))))
-    ["OPEN" | "REGISTER" | "ENROLL" | "PITCH" | "RELEASE" | "VACATE", ..] => fail Refusal.bad
+    ["OPEN" | "REGISTER" | "RESIZE" | "ENROLL" | "PITCH" | "RELEASE" | "VACATE", ..] =>
+      fail Refusal.bad
     ["STATUS" | "ENTRIES" | "KEY" | "ORDER", ..] => fail Refusal.bad
     ["PLAN" | "PITCHES" | "WAITING" | "RELEASES" | "RESULT", ..] => fail Refusal.bad
     else => fail Refusal.unknown

@@ -66,6 +66,10 @@ test "an argument that's missing, extra, malformed or out of range is refused" {
     "REGISTER sat ann 3 18446744073709551617",
     "REGISTER sat ann 3 1 Apple-apple-apple",
     "REGISTER sat ann 3 1 apple-apple-apple word",
+    "RESIZE",
+    "RESIZE sat ann 3 apple",
+    "RESIZE sat Ann 3 apple-apple-apple",
+    "RESIZE sat ann 3 12 apple-apple-apple",
     "ENROLL ann 12 apple-apple-apple",
     "ENROLL ann 12 apple-apple-apple word word",
     "ENROLL Ann 12 apple-apple-apple word",

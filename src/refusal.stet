@@ -8,7 +8,7 @@ pub type Refusal =
   | past      // The closing time isn't in the future.
   | missing   // There's no such draw.
   | closed    // The entry window has closed.
-  | unlisted  // The id and code aren't on the roll, or it's a RELEASE in a draw without the roll.
+  | unlisted  // The id and code aren't on the roll, or a RESIZE or RELEASE names no roll draw.
   | taken     // The draw already has that id, with another size or number of years.
   | years     // The roll has another number of years for that vendor.
   | size      // The stall is larger than all of the draw's pitches.

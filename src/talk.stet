@@ -26,8 +26,8 @@ pub const options: listener.Options = listener.Options {
   memory_per_connection: 160 << 10,
 }
 
-// The organizer's commands take a token. Anyone may send REGISTER or RELEASE, so each address is
-// held to a pace that keeps it from filling a draw at once, or guessing at many codes.
+// The organizer's commands take a token. Anyone may send REGISTER, RESIZE or RELEASE, so each
+// address is held to a pace that keeps it from filling a draw at once, or guessing at many codes.
 pub data Access { organizer: config.Tokens, registrations: rate.Rate }
 
 pub fn handle_connection(edit connection: listener.Connection, access: Access) {
@@ -97,6 +97,10 @@ fn respond(edit connection: listener.Connection, line: [u8], access: Access) {
     :register(draw, entry, code_hash) => {
       check_limit(connection, access.registrations)
       connection.send(reply_to(engine.execute(:register(draw, entry, code_hash, Clock.now()))))
+    }
+    :resize(draw, id, size, code_hash) => {
+      check_limit(connection, access.registrations)
+      connection.send(reply_to(engine.execute(:resize(draw, id, size, code_hash, Clock.now()))))
     }
     :enroll(id, enrollment, token) => {
       check_token(connection, token, access.organizer)
@@ -192,6 +196,7 @@ spec fn is_reply_to(event: Event, sent: [u8]) -> Bool {
     :opened(_, _, commitment) | :already_opened(commitment) =>
       sent == "OK {codec.hex(commitment)}\n".bytes
     :registered(_, _) | :already_registered | :enrolled(_, _) => sent == "OK\n".bytes
+    :resized(_, _, _, _) | :already_that_size => sent == "OK\n".bytes
     :pitch_set(_, _) | :pitch_already_set => sent == "OK\n".bytes
     :released(_, _, _, _) | :already_released => sent == "OK\n".bytes
     :closed(_, _, _) => false
@@ -202,6 +207,7 @@ fn reply_to(event: Event) -> Text {
   match event {
     :opened(_, _, commitment) | :already_opened(commitment) => "OK {codec.hex(commitment)}\n"
     :registered(_, _) | :already_registered | :enrolled(_, _) => "OK\n"
+    :resized(_, _, _, _) | :already_that_size => "OK\n"
     :pitch_set(_, _) | :pitch_already_set => "OK\n"
     :released(_, _, _, _) | :already_released => "OK\n"
     :closed(_, _, _) => panic("only the timer closes a draw")
