@@ -14,14 +14,14 @@ const page_size = 200
 
 pub type Query = plan | about(draw: Name, topic: Topic)
 
-// Pitches change hands, so the rest of PITCHES or WAITING carries who held them, or who was
-// waiting, when its first line was made.
+// Sizes are corrected and pitches change hands. So the rest of ENTRIES, PITCHES or WAITING carries
+// the sizes, the holders or who was waiting, as they were when its first line was made.
 pub type Topic =
   | status
   | key
   | result(id: Name)
   | entries
-  | more_entries(Rows)
+  | more_entries(rows: Rows, sizes: List<u8>)  // A byte each, so that a slow reader holds 10 KB.
   | order
   | more_order(Rows)
   | pitches
@@ -80,15 +80,19 @@ fn page_about(found: Draw, topic: Topic) -> Page {
       Page { text: "OK {stage} {commitment} {time.format(found.closes_at)} {count}{suffix}\n" }
     }
     :key => Page { text: "OK {codec.hex(found.revealed_key() else fail Refusal.early)}\n" }
-    :entries => Page { text: "OK {count}\n", next: :more_entries(Rows { start: 0, end: count }) }
-    :more_entries(rows) => {
+    :entries => {
+      sizes = found.entries.map((_, entry) => u8(entry.size))
+      Page { text: "OK {count}\n", next: :more_entries(Rows { start: 0, end: count }, sizes) }
+    }
+    :more_entries(rows, sizes) => {
       proof replies.entry_lines_join(
         found.entries.values(),
+        sizes,
         rows.start,
         rows.start + page_size,
         rows.end,
       )
-      page_of_entries(found.entries, rows)
+      page_of_entries(found.entries, sizes, rows)
     }
     :order => {
       places = order_of(found).size
@@ -173,14 +177,23 @@ fn result_for(found: Draw, id: Name) -> Text {
   "OK {row + 1} waiting {found.allotment.who_waits(row + 1).count(waits => waits)}\n"
 }
 
-fn page_of_entries(entries: Map<Name, Entry>, rows: Rows) -> Page {
+fn page_of_entries(entries: Map<Name, Entry>, sizes: [u8], rows: Rows) -> Page {
   spec cut = min(rows.start + page_size, rows.end)
-  claim result.text.bytes == replies.entry_lines(entries.values(), rows.start, cut)
-  claim result.next
-    == if cut < rows.end { Topic.more_entries(Rows { start: cut, end: rows.end }) } else { none }
+  claim result.text.bytes == replies.entry_lines(entries.values(), sizes, rows.start, cut)
+  claim if cut < rows.end {
+    result.next is some(:more_entries(left, same))
+      and left == Rows { start: cut, end: rows.end }
+      and same == sizes
+  } else {
+    result.next is none
+  }
 
-  (text, rest) = next_lines(rows, at => "{describe(entries.value_at(at))}\n")
-  Page { text, next: rest.map(left => Topic.more_entries(left)) }
+  (text, rest) = next_lines(rows, at => {
+    entry = entries.value_at(at)
+    "{entry.id} {sizes[at]} {entry.years}\n"
+  })
+
+  Page { text, next: rest.map(left => Topic.more_entries(left, copy sizes)) }
 }
 
 fn page_of_order(order: [Placing], rows: Rows) -> Page {

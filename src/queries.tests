@@ -1,3 +1,5 @@
+import ./roll { Enrollment }
+
 const now = Moment.epoch()
 
 fn register(edit state: Market, id: Name) {
@@ -58,4 +60,33 @@ test "a list shows one moment, even if pitches change hands between its pages" {
 
   expect reply == expected
   expect whole_reply(state, topic) != expected
+}
+
+test "ENTRIES shows one moment, even if sizes are corrected between its pages" {
+  code_hash: [u8; 32] = [9; 32]
+  var state = Market.new()
+  _ = state.execute(:open("sat", now + 1h, :roll, [0; 16], now))
+  for number in 0..450 {
+    id: Name = "v{number}"
+    _ = state.execute(:enroll(id, Enrollment { years: 0, code_hash }))
+    _ = state.execute(
+      :register("sat", Entry { id, size: 1 + number % 100, years: 0 }, code_hash, now)
+    )
+  }
+
+  // After each page, a vendor in each of the three pages makes a correction.
+  var page = page_of(state, :entries), reply = copy page.text, pages = 0
+  while page.next is some(next) {
+    for number in [pages, 200 + pages, 400 + pages] {
+      _ = state.execute(:resize("sat", "v{number}", 100, code_hash, now))
+    }
+
+    page = page_of(state, next)
+    reply.add(page.text)
+    pages += 1
+  }
+
+  expect reply
+    == "OK 450\n" + List.filled_by(450, number => "v{number} {1 + number % 100} 0\n").join("")
+  expect whole_reply(state, :entries).contains("\nv402 100 0\n")
 }

@@ -14,7 +14,7 @@ pub spec fn plan_text(pitches: [Pitch]) -> [u8] {
 
 pub spec fn is_too_early(found: Draw, topic: Topic) -> Bool {
   found.order is none
-    and topic is not :status | :entries | :more_entries(_) | :pitches | :more_pitches(_, _)
+    and topic is not :status | :entries | :more_entries(_, _) | :pitches | :more_pitches(_, _)
 }
 
 pub spec fn is_absent(found: Draw, topic: Topic) -> Bool {
@@ -45,8 +45,9 @@ pub spec fn text_from(found: Draw, topic: Topic?) -> [u8] {
       }
     }
     some(:key) => if found.revealed_key() is some(key) { "OK {codec.hex(key)}\n".bytes } else { [] }
-    some(:entries) => "OK {entries.size}\n".bytes + entry_lines(entries, 0, entries.size)
-    some(:more_entries(rows)) => entry_lines(entries, rows.start, rows.end)
+    some(:entries) => "OK {entries.size}\n".bytes
+      + entry_lines(entries, entries.map(entry => u8(entry.size)), 0, entries.size)
+    some(:more_entries(rows, sizes)) => entry_lines(entries, sizes, rows.start, rows.end)
     some(:order) => "OK {order.size}\n".bytes + order_lines(order, 0, order.size)
     some(:more_order(rows)) => order_lines(order, rows.start, rows.end)
     some(:result(id)) => result_line(pitches, order, found.allotment, id)
@@ -78,13 +79,14 @@ pub spec fn result_line(pitches: [Pitch], order: [Placing], allotted: Allotment,
   "OK {row + 1} pitch {pitch.name}\n".bytes
 }
 
-pub spec fn entry_lines(entries: [Entry], start: Int, end: Int) -> [u8] {
-  range_list(start, end).flat_map(at => entry_line(entries, at))
+pub spec fn entry_lines(entries: [Entry], sizes: [u8], start: Int, end: Int) -> [u8] {
+  range_list(start, end).flat_map(at => entry_line(entries, sizes, at))
 }
 
-spec fn entry_line(entries: [Entry], at: Int) -> [u8] {
+spec fn entry_line(entries: [Entry], sizes: [u8], at: Int) -> [u8] {
   entry = entries.get(at) else return []
-  "{entry.id} {entry.size} {entry.years}\n".bytes
+  size = sizes.get(at) else return []
+  "{entry.id} {size} {entry.years}\n".bytes
 }
 
 pub spec fn order_lines(order: [Placing], start: Int, end: Int) -> [u8] {
@@ -146,7 +148,8 @@ spec fn release_line(order: [Placing], releases: [MapEntry<Size, Releaser>], at:
 // The draw has each row that the topic asks for.
 pub spec fn has_rows_for(found: Draw, topic: Topic) -> Bool {
   match topic {
-    :more_entries(rows) => rows.start <= rows.end <= found.entries.size
+    :more_entries(rows, sizes) =>
+      rows.start <= rows.end <= found.entries.size and sizes.size == rows.end
     :more_order(rows) => found.order is some(order) and rows.start <= rows.end <= order.size
     :more_pitches(rows, holders) => rows.start <= rows.end <= found.plan.pitches.size
       and holders.size == found.plan.pitches.size
@@ -166,12 +169,14 @@ pub spec fn has_rows_for(found: Draw, topic: Topic) -> Bool {
 pub spec fn can_follow(found: Draw, topic: Topic, next: Topic?) -> Bool {
   match (topic, next) {
     (_, none) => true
-    (:entries, some(:more_entries(rest))) => rest.start == 0 and rest.end == found.entries.size
+    (:entries, some(:more_entries(rest, sizes))) =>
+      rest.start == 0 and rest.end == found.entries.size and sizes.size == rest.end
     (:order, some(:more_order(rest))) => rest.start == 0 and rest.end == found.order?.size
     (:releases, some(:more_releases(rest))) =>
       found.order is not none and rest.start == 0 and rest.end == found.allotment.releases.size
-    (:more_entries(rows), some(:more_entries(rest)))
-      | (:more_releases(rows), some(:more_releases(rest)))
+    (:more_entries(rows, sizes), some(:more_entries(rest, same))) =>
+      rows.start < rest.start < rest.end and rest.end == rows.end and same == sizes
+    (:more_releases(rows), some(:more_releases(rest)))
       | (:more_order(rows), some(:more_order(rest))) =>
         rows.start < rest.start < rest.end and rest.end == rows.end
     (:pitches, some(:more_pitches(rest, holders))) =>
@@ -193,10 +198,10 @@ pub proof fn rest_of_a_list_stands(earlier: Draw, later: Draw, topic: Topic, nex
   claim has_rows_for(later, next) and text_from(later, next) == text_from(earlier, next)
 }
 
-pub proof fn entry_lines_join(entries: [Entry], start: Int, cut: Int, end: Int) {
+pub proof fn entry_lines_join(entries: [Entry], sizes: [u8], start: Int, cut: Int, end: Int) {
   claim if start <= cut <= end {
-    entry_lines(entries, start, cut) + entry_lines(entries, cut, end)
-      == entry_lines(entries, start, end)
+    entry_lines(entries, sizes, start, cut) + entry_lines(entries, sizes, cut, end)
+      == entry_lines(entries, sizes, start, end)
   }
 }
 
