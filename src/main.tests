@@ -1034,6 +1034,71 @@ test "after the close, no correction changes what was published" {
   })
 }
 
+test "when corrections race each other and a new code, the log leads to the size that's shown" {
+  with_server(() => {
+    enter_three_vendors()
+    since = checkpoint()
+    requests = [
+      "RESIZE sat ann 3 {code_of("ann")}",
+      "RESIZE sat ann 3 {code_of("ann")}",
+      "ENROLL ann 13 {cherry} {token}",
+      "RESIZE sat ann 4 {cherry}",
+    ]
+    replies = simulate(only: [], () => tasks.map_index(4, i => send("client-{i}", requests[i])))
+    expect replies[2] == "OK" and replies.all(reply => reply == "OK" or reply == "ERR unlisted")
+
+    // The old code stops working before the new one starts, so 3 can't follow 4.
+    var sizes: List<Int> = [6]
+    if replies[0] == "OK" or replies[1] == "OK" { sizes.push(3) }
+    if replies[3] == "OK" { sizes.push(4) }
+    expect times_logged(since, "resized") == sizes.size - 1
+    for at in 1..sizes.size {
+      expect since.was_logged("old_size={sizes[at - 1]} new_size={sizes[at]}")
+    }
+
+    expect ask("ENTRIES sat") == "OK 3 / ann {sizes[sizes.size - 1]} 12 / bo 6 0 / cy 2 12"
+  })
+}
+
+test "a correction that races the close is in the order exactly if it was told OK" {
+  with_server(() => {
+    enter_three_vendors()
+    skip_to(1s)
+    replies = simulate(only: [], () => tasks.map_index(3, i => {
+      wait([0s, 999ms, 3s][i])
+      id = ["ann", "bo", "cy"][i]
+      send(id, "RESIZE sat {id} 1 {code_of(id)}")
+    }))
+
+    order = ask("ORDER sat")
+    for i, id in ["ann", "bo", "cy"] {
+      expect replies[i] == if order.contains(" {id} 1 ") { "OK" } else { "ERR closed" }
+    }
+
+    expect replies[0] == "OK" and replies[2] == "ERR closed"
+  })
+}
+
+test "whatever fails, a confirmed correction is kept, and no code is given away" {
+  with_server(() => {
+    enter_three_vendors()
+    since = checkpoint()
+    set_disk_fault(each(:ok, :error, :full))
+    reply = simulate(() => send("ann", "RESIZE sat ann 3 {code_of("ann")}"))
+    set_disk_fault(:ok)
+    wait(1m)
+    power_loss()
+    start([])
+    scenarios.close("visitor")
+
+    listing = ask("ENTRIES sat")
+    size = if reply != "OK" and listing.contains("ann 6") { 6 } else { 3 }
+    expect listing == "OK 3 / ann {size} 12 / bo 6 0 / cy 2 12"
+    expect resize("ann", 3) == "OK"
+    expect not reply.contains(code_of("ann")) and not since.was_logged(code_of("ann"))
+  })
+}
+
 // ## Pitches against a plain model
 
 data ModelVendor { place: Int, id: Text, size: Int }
@@ -1115,16 +1180,18 @@ type PitchSize = Int where 0 <= it <= 4
 type PlanChanges = List<(PitchNumber, PitchSize)> where it.size <= 12
 type StallSize = Int where 1 <= it <= 4
 type VendorNumber = Int where 0 <= it <= 6
+type Corrections = List<(VendorNumber, StallSize)> where it.size <= 5
 type Departure = release(VendorNumber) | vacate(VendorNumber) | restart | power_cut
 type Departures = List<Departure> where it.size <= 10
 
 test "the pitches agree with a plain model, through releases and restarts" (
   changes: PlanChanges,
   stalls: [StallSize; 7],
+  corrections: Corrections,
   departures: Departures,
 ) {
   with_server(() => {
-    var sizes = Map<Text, Int>(), entered = Set<Int>()
+    var sizes = Map<Text, Int>(), entered = Map<Int, Int>()
     for (number, size) in changes {
       set_pitches(["p{number} {size}"])
       if size == 0 { sizes.swap_remove("p{number}") } else { sizes["p{number}"] = size }
@@ -1136,11 +1203,25 @@ test "the pitches agree with a plain model, through releases and restarts" (
       enroll("v{number}", 0, apple)
       fits = stall <= (sizes.values().max() else 100)
       expect ask("REGISTER sat v{number} {stall} 0 {apple}") == if fits { "OK" } else { "ERR size" }
-      if fits { entered.add(number) }
+      if fits { entered[number] = stall }
+    }
+
+    for (number, stall) in corrections {
+      reply = ask("RESIZE sat v{number} {stall} {apple}")
+      if not entered.has(number) {
+        expect reply == "ERR absent"
+      } else if stall > (sizes.values().max() else 100) {
+        expect reply == "ERR size"
+      } else {
+        expect reply == "OK"
+        entered[number] = stall
+      }
     }
 
     skip_to(0s)
     wait(2s)
+    expect rows_of("ORDER sat").map(words => "{words[1]} {words[2]}").sorted()
+      == entered.map((number, stall) => "v{number} {stall}")
     var model = hand_out_in_model(sizes)
     expect_to_match(model)
     for departure in departures {
@@ -1254,6 +1335,7 @@ test "whenever the server is stopped, its log has each saved change once, and no
 type Day = sat | sun
 type Vendor = ann | bo | cy
 type Seniority = Int where 0 <= it <= 1
+type Frontage = Int where 3 <= it <= 4
 
 table Fruit | code: Str {
   apples    | "apple-apple-apple"
@@ -1264,6 +1346,7 @@ type Action =
   | open(Day, is_for_roll: Bool)
   | enroll(Vendor, Seniority, Fruit)
   | register(Day, Vendor, Seniority, Fruit?)
+  | resize(Day, Vendor, Frontage, Fruit)
   | an_hour_on
   | an_hour_back
   | restart
@@ -1328,6 +1411,25 @@ fn register_in(
   "OK"
 }
 
+// Returns the reply that the server should give.
+fn resize_in(
+  edit model: Map<Day, ModelDraw>,
+  roll: ModelRoll,
+  day: Day,
+  vendor: Vendor,
+  size: Frontage,
+  fruit: Fruit,
+) -> Text {
+  edit found = model.get(day) else return "ERR missing"
+  if not found.is_for_roll or roll.get(vendor)?.1 != fruit { return "ERR unlisted" }
+  at = found.rows.find_where(row => row.starts_with(vendor.name)) else return "ERR absent"
+  [id, _, years] = found.rows[at].words().list() else panic("a row has three words")
+  corrected = "{id} {size} {years}"
+  if found.is_closed and corrected != found.rows[at] { return "ERR closed" }
+  found.rows[at] = corrected
+  "OK"
+}
+
 fn expect_to_read(day: Day, found: ModelDraw) {
   stage = if found.is_closed { "closed" } else { "open" }
   expect send("auditor", "STATUS {day.name}")
@@ -1348,13 +1450,15 @@ fn expect_to_read(day: Day, found: ModelDraw) {
 test "the server agrees with a plain model, through restarts and changes of the clock" (
   actions: Actions,
   starts_with_roll_draw: Bool,
+  starts_with_entry: Bool,
 ) {
   with_server(() => {
     var model = Map<Day, ModelDraw>(), roll: ModelRoll = Map(), hour = 9
     enroll_in_both(edit roll, :ann, 0, :apples)
     enroll_in_both(edit roll, :bo, 1, :apples)
     open_in_both(edit model, :sat, starts_with_roll_draw, hour)
-    for action in actions {
+    first: List<Action> = if starts_with_entry { [:register(:sat, :ann, 0, :apples)] } else { [] }
+    for action in first + actions {
       match action {
         :open(day, is_for_roll) => open_in_both(edit model, day, is_for_roll, hour)
         :enroll(vendor, years, fruit) => enroll_in_both(edit roll, vendor, years, fruit)
@@ -1363,6 +1467,10 @@ test "the server agrees with a plain model, through restarts and changes of the 
             "auditor",
             "REGISTER {day.name} {vendor.name} 3 {years} {fruit?.code else ""}",
           ) == register_in(edit model, roll, day, vendor, years, fruit)
+        }
+        :resize(day, vendor, size, fruit) => {
+          expect send("auditor", "RESIZE {day.name} {vendor.name} {size} {fruit.code}")
+            == resize_in(edit model, roll, day, vendor, size, fruit)
         }
         :an_hour_on | :an_hour_back => {
           hours = if action == :an_hour_on { 1 } else { -1 }
