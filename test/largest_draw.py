@@ -1,6 +1,6 @@
 #!/usr/bin/env python3
 """Runs the largest draw on the built server, kills it halfway, and audits it as a vendor would.
-Then it fills the roll, and a draw for the vendors on it.
+Then it fills the roll, and a draw for the vendors on it, who all correct their sizes.
 
 The audit follows README.md's recipe, and shares no code with the server.
 The test runner sets PROGRAM and PORT.
@@ -62,8 +62,13 @@ def recompute_order(key, entries):
 
 
 class Client:
-    def __init__(self):
-        self.socket = socket.create_connection(("127.0.0.1", PORT), timeout=30)
+    def __init__(self, is_slow=False):
+        self.socket = socket.socket()
+        if is_slow:  # The system would otherwise take the whole list off the server's hands.
+            self.socket.setsockopt(socket.SOL_SOCKET, socket.SO_RCVBUF, 2048)
+            self.socket.setsockopt(socket.IPPROTO_TCP, socket.TCP_MAXSEG, 536)
+        self.socket.settimeout(30)
+        self.socket.connect(("127.0.0.1", PORT))
         self.replies = self.socket.makefile()
 
     def send(self, request):
@@ -87,7 +92,7 @@ class Client:
 def start_server():
     with open("server.log", "a") as log:
         server = subprocess.Popen(
-            [os.environ["PROGRAM"], "--listen", f"127.0.0.1:{PORT}", "--daily-limit", "20000"],
+            [os.environ["PROGRAM"], "--listen", f"127.0.0.1:{PORT}", "--daily-limit", "30000"],
             env={**os.environ, "ORGANIZER_TOKEN": TOKEN}, stdout=subprocess.PIPE, stderr=log)
     assert server.stdout.readline().startswith(b"listening on"), "the server didn't start"
     return server
@@ -128,7 +133,22 @@ def fill_roll_draw(entries):
     assert auditor.ask("REGISTER sun one-more 3 0 secret-of-one-more") == "ERR unlisted"
     send_at_once([f"REGISTER sun {entry} {code_of(entry)}" for entry in entries])
     assert sorted(auditor.ask_list("ENTRIES sun")) == entries
-    assert "secret-" not in Path("server.log").read_text(), "a code was logged"
+
+
+def correct_every_size():
+    """Does so during a slow reader's list. Returns the rows that ENTRIES should then have."""
+    entries = Client().ask_list("ENTRIES sun")
+    reader = Client(is_slow=True)
+    assert reader.ask("ENTRIES sun") == f"OK {VENDORS}"
+    requests, corrected = [], []
+    for entry in entries:
+        vendor, size, years = entry.split()
+        requests.append(f"RESIZE sun {vendor} {101 - int(size)} {code_of(entry)}")
+        corrected.append(f"{vendor} {101 - int(size)} {years}")
+    send_at_once(requests)
+    assert [reader.read() for _ in entries] == entries
+    assert Path("server.log").read_text().count("resized") == VENDORS
+    return corrected
 
 
 def check_data_is_private():
@@ -184,6 +204,13 @@ def main():
         server = start_server()
         fill_roll_draw(entries)
         assert Client().ask_list("ORDER sat") == order
+
+        corrected = correct_every_size()
+        server.kill()
+        server.wait()
+        server = start_server()
+        assert Client().ask_list("ENTRIES sun") == corrected
+        assert "secret-" not in Path("server.log").read_text(), "a code was logged"
     finally:
         server.kill()
         server.wait()

@@ -21,6 +21,7 @@ REQUESTS = ["ORDER old", "ENTRIES old", "STATUS old", "KEY old", "REGISTER old a
             "PLAN", "PITCHES old", "WAITING old", "RELEASES old"]
 BACKLOGS = [f"{request}\n" for request in REQUESTS] + ["\n".join(reversed(REQUESTS)) + "\n"]
 BACKLOGS.append("STATUS old\n" * 100 + "PLAN\n")  # The largest page follows held-back replies.
+BACKLOGS.append("ENTRIES full\n")  # Each reader holds the sizes of a whole draw.
 
 
 def connect(address="127.0.0.1"):
@@ -65,6 +66,13 @@ def publish_long_lists():
         assert time.monotonic() < deadline, "the draw didn't close"
         time.sleep(0.2)
     send_for_each(clients, f"VACATE old {{}} {TOKEN}", 300)
+
+
+def fill_draw():
+    """Fills the draw "full" from four addresses, each within its daily limit."""
+    open_draw(connect(), "full", 3600)
+    send_for_each([connect(f"127.0.0.{3 + number % 4}") for number in range(100)],
+                  "REGISTER full {} 100 100", 10_000)
 
 
 def take_every_slot():
@@ -112,6 +120,7 @@ def main():
         assert server.stdout.readline().startswith(b"listening on"), "the server didn't start"
         open_draw(connect(), "sat", 3600)
         publish_long_lists()
+        fill_draw()
 
         # The readers use up their own address's daily limit, which mustn't count against this one.
         vendors = [connect("127.0.0.2") for _ in range(5)]
