@@ -51,6 +51,14 @@ pub proof fn promises_last(first: Draw, second: Draw, third: Draw) {
   claim third.keeps_promises_of(first)
 }
 
+// **Scores.** So no command changes anyone's score, whatever sizes are corrected.
+pub proof fn scores_stand(earlier: Draw, later: Draw, id: Name) {
+  require later.keeps_promises_of(earlier), earlier.entries.has(id)
+  claim later.entries.has(id)
+    and ranking.placing_of(later.key, later.entries[id]).score
+      == ranking.placing_of(earlier.key, earlier.entries[id]).score
+}
+
 // The draw is as it was when it was opened with this key.
 pub spec fn Draw.is_new(
   self,

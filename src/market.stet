@@ -305,6 +305,13 @@ pub fn Market.execute(edit self, command: Command) -> Event fails Refusal {
       }
   }
 
+  // Each row of that draw is as it was, apart from that size.
+  claim if succeeds and command is :resize(name, id, size, _, _) {
+    @draws[name].entries.entry_list() == (old @draws)[name].entries.entry_list().map(row => {
+      if row.key == id { MapEntry { key: id, value: Entry { ..row.value, size } } } else { row }
+    })
+  }
+
   // A draw closes only when its time has come, and its order is then the one that the key gives.
   claim every name, found in @draws {
     if found.is_closed() and not ((old @draws).get(name) is some(was) and was.is_closed()) {

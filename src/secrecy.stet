@@ -102,6 +102,39 @@ pub fn registering_ignores_the_key(
   proof_only(first == second and differ_only_in_key(one, other, hidden))
 }
 
+// **RESIZE.** The same goes for each correction.
+pub fn resizing_ignores_the_key(
+  edit one: Market,
+  edit other: Market,
+  hidden: Name,
+  name: Name,
+  id: Name,
+  size: Meters,
+  code_hash: CodeHash,
+  now: Moment,
+) -> ProofOnly<Bool> fails nothing {
+  proved require differ_only_in_key(one, other, hidden)
+  claim result
+
+  proof maps_go_by_entries()
+  prove agree_on(one, other, hidden, name)
+  first = outcome_of(edit one, :resize(name, id, size, code_hash, now))
+  second = outcome_of(edit other, :resize(name, id, size, code_hash, now))
+  prove first == second
+  prove one.draws.keys() == other.draws.keys()
+  prove if first is :done(_) {
+    one.draws[name].entries.entry_list() == other.draws[name].entries.entry_list()
+  }
+
+  prove if first is :done(_) {
+    identical(one.draws[name].entries, other.draws[name].entries)
+  }
+
+  prove agree_on(one, other, hidden, name)
+  prove every rest, _ in one.draws { rest == name or agree_on(one, other, hidden, rest) }
+  proof_only(first == second and differ_only_in_key(one, other, hidden))
+}
+
 // **Closing.** The same goes for each close, until the draw's own.
 pub fn closing_ignores_the_key(
   edit one: Market,
