@@ -122,9 +122,6 @@ pub fn resizing_ignores_the_key(
   second = outcome_of(edit other, :resize(name, id, size, code_hash, now))
   prove first == second
   prove one.draws.keys() == other.draws.keys()
-  prove if first is :done(_) {
-    one.draws[name].entries.entry_list() == other.draws[name].entries.entry_list()
-  }
 
   prove if first is :done(_) {
     identical(one.draws[name].entries, other.draws[name].entries)
