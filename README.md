@@ -15,11 +15,11 @@ vendor's id before they do, or fill the draw.
     tmp/main --listen 127.0.0.1:7000 &
 
 The draws, the roll and the plan are saved in `./data`, or in the folder given by `--data`.
-`--daily-limit` says how many times one address may send REGISTER or RELEASE in 24 hours (1000 in
-all by default). Raise it behind a proxy, where all clients share one address. Enrollments, changes
-to the plan, openings, registrations, closes, key reveals and releases are logged to standard error.
-The token has to be one word of at most 400 bytes, so that a line can carry it. Otherwise the server
-exits with 2 before it listens.
+`--daily-limit` says how many times one address may send REGISTER, RESIZE or RELEASE in 24 hours
+(1000 in all by default). Raise it behind a proxy, where all clients share one address. Enrollments,
+changes to the plan, openings, registrations, corrections, closes, key reveals and releases are
+logged to standard error. The token has to be one word of at most 400 bytes, so that a line can
+carry it. Otherwise the server exits with 2 before it listens.
 
 SIGTERM stops the server. Stop it that way before an upgrade, since a new build refuses the data
 that an old one left in a crash. A build that has no pitches can't read what this one saves.
@@ -58,6 +58,7 @@ A request is one line of words.
 | `PITCH name size token` | `OK` |
 | `OPEN draw closes_at token`, and then `roll` for a roll draw | `OK commitment` |
 | `REGISTER draw id size years`, and then `code` for a roll draw | `OK` |
+| `RESIZE draw id size code`, before the close of a roll draw | `OK` |
 | `RELEASE draw id code`, after the close of a roll draw | `OK` |
 | `VACATE draw id token`, after the close | `OK` |
 | `PLAN` | `OK n`, then n lines of `name size`, in byte order of name |
@@ -78,6 +79,12 @@ place is always the one in ORDER. A list shows one moment, even if things change
 PITCH puts a pitch on the market's one plan, or replaces its size. Size 0 removes it, if it's there.
 A draw keeps the plan as it was when the draw was first opened, so **lay out the pitches first.**
 
+RESIZE corrects the size of a vendor's entry, up or down and as often as they like, **until the
+closing time.** It takes the id's current code. The entry keeps its years, its score and its row in
+ENTRIES. The corrected size is the one that's shown, that decides which pitches fit, and that a
+repeated REGISTER is compared with. Asking for the size that the entry already has gets `OK` and
+changes nothing, even after the close. There's no way to withdraw an entry or to change its years.
+
 RELEASE and VACATE take a vendor out of that draw for good, whether they hold a pitch or are
 waiting. Doing it again changes nothing. RELEASE takes the id's current code, and the organizer can
 know or replace that. So `vendor` in RELEASES says that the code was used, and not who used it.
@@ -94,8 +101,8 @@ A refusal is `ERR` and one word:
 | `bad` | An argument is missing, extra, malformed or out of range |
 | `missing` | There's no such draw |
 | `exists`, `past` | A draw has that name and differs in its closing time or the word `roll`, or the time isn't in the future |
-| `closed`, `early` | It's too late to register, or too soon for a request that comes after the close |
-| `unlisted` | It's a roll draw, and the id isn't enrolled, or the code is missing or wrong. Or it's a RELEASE in any other draw |
+| `closed`, `early` | It's too late to register or to change a size, or too soon for a request that comes after the close |
+| `unlisted` | It's a roll draw, and the id isn't enrolled, or the code is missing or wrong. Or it's a RESIZE or a RELEASE in any other draw |
 | `taken` | The draw has that id, with another size or number of years |
 | `years` | It's a roll draw, and the roll has another number of years for that id |
 | `size` | The draw has pitches, and the stall is larger than all of them |
@@ -107,13 +114,15 @@ A refusal is `ERR` and one word:
 
 A well-formed REGISTER is checked for `limit`, `missing`, `closed` and `unlisted`, in that order.
 Then an id that's already in gets `OK` or `taken`, and a new one is checked for `years`, `size` and
-`full`. A RELEASE is checked for `limit`, `missing`, `early`, `unlisted` and `absent`. A VACATE is
-checked for its token, and then for `missing`, `early` and `absent`.
+`full`. A RESIZE is checked for `limit`, `missing`, `unlisted`, `absent` and `size`, and then for
+`closed` if it would change the size. A RELEASE is checked for `limit`, `missing`, `early`,
+`unlisted` and `absent`. A VACATE is checked for its token, and then for `missing`, `early` and
+`absent`.
 
 The server hangs up after the words in the last two rows. After `ERR down` or no reply, a change may
-have been saved. It's safe to send the same line again. If a REGISTER then gets `ERR closed`,
-`ERR limit` or `ERR unlisted`, the first one may still have got in, so look in ENTRIES. If a RELEASE
-is refused then, look at RESULT.
+have been saved. It's safe to send the same line again, though a RESIZE would undo any later
+correction. If a REGISTER or a RESIZE is then refused, the first one may still have been saved, so
+look in ENTRIES. If a RELEASE is refused then, look at RESULT.
 
 ## Checking a draw
 1. Before the close, keep the commitment from STATUS, and see that you're in ENTRIES.
@@ -177,7 +186,14 @@ then flo.
 - The roll changes only by an ENROLL whose token passed the check. That sets one id's years and code
   to those on its line, and changes no draw, so no entry and no published order.
 - The market is given only a code's SHA-256. The roll makes no difference to the answer to any
-  query, and a successful ENROLL, REGISTER or RELEASE is answered with just `OK`.
+  query, and a successful ENROLL, REGISTER, RESIZE or RELEASE is answered with just `OK`.
+
+**Corrections** (src/market.stet, src/draw.stet and the rules in src/main.stet)
+- An entry changes only by a RESIZE that names it, in a roll draw and before the closing time, with
+  a code that has the SHA-256 of that id's current code.
+- A RESIZE that gets `OK` leaves the entry with the size on its line, and the rest of that row and
+  every other row as they were. That this survives a restart is only tested.
+- No command changes an entry's years or anyone's score.
 
 **The key** (src/secrecy.stet and the rules in src/main.stet)
 - All 16 bytes come from the system's random source, which is asked during the draw's own OPEN.
@@ -206,7 +222,7 @@ src/main.stet)
 **The replies** (src/replies.stet, src/queries.stet, src/engine.stet and src/talk.stet)
 - The answer to each query is, byte for byte, what the first table gives for the saved draw or plan.
   A long list is sent in pages. Unless it's cut short by a failure, they make up the list as it was
-  at its first line, even if vendors register or give up meanwhile.
+  at its first line, even if vendors register, correct a size or give up meanwhile.
 - The code that carries out a request sends only what the market answered to it, so an `OK` follows
   the command's success. If the request doesn't fail, something is sent.
 
@@ -227,8 +243,9 @@ Also only tested: the daily limit, the timeouts, that an unusable token stops th
 timer closes each draw, that a shutdown loses no log line, that clients who don't read stay within
 their share of memory, that no other user can read the data folder, that SipHash and SHA-256 agree
 with other implementations, that an earlier build's data still opens, and that confirmed
-enrollments, pitches, entries and releases, their rows and published orders survive crashes, power
-failures and disk faults. src/main.tests also compares the whole server with a plain model.
+enrollments, pitches, entries, corrections and releases, their rows and published orders survive
+crashes, power failures and disk faults. src/main.tests also compares the whole server with a plain
+model.
 
 The limits on a name, a size and a number of years are checked at run time, as a line is parsed and
 as saved data is loaded. Loading also checks that nobody is passed over, and that each holder has
