@@ -167,22 +167,23 @@ then flo.
 `audit` in test/largest_plan.py does steps 3 to 5 in Python.
 
 ## What's proved
+"The market" is the code that keeps the draws, the roll and the plan. A command asks it for a
+change, and a query only reads. All of these rules share the gaps under "Where the proofs stop".
+
 **Getting in** (src/market.stet, src/protocol.stet and the rules in src/main.stet)
 - A draw appears only by an OPEN whose token passed the check, and an entry only by its own
   REGISTER. Each has the values that were on the client's line.
-- No valid line is refused by the parser. Any other is `bad` if it begins with a command, and
+- Every well-formed line is understood. Any other is `bad` if its first word names a request, and
   `unknown` if it doesn't.
 - No entry is accepted at or after the closing time, or once the draw has closed. The time is the
   server's clock, read as the request is handled.
-- The market carries out every valid command, and none makes it panic. It refuses any other for the
-  reason in the table above, and changes nothing. The check that comes before the disk refuses
-  nothing more.
+- The market carries out every valid command that reaches it. It refuses any other for the reason in
+  the table above, and changes nothing. No command makes it panic.
 - No command loses an entry, moves its row, replaces a key, moves a closing time, changes whether a
   draw uses the roll, or changes a closed draw's entries or order.
 
 **The roll** (src/market.stet, src/secrecy.stet and the rules in src/main.stet)
-- Nobody gets into a roll draw without a code that has the SHA-256 of that id's current code, or
-  with years other than the roll's.
+- Nobody gets into a roll draw without that id's current code, or with years other than the roll's.
 - The roll changes only by an ENROLL whose token passed the check. That sets one id's years and code
   to those on its line, and changes no draw, so no entry and no published order.
 - The market is given only a code's SHA-256. The roll makes no difference to the answer to any
@@ -190,9 +191,9 @@ then flo.
 
 **Corrections** (src/market.stet, src/draw.stet and the rules in src/main.stet)
 - An entry changes only by a RESIZE that names it, in a roll draw and before the closing time, with
-  a code that has the SHA-256 of that id's current code.
+  that id's current code.
 - A RESIZE that gets `OK` leaves the entry with the size on its line, and the rest of that row and
-  every other row as they were. That this survives a restart is only tested.
+  every other row as they were.
 - No command changes an entry's years or anyone's score.
 
 **The key** (src/secrecy.stet and the rules in src/main.stet)
@@ -215,38 +216,47 @@ src/main.stet)
   step 4. No other command moves a pitch or takes a vendor out, and nobody who's out comes back.
 - Nobody waits while a pitch that fits them is free, or is held by someone placed after them.
 - No pitch has two holders, and no vendor has two pitches or one that's too small.
-- A vendor loses their pitch or their turn only by a line that names them: a RELEASE whose code has
-  the SHA-256 of their current code, or a VACATE whose token passed the check. That a pitch stays
-  theirs through a restart is only tested.
+- A vendor loses their pitch or their turn only by a line that names them: a RELEASE with their
+  current code, or a VACATE whose token passed the check.
 
 **The replies** (src/replies.stet, src/queries.stet, src/engine.stet and src/talk.stet)
 - The answer to each query is, byte for byte, what the first table gives for the saved draw or plan.
   A long list is sent in pages. Unless it's cut short by a failure, they make up the list as it was
   at its first line, even if vendors register, correct a size or give up meanwhile.
-- The code that carries out a request sends only what the market answered to it, so an `OK` follows
-  the command's success. If the request doesn't fail, something is sent.
+- A command gets `OK` only after the market has carried it out. A request that doesn't fail gets a
+  reply, and is sent only what the market answered to it.
 
 ### Where the proofs stop
+- **A code doesn't protect a vendor from the organizer,** who can know or replace it. So the
+  organizer can enter a vendor, change their size or give up their pitch. No public list shows that
+  a size was changed.
+- **They say nothing of running out of memory,** or of how long a reply takes. It's proved that a
+  close isn't among the commands that are refused when memory is short. That the draw then closes is
+  only tested, with two entries. If the draws are large, closing them can leave the server answering
+  nobody until it's given more memory (see REVIEWS.md).
+- **They don't cover a restart.** It's only tested that draws, keys, published orders and confirmed
+  enrollments, pitches, entries, corrections and releases survive crashes, power failures and disk
+  faults, with each entry in its row and each pitch with its holder.
 - They take for granted that the random source can't be predicted, that SHA-256 doesn't give its
-  input away or give two codes the same hash, and that the clock is right. They say nothing of how
-  long a reply takes, or of running out of memory.
+  input away or give two codes the same hash, and that the clock is right.
 - They end at Stet's libraries, which read the lines, check the token, and save and run the
-  commands. That those are given the organizer's token and the market's own functions is only
-  tested. It's proved that they're told to let a draw close when memory is short, and only tested
-  that it then does.
-- A failed request is answered by other code, so the `ERR` lines are only tested. So is the wording
-  of the log, though it's proved that a command's log lines are made from the market's report of it.
-  That a failed OPEN doesn't log its key, that no log line shows a code, and that a release's log
-  line names the right pitch and its new holder, are only tested too.
+  commands. It's only tested that the server sets them up with the organizer's token and the market.
+- The `ERR` lines that a client is sent are only tested, though the market's reasons are proved.
+- It's proved that a command's log lines are made from the market's report of it. What they say is
+  only tested, including that they show no code and no key of a failed OPEN, and that a release's
+  line names the right pitch and its new holder.
+- The limits on a name, a size and a number of years are checked as each line is read and as saved
+  data is loaded. The proofs take those limits from the code, so it's only tested that they're the
+  ones given above. Loading also checks that nobody is passed over, and that each holder has one
+  pitch that fits.
 
-Also only tested: the daily limit, the timeouts, that an unusable token stops the start, that the
-timer closes each draw, that a shutdown loses no log line, that clients who don't read stay within
-their share of memory, that no other user can read the data folder, that SipHash and SHA-256 agree
-with other implementations, that an earlier build's data still opens, and that confirmed
-enrollments, pitches, entries, corrections and releases, their rows and published orders survive
-crashes, power failures and disk faults. src/main.tests also compares the whole server with a plain
-model.
+These are only tested too:
+- The daily limit, the timeouts, and that an unusable token stops the start.
+- That the timer closes each draw, and that a shutdown loses no log line.
+- That clients who don't read stay within their share of memory.
+- That no other user can read the data folder.
+- That SipHash and SHA-256 agree with other implementations.
+- That an earlier build's data still opens. It may not, even after SIGTERM, once the draws take over
+  about a quarter of the memory limit (see REVIEWS.md).
 
-The limits on a name, a size and a number of years are checked at run time, as a line is parsed and
-as saved data is loaded. Loading also checks that nobody is passed over, and that each holder has
-one pitch that fits.
+src/main.tests also compares the whole server with a plain model.
