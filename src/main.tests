@@ -48,6 +48,21 @@ test "the server doesn't start with a token that has spaces or is too long" {
   })
 }
 
+test "the server doesn't start with a token that's short enough to guess" {
+  short = each("4821", "0123456789abcde")
+  with_server(() => {
+    send_sigterm()
+    since = checkpoint()
+    start(["ORGANIZER_TOKEN={short}"])
+    expect since.exit_codes() == [2]
+    expect since.output() == ""
+    expect not since.was_logged(short)
+
+    start(["ORGANIZER_TOKEN=0123456789abcdef"])
+    expect send("organizer", "PITCH p1 6 0123456789abcdef") == "OK"
+  })
+}
+
 table Filler     | text: Str | is_allowed: Bool {
   nothing        | ""        | true
   punctuation    | `",:=`    | true
