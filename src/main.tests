@@ -90,25 +90,25 @@ fn expect_to_start_only_if(is_usable: Bool, chosen: Str) {
     } else {
       expect since.exit_codes() == [2]
       expect since.output() == ""
-      expect since.was_logged("ORGANIZER_TOKEN: it has to be one word of at most 400 bytes")
+      expect since.was_logged("ORGANIZER_TOKEN: it has to be one word of 16 to 400 bytes")
     }
 
     expect not since.was_logged("kkk")
   })
 }
 
-test "the server starts with just the tokens that a client can send" (
+test "the server starts with just the tokens that a client can send, and can't guess" (
   before: RunSize,
   filler: Filler,
   after: RunSize,
 ) {
   chosen = "{"k".repeat(before)}{filler.text}{"k".repeat(after)}"
-  expect_to_start_only_if(filler.is_allowed and 1 <= chosen.size <= 400, chosen)
+  expect_to_start_only_if(filler.is_allowed and 16 <= chosen.size <= 400, chosen)
 }
 
-test "a token's limit is 400 bytes, however many characters that is" {
-  size = each(2, 400, 401, 20_000)
-  expect_to_start_only_if(size <= 400, each("kk", "é") + "k".repeat(size - 2))
+test "a token has 16 to 400 bytes, however many characters that is" {
+  size = each(2, 15, 16, 400, 401, 20_000)
+  expect_to_start_only_if(16 <= size <= 400, each("kk", "é") + "k".repeat(size - 2))
 }
 
 // ## Opening
