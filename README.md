@@ -18,8 +18,8 @@ The draws, the roll and the plan are saved in `./data`, or in the folder given b
 `--daily-limit` says how many times one address may send REGISTER, RESIZE or RELEASE in 24 hours
 (1000 in all by default). Raise it behind a proxy, where all clients share one address. Enrollments,
 changes to the plan, openings, registrations, corrections, closes, key reveals and releases are
-logged to standard error. The token has to be one word of at most 400 bytes, so that a line can
-carry it. Otherwise the server exits with 2 before it listens.
+logged to standard error. The token has to be one word of 16 to 400 bytes, so that it's hard to
+guess and a line can carry it. Otherwise the server exits with 2 before it listens.
 
 SIGTERM stops the server. Stop it that way before an upgrade, since a new build refuses the data
 that an old one left in a crash. A build that has no pitches can't read what this one saves.

@@ -105,13 +105,14 @@ fn serve(address: net.Address, access: talk.Access) {
 }
 
 // A client sends the token as one word of a line, and 400 bytes leave room for the rest of it.
+// Guesses from a local address aren't limited, so a token of under 16 bytes would soon be found.
 fn read_organizer_token() -> config.Tokens {
   unusable = config.invalid(
     "ORGANIZER_TOKEN",
-    "it has to be one word of at most 400 bytes, in UTF-8 with no control characters",
+    "it has to be one word of 16 to 400 bytes, in UTF-8 with no control characters",
   )
   token = settings.secret("ORGANIZER_TOKEN") else fail unusable
-  if token.expose().size > 400 or token.expose().words().count() != 1 { fail unusable }
+  if not (16 <= token.expose().size <= 400) or token.expose().words().count() != 1 { fail unusable }
 
   // This refuses control characters and bad UTF-8, but its own message gives a looser rule.
   config.token_from_env("ORGANIZER_TOKEN", "organizer") catch _ { fail unusable }
