@@ -1,12 +1,5 @@
 # Notes
 
-## Open questions
-- **Should a vendor be able to correct their size after the close?** The ticket for RESIZE gives no
-  deadline. But ORDER shows each size and the pitches go by them, so a late change would break rules
-  3, 14 and 15. For now it gets `ERR closed`, from the closing time itself, as an entry does. The
-  ticket's other answers stand after the close: its refusals come first, and asking for the size
-  that the entry already has gets `OK`.
-
 ## Rules that must always hold
 1. Nobody gets into a draw after it has closed.
 2. Nobody is told the key before the draw has closed, in any reply, and nobody can guess it.
