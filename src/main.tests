@@ -6,7 +6,8 @@ import siphash
 import tasks
 import time
 import server/scenarios {
-  checkpoint, move_clock, power_loss, send_sigterm, set_disk_fault, start, wait, write_bytes,
+  checkpoint, move_clock, power_loss, send_sigterm, set_disk_fault, start, start_build, wait,
+  write_bytes,
 }
 
 with scenarios
@@ -1342,6 +1343,28 @@ test "whenever the server is stopped, its log has each saved change once, and no
 
     is_open = send("auditor", "STATUS mon") != "ERR missing"
     expect times_logged(since, `opened draw="mon"`) == if is_open { 1 } else { 0 }
+  })
+}
+
+// ## Upgrading
+
+test "a stop that can't save the data for another build says so, and doesn't exit with 0" {
+  with_server(() => {
+    _ = open_draw("sat")
+    expect ask("REGISTER sat ann 3 12") == "OK"
+    since = checkpoint()
+    set_disk_fault(each(:full, :error))
+    send_sigterm()
+    expect since.exit_codes() == [1]
+    expect since.was_logged("the data isn't ready for another build")
+
+    // This is the way out that the message gives.
+    set_disk_fault(:ok)
+    start([])
+    send_sigterm()
+    expect since.exit_codes() == [1, 0]
+    start_build(1, [])
+    expect send("later", "ENTRIES sat") == "OK 1\nann 3 12"
   })
 }
 

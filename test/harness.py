@@ -1,0 +1,178 @@
+"""Starts, drives and stops the built server, for the scripts that test it near its memory limit.
+
+The test runner sets PROGRAM. slow/other_build.sh also sets OTHER_PROGRAM, to a build that differs.
+"""
+import hashlib
+import os
+import socket
+import subprocess
+import time
+from concurrent.futures import ThreadPoolExecutor
+from datetime import datetime, timedelta, timezone
+from pathlib import Path
+
+PROGRAM = os.environ["PROGRAM"]
+OTHER_PROGRAM = os.environ.get("OTHER_PROGRAM", PROGRAM)
+TOKEN = "the-organizers-own-token"
+VENDORS = [f"{number:032}" for number in range(10_000)]
+CONNECTIONS = 50
+NEXT_YEAR = 365 * 24 * 3600
+
+
+class Client:
+    def __init__(self, port, address, is_slow):
+        self.socket = socket.socket()
+        self.socket.bind((address, 0))
+        if is_slow:  # The system would otherwise take megabytes off the server's hands.
+            self.socket.setsockopt(socket.SOL_SOCKET, socket.SO_RCVBUF, 2048)
+            self.socket.setsockopt(socket.IPPROTO_TCP, socket.TCP_MAXSEG, 536)
+        self.socket.settimeout(10)
+        self.socket.connect(("127.0.0.1", port))
+        self.replies = self.socket.makefile()
+
+    def __enter__(self):
+        return self
+
+    def __exit__(self, *_):
+        self.close()
+
+    def close(self):
+        self.replies.close()
+        self.socket.close()
+
+    def send(self, request):
+        self.socket.sendall(f"{request}\n".encode())
+
+    def read(self):
+        return self.replies.readline().rstrip("\n")
+
+    def ask(self, request):
+        self.send(request)
+        return self.read()
+
+    def ask_list(self, request):
+        return [self.read() for _ in range(int(self.ask(request).removeprefix("OK ")))]
+
+
+class Server:
+    def __init__(self, name, memory="32M", daily_limit=1_000_000):
+        self.name, self.memory, self.daily_limit = name, memory, daily_limit
+        self.log = Path(f"{name}.log")
+        self.commitments = {}
+
+    def __enter__(self):
+        self.start()
+        return self
+
+    def __exit__(self, *_):
+        self.kill()
+
+    def start(self, program=PROGRAM):
+        limit = ["--daily-limit", str(self.daily_limit)] if self.daily_limit else []
+        with self.log.open("w") as log:
+            self.process = subprocess.Popen(
+                [program, "--listen", "127.0.0.1:0", "--data", self.name, *limit],
+                env={**os.environ, "ORGANIZER_TOKEN": TOKEN, "STET_MEMORY": self.memory},
+                stdout=subprocess.PIPE, stderr=log, text=True)
+        line = self.process.stdout.readline()
+        assert line.startswith("listening on"), f"the server didn't start: {self.log.read_text()}"
+        self.port = int(line.rsplit(":", 1)[1])
+
+    def kill(self):
+        self.process.kill()
+        self.process.wait()
+
+    def stop(self):
+        self.process.terminate()
+        assert self.process.wait(60) == 0, "the server didn't stop cleanly"
+
+    def upgrade(self):
+        self.stop()
+        # The same build would start without a snapshot, so only the log shows that there's none.
+        assert "couldn't save" not in self.log.read_text(), "another build would refuse the data"
+        self.start(OTHER_PROGRAM)
+
+    def connect(self, address="127.0.0.1", is_slow=False):
+        return Client(self.port, address, is_slow)
+
+    def ask(self, request, address="127.0.0.1"):
+        with self.connect(address) as client:
+            return client.ask(request)
+
+    def ask_list(self, request):
+        with self.connect() as client:
+            return client.ask_list(request)
+
+    def send_until_down(self, requests):
+        """Sends changes on many connections, until one gets ERR down. Returns those that got OK."""
+        clients = [self.connect() for _ in range(CONNECTIONS)]
+        accepted = []
+        for start in range(0, len(requests), CONNECTIONS):
+            batch = list(zip(clients, requests[start:start + CONNECTIONS]))
+            for client, request in batch:
+                client.send(request)
+            for client, request in batch:
+                reply = client.read()
+                if reply != "ERR down":
+                    assert reply.split(" ")[0] == "OK", f"{request} got {reply!r}"
+                    accepted.append(request)
+            if len(accepted) < start + len(batch):
+                break
+        for client in clients:
+            client.close()
+        return accepted
+
+    def send_all(self, requests):
+        assert self.send_until_down(requests) == requests, "a change got ERR down"
+
+    def open_draws(self, draws, seconds, admission=""):
+        """Returns the time that they all close at."""
+        closes_at = datetime.now(timezone.utc) + timedelta(seconds=seconds)
+        with self.connect() as organizer:
+            for draw in draws:
+                reply = organizer.ask(f"OPEN {draw} {closes_at.isoformat()} {TOKEN} {admission}")
+                assert reply.startswith("OK "), reply
+                self.commitments[draw] = reply.removeprefix("OK ")
+        return closes_at
+
+    def results(self, draws):
+        """Returns each draw's key and order, having checked the key against its commitment."""
+        results = {}
+        for draw in draws:
+            reply = self.ask(f"KEY {draw}")
+            assert reply.startswith("OK "), f"KEY {draw} got {reply!r}"
+            key = bytes.fromhex(reply.removeprefix("OK "))
+            assert hashlib.sha256(key).hexdigest() == self.commitments[draw]
+            results[draw] = (key, self.ask_list(f"ORDER {draw}"))
+        return results
+
+    def stall_every_slot(self, request):
+        """Returns clients who have sent the request up to 9,000 times, and read no reply to it."""
+        readers = []
+        while (reader := self.connect(is_slow=True)).ask("STATUS none") != "ERR busy":
+            readers.append(reader)
+        reader.close()
+        assert len(readers) >= CONNECTIONS, f"only {len(readers)} clients got in"
+        for reader in readers:
+            reader.socket.setblocking(False)
+            reader.socket.send(f"{request}\n".encode() * 9_000)
+        return readers
+
+
+def numbered_draws(count):
+    return [f"d{number}" for number in range(count)]
+
+
+def entries_for(draws, vendors=VENDORS):
+    return [f"REGISTER {draw} {vendor} 3 0" for draw in draws for vendor in vendors]
+
+
+def wait_until(moment, seconds_after):
+    time.sleep(max((moment - datetime.now(timezone.utc)).total_seconds() + seconds_after, 0))
+
+
+def run_side_by_side(*checks):
+    """Each check mostly waits for a closing time."""
+    with ThreadPoolExecutor(len(checks)) as pool:
+        for running in [pool.submit(check) for check in checks]:
+            running.result()
