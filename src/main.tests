@@ -1197,7 +1197,7 @@ type PlanChanges = List<(PitchNumber, PitchSize)> where it.size <= 12
 type StallSize = Int where 1 <= it <= 4
 type VendorNumber = Int where 0 <= it <= 6
 type Corrections = List<(VendorNumber, StallSize)> where it.size <= 5
-type Departure = release(VendorNumber) | vacate(VendorNumber) | restart | power_cut
+type Departure = release(VendorNumber) | vacate(VendorNumber) | restart | power_cut | upgrade
 type Departures = List<Departure> where it.size <= 10
 
 test "the pitches agree with a plain model, through releases and restarts" (
@@ -1238,7 +1238,7 @@ test "the pitches agree with a plain model, through releases and restarts" (
     wait(2s)
     expect rows_of("ORDER sat").map(words => "{words[1]} {words[2]}").sorted()
       == entered.map((number, stall) => "v{number} {stall}")
-    var model = hand_out_in_model(sizes)
+    var model = hand_out_in_model(sizes), build = 0
     expect_to_match(model)
     for departure in departures {
       match departure {
@@ -1252,9 +1252,10 @@ test "the pitches agree with a plain model, through releases and restarts" (
           expect ask(request) == if entered.has(number) { "OK" } else { "ERR absent" }
           model.take_out("v{number}", releaser)
         }
-        :restart | :power_cut => {
-          if departure == :restart { send_sigterm() } else { power_loss() }
-          start([])
+        :restart | :power_cut | :upgrade => {
+          if departure == :power_cut { power_loss() } else { send_sigterm() }
+          if departure == :upgrade { build += 1 }
+          start_build(build, [])
           scenarios.close("visitor")
         }
       }
@@ -1368,6 +1369,45 @@ test "a stop that can't save the data for another build says so, and doesn't exi
   })
 }
 
+fn everything_shown() -> List<Text> {
+  scenarios.close("visitor")
+  verbs = ["STATUS", "ENTRIES", "KEY", "ORDER", "PITCHES", "WAITING", "RELEASES"]
+  [ask("PLAN")] + ["sat", "sun"].flat_map(name => verbs.map(verb => ask("{verb} {name}")))
+}
+
+test "whatever fails during a stop, an exit code of 0 means that another build has everything" {
+  with_server(() => {
+    close_with_seven_vendors()
+    expect ask("VACATE sat gus {token}") == "OK"
+    _ = value_of(ask("OPEN sun 2027-03-08T10:00:00Z {token} roll"))
+    expect ask("REGISTER sun hal 3 5 {code_of("hal")}") == "OK"
+    shown = everything_shown()
+
+    since = checkpoint()
+    simulate(() => send_sigterm())
+    if since.exit_codes().last() == 0 { start_build(1, []) } else { start([]) }
+    expect everything_shown() == shown
+    expect ask("RESIZE sun hal 4 {code_of("hal")}") == "OK"
+  })
+}
+
+test "a stop waits for a slow disk, and isn't put off by one that was full before" {
+  with_server(() => {
+    _ = open_draw("sat")
+    expect send("ann", "REGISTER sat ann 3 12") == "OK"
+    set_disk_fault(:full)
+    expect send("bo", "REGISTER sat bo 6 0") == "ERR down"
+    set_disk_fault(each(:ok, :slow(25s)))
+    since = checkpoint()
+    send_sigterm()
+    expect since.exit_codes() == [0]
+
+    set_disk_fault(:ok)
+    start_build(1, [])
+    expect ask("ENTRIES sat") == "OK 1 / ann 3 12"
+  })
+}
+
 // ## Against a plain model
 
 type Day = sat | sun
@@ -1389,6 +1429,7 @@ type Action =
   | an_hour_back
   | restart
   | power_cut
+  | upgrade
 
 type Actions = List<Action> where it.size <= 12
 
@@ -1491,7 +1532,7 @@ test "the server agrees with a plain model, through restarts and changes of the 
   starts_with_entry: Bool,
 ) {
   with_server(() => {
-    var model = Map<Day, ModelDraw>(), roll: ModelRoll = Map(), hour = 9
+    var model = Map<Day, ModelDraw>(), roll: ModelRoll = Map(), hour = 9, build = 0
     enroll_in_both(edit roll, :ann, 0, :apples)
     enroll_in_both(edit roll, :bo, 1, :apples)
     open_in_both(edit model, :sat, starts_with_roll_draw, hour)
@@ -1516,9 +1557,10 @@ test "the server agrees with a plain model, through restarts and changes of the 
           move_clock(1h * hours)
           wait(2s)
         }
-        :restart | :power_cut => {
-          if action == :restart { send_sigterm() } else { power_loss() }
-          start([])
+        :restart | :power_cut | :upgrade => {
+          if action == :power_cut { power_loss() } else { send_sigterm() }
+          if action == :upgrade { build += 1 }
+          start_build(build, [])
           scenarios.close("auditor")
         }
       }

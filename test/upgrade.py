@@ -2,7 +2,8 @@
 """Stops a small server that has large draws, and checks that the next build has all of them."""
 import time
 
-from harness import TOKEN, Server, entries_for, numbered_draws, run_side_by_side, wait_until
+from harness import (
+    NEXT_YEAR, TOKEN, VENDORS, Server, entries_for, numbered_draws, run_side_by_side, wait_until)
 
 WINDOW = 25
 
@@ -39,4 +40,36 @@ def check_stalled_readers():
             reader.close()
 
 
-run_side_by_side(check_three_full_draws, check_stalled_readers)
+def code_of(vendor):
+    return f"secret-{vendor[7:]}"
+
+
+def everything_shown(server, draws):
+    verbs = ["ENTRIES", "PITCHES", "WAITING", "RELEASES"]
+    lists = [server.ask_list(f"{verb} {draw}") for draw in draws for verb in verbs]
+    return server.ask_list("PLAN"), server.results(draws), lists
+
+
+def check_largest_advised_market():
+    """It has the most of everything, and as many draws as README.md advises for 32M."""
+    draws = numbered_draws(5)
+    with Server("largest") as server:
+        server.send_all([f"PITCH {name} 3 {TOKEN}" for name in VENDORS[:1_000]])
+        server.send_all([f"ENROLL {vendor} 0 {code_of(vendor)} {TOKEN}" for vendor in VENDORS])
+        closes_at = server.open_draws(draws, WINDOW, "roll")
+        server.open_draws(["sun"], NEXT_YEAR, "roll")
+        server.send_all([f"{entry} {code_of(entry.split()[2])}" for entry in entries_for(draws)])
+        wait_until(closes_at, 3)
+        server.send_all([f"VACATE d0 {vendor} {TOKEN}" for vendor in VENDORS[::2]])
+        shown = everything_shown(server, draws)
+
+        readers = server.stall_every_slot("ENTRIES d0")
+        time.sleep(3)
+        server.upgrade()
+        assert everything_shown(server, draws) == shown
+        server.send_all([f"REGISTER sun {vendor} 3 0 {code_of(vendor)}" for vendor in VENDORS[::20]])
+        for reader in readers:
+            reader.close()
+
+
+run_side_by_side(check_three_full_draws, check_stalled_readers, check_largest_advised_market)
