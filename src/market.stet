@@ -2,6 +2,7 @@
 // logged commands again, so each one carries the time and any random bytes that it needs.
 import bytes { Bytes }
 import sha256
+import server/state_machine
 import ./draw { Commitment, Draw, Handover }
 import ./plan { Plan }
 import ./refusal { Refusal }
@@ -12,9 +13,8 @@ pub type Market {
   pub readonly draws: Map<Name, Draw> = Map(),
   pub readonly roll: Roll = Roll.new(),
   pub readonly plan: Plan = Plan.new(),
+  pieces: List<u8> = [],  // empty, except while a snapshot is being loaded
 }
-
-pub Market is Bytes
 
 pub fn Market.new() -> Market {
   claim result.draws.is_empty()
@@ -529,3 +529,57 @@ fn Market.next_to_close(self, now: Moment) -> Name {
 
   fail Refusal.early
 }
+
+// A snapshot has the roll, the plan and each draw in turn. Each is saved as the pieces of its
+// bytes, and then a row that says what they were.
+pub type SavedRow = piece(List<u8>) | roll | plan | draw(Name)
+
+pub SavedRow is Bytes
+
+// The engine reads each row back before it trusts a snapshot. If memory is too short for that, it
+// ends the server, so a row has to be far smaller than a draw.
+const piece_size = 4 << 10
+
+// Don't give Market a line for Bytes too, or the engine would save it whole.
+pub Market is state_machine.InRows {
+  Row = SavedRow
+
+  fn each_row(self, save: fn(take SavedRow)) {
+    save_in_pieces(bytes.encode(@roll), :roll, save)
+    save_in_pieces(bytes.encode(@plan), :plan, save)
+    for name, found in @draws { save_in_pieces(bytes.encode(found), :draw(name), save) }
+  }
+
+  fn restore(edit self, row: SavedRow) {
+    match row {
+      :piece(piece) => @pieces.extend(piece)
+      :roll => @roll = take_saved<Roll>(edit @pieces)
+      :plan => @plan = take_saved<Plan>(edit @pieces)
+      :draw(name) => @draws[name] = take_saved<Draw>(edit @pieces)
+    }
+  }
+
+  fn restore_whole(edit self, saved: [u8]) -> Bool {
+    whole = bytes.try_decode<WholeMarket>(saved) else return false
+    self = Market { draws: take whole.draws, roll: take whole.roll, plan: take whole.plan }
+    true
+  }
+}
+
+fn save_in_pieces(encoded: [u8], last_row: SavedRow, save: fn(take SavedRow)) {
+  for piece in encoded.chunks(piece_size) { save(:piece(copy piece)) }
+  save(last_row)
+}
+
+fn take_saved<T: Bytes<bytes.Anywhere> + Owned>(edit pieces: List<u8>) -> T {
+  bytes.try_decode<T>(replace(edit pieces, [])) else panic("the snapshot can't be read")
+}
+
+// The snapshot of an earlier build, which saved the market whole.
+pub data WholeMarket {
+  draws: Map<Name, Draw> = Map(),
+  roll: Roll = Roll.new(),
+  plan: Plan = Plan.new(),
+}
+
+pub WholeMarket is Bytes

@@ -10,6 +10,12 @@ fn decode<T: Bytes<bytes.Anywhere> + Owned>(hex: Str) -> T {
   bytes.try_decode<T>(codec.from_hex(hex) else panic("it isn't hex")) else panic("it can't be read")
 }
 
+fn load_whole(hex: Str) -> Market {
+  var state = Market.new()
+  expect state.restore_whole(codec.from_hex(hex) else panic("it isn't hex"))
+  state
+}
+
 // A build that had no roll wrote the bytes in these two tests.
 test "commands that were saved without an admission or a code mean what they did" {
   expect decode<Command>("c49717437361741b00a493d6500707070707070707070707070707070700")
@@ -20,7 +26,7 @@ test "commands that were saved without an admission or a code mean what they did
 }
 
 test "a draw that was saved without an admission is open to anyone" {
-  var state = decode<Market>(
+  var state = load_whole(
     "817107624373617484bb6379a0abed74f6e05007070707070707070707070707070707"
       + "6243616e6e83d85ddbc4fcfa43616e6e0c031b00a493d6"
   )
@@ -49,7 +55,7 @@ const saved_closed = "827107e12b624373756e85bb632e8779a0abed74f6a102501dba4283d8
   + "0909090909090909090909090909090909090909090909090909090909090909"
 
 test "a draw that was saved without pitches has none, and its vendors wait" {
-  var state = decode<Market>(each(saved_open, saved_closed))
+  var state = load_whole(each(saved_open, saved_closed))
   expect state.plan.pitches.is_empty()
   _ = state.execute(:set_pitch("p1", 100))
   if not state.draws["sun"].is_closed() { _ = state.execute(:close_next(closes_at)) }
@@ -59,4 +65,27 @@ test "a draw that was saved without pitches has none, and its vendors wait" {
   expect state.execute(:release("sun", "ann", [9; 32])) fails :unlisted
   expect state.execute(:vacate("sun", "ann")) == :released("sun", "ann", :organizer, none)
   expect reply_about(state, :result("ann")) == "OK 1 out\n"
+}
+
+test "a snapshot's rows are small, and bring back the very same market" {
+  var state = Market.new()
+  _ = state.execute(:set_pitch("p1", 3))
+  _ = state.execute(:open("sat", closes_at, :roll, [7; 16], opened_at))
+  _ = state.execute(:open("sun", closes_at + 1h, :anyone, [8; 16], opened_at))
+  for number in 0..each(0, 1, 2_000) {
+    id: Name = "v{number}"
+    _ = state.execute(:enroll(id, Enrollment { years: 12, code_hash: [9; 32] }))
+    _ = state.execute(:register("sat", Entry { ..ann, id }, [9; 32], opened_at))
+  }
+
+  _ = state.execute(:close_next(closes_at))
+  var restored = Market.new()
+  state.each_row(row => {
+    expect bytes.encode(row).size < 5_000
+    restored.restore(row)
+  })
+
+  expect restored == state
+  expect restored.draws.keys() == ["sat", "sun"]
+  expect restored.draws["sat"].entries.values() == state.draws["sat"].entries.values()
 }
