@@ -13,7 +13,11 @@ import ./terms { Name }
 
 pub shared port Engine = state_machine.Machine<Market, Command, Query, Event, Refusal, Answer>
 
-// Loads the market from `folder`, and keeps it there while `serve` runs.
+// If its `serve` returned, the engine would write the same snapshot again. So that fails with this.
+const already_saved = "the last snapshot has been saved"
+
+// Loads the market from `folder`, and keeps it there while `serve` runs. If this doesn't fail,
+// another build can start on what it leaves.
 pub fn run(folder: Path, serve: concurrent fn() fails error.Error) {
   // The engine is told that a close goes ahead when memory is short.
   claim before state_machine.run<Market, Command, Query, Event>(_, _, _, config) {
@@ -27,9 +31,25 @@ pub fn run(folder: Path, serve: concurrent fn() fails error.Error) {
     state_machine.Config<Command> { may_grow: Command.is_refused_when_full },
     execute: Market.execute,
     look_up: queries.answer,
-    serve: serve,
+    serve: () => {
+      serve()
+      save_last_snapshot()
+      fail error.other(already_saved)
+    },
     precheck: Market.precheck,
-  )
+  ) catch e {
+    if e.reason != already_saved { fail e }
+  }
+}
+
+// Another build starts only from a snapshot. The engine's own last one won't do, since it gives up
+// on a slow disk, and only logs a failure.
+fn save_last_snapshot() {
+  if state_machine.snapshot_now(Engine) { return }
+
+  // This is logged here, since the engine may fail with an error of its own as it ends.
+  logging.error("the data isn't ready for another build, though nothing is lost")
+  fail error.other("mend the disk, and then start this build again and stop it with SIGTERM")
 }
 
 // Reads only what's on disk, so a crash can't take back what a client was told.

@@ -35,6 +35,18 @@ fn open_draw(name: Str) -> Text {
   value_of(send("organizer", "OPEN {name} {closing_time} {token}"))
 }
 
+// A simulation may stop the server while its disk is failing. Such a stop has to say so, if it's to
+// exit with 1.
+fn under_faults<R: Owned>(steps: fn() -> R) -> R {
+  since = checkpoint()
+  outcome = simulate(steps)
+  if since.was_logged("the data isn't ready for another build") {
+    expect since.exit_codes().all(code => code is 0 | 1)
+  }
+
+  outcome
+}
+
 // ## Starting
 
 test "the server doesn't start with a token that has spaces or is too long" {
@@ -303,7 +315,7 @@ test "an entry that can't be saved isn't confirmed or listed" {
 test "whatever fails, a confirmed entry is kept, and sending it again doesn't repeat it" {
   with_server(() => {
     commitment = open_draw("sat")
-    reply = simulate(() => send("ann", "REGISTER sat ann 3 12"))
+    reply = under_faults(() => send("ann", "REGISTER sat ann 3 12"))
 
     listing = send("visitor", "ENTRIES sat")
     expect listing == "OK 1\nann 3 12" or (listing == "OK 0" and reply != "OK")
@@ -405,7 +417,7 @@ test "whatever fails as a draw is opened, neither its key nor the token is given
     since = checkpoint()
     request = "OPEN sat {closing_time} {token}"
     set_disk_fault(each(:ok, :error, :full))
-    reply = simulate(() => send("organizer", request))
+    reply = under_faults(() => send("organizer", request))
     set_disk_fault(:ok)
     wait(1m)
     commitment = value_of(send("again", request))
@@ -500,7 +512,7 @@ test "whatever fails around the close, what was published stands" {
     commitment = open_draw("sat")
     expect send("ann", "REGISTER sat ann 3 12") == "OK"
     skip_to(1s)
-    (receipt, published) = simulate(() => {
+    (receipt, published) = under_faults(() => {
       reply = send("bo", "REGISTER sat bo 6 0")
       wait(2s)
       (reply, send("visitor", "ORDER sat"))
@@ -609,7 +621,7 @@ test "whatever fails, a confirmed ENROLL is kept whole, and no code is given awa
     enroll("ann", 12, apple)
     _ = open_roll_draw("sat")
     set_disk_fault(each(:ok, :error, :full))
-    (reply, receipt) = simulate(
+    (reply, receipt) = under_faults(
       () => (
         send("organizer", "ENROLL ann 13 {cherry} {token}"),
         send("ann", "REGISTER sat ann 3 13 {cherry}"),
@@ -916,7 +928,7 @@ test "whatever fails, a confirmed release is kept whole, and nobody else loses a
     since = checkpoint()
     request = "RELEASE sat gus {code_of("gus")}"
     set_disk_fault(each(:ok, :error, :full))
-    reply = simulate(() => send("gus", request))
+    reply = under_faults(() => send("gus", request))
     set_disk_fault(:ok)
     wait(1m)
     power_loss()
@@ -1100,7 +1112,7 @@ test "whatever fails, a confirmed correction is kept, and no code is given away"
     enter_three_vendors()
     since = checkpoint()
     set_disk_fault(each(:ok, :error, :full))
-    reply = simulate(() => send("ann", "RESIZE sat ann 3 {code_of("ann")}"))
+    reply = under_faults(() => send("ann", "RESIZE sat ann 3 {code_of("ann")}"))
     set_disk_fault(:ok)
     wait(1m)
     power_loss()
@@ -1383,7 +1395,7 @@ test "whatever fails during a stop, an exit code of 0 means that another build h
     shown = everything_shown()
 
     since = checkpoint()
-    simulate(() => send_sigterm())
+    under_faults(() => send_sigterm())
     if since.exit_codes().last() == 0 { start_build(1, []) } else { start([]) }
     scenarios.close("visitor")
     expect everything_shown() == shown
@@ -1397,7 +1409,7 @@ test "a stop waits for a slow disk, and isn't put off by one that was full befor
     expect send("ann", "REGISTER sat ann 3 12") == "OK"
     set_disk_fault(:full)
     expect send("bo", "REGISTER sat bo 6 0") == "ERR down"
-    set_disk_fault(each(:ok, :slow(25s)))
+    set_disk_fault(each(:ok, :slow(3s)))
     since = checkpoint()
     send_sigterm()
     expect since.exit_codes() == [0]
@@ -1405,6 +1417,16 @@ test "a stop waits for a slow disk, and isn't put off by one that was full befor
     set_disk_fault(:ok)
     start_build(1, [])
     expect ask("ENTRIES sat") == "OK 1 / ann 3 12"
+  })
+}
+
+test "a stop that's still waiting for the disk when it's killed hasn't exited with 0" {
+  with_server(() => {
+    _ = open_draw("sat")
+    set_disk_fault(:slow(25s))
+    since = checkpoint()
+    send_sigterm()  // This kills the server after 30 seconds.
+    expect since.exit_codes().is_empty()
   })
 }
 
