@@ -15,7 +15,7 @@ for build in this other; do (cd "$work/$build" && stet build); done
 
 export PROGRAM="$work/this/tmp/main" OTHER_PROGRAM="$work/other/tmp/main"
 if cmp -s "$PROGRAM" "$OTHER_PROGRAM"; then echo "the builds don't differ"; exit 1; fi
-for script in test/upgrade.py; do
+for script in test/upgrade.py test/full_market.py; do
   (cd "$(mktemp -d -p "$work")" && "$project/$script")
   echo "$script passed"
 done
