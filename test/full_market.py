@@ -1,22 +1,25 @@
 #!/usr/bin/env python3
 """Fills a small server until it refuses an entry, and checks that everyone who was told OK gets the
 key and a place, then and after restarts."""
-from harness import Server, entries_for, numbered_draws, wait_until
+from functools import partial
 
-WINDOW = 30
+from harness import VENDORS, Server, entries_for, numbered_draws, run_side_by_side, wait_until
+
+WINDOW = 35
 
 
-def check_everyone_has_a_place(server, draws, accepted):
-    results = server.results(draws)
-    placed = [f"REGISTER {draw} {' '.join(row.split()[1:4])}"
-              for draw, (_, order) in results.items() for row in order]
-    assert sorted(placed) == sorted(accepted)
-
+def check_restarts(server, draws, results):
     server.kill()
     server.start()
     assert server.results(draws) == results
     server.upgrade()
     assert server.results(draws) == results
+
+
+def check_places(results, accepted):
+    placed = [f"REGISTER {draw} {' '.join(row.split()[1:4])}"
+              for draw, (_, order) in results.items() for row in order]
+    assert sorted(placed) == sorted(accepted)
 
 
 def check_sixteen_draws():
@@ -26,8 +29,35 @@ def check_sixteen_draws():
         entries = entries_for(draws)
         accepted = server.send_until_down(entries)
         assert accepted[:50_000] == entries[:50_000]
+
         wait_until(closes_at, 5)
-        check_everyone_has_a_place(server, draws, accepted)
+        results = server.results(draws)
+        check_places(results, accepted)
+        check_restarts(server, draws, results)
 
 
-check_sixteen_draws()
+def check_shape(draw_count, draw_size, has_pitches, advised_entries):
+    """The roll is full too, and clients who don't read hold every slot from before the close."""
+    draws = numbered_draws(draw_count)
+    with Server(f"draws-of-{draw_size}") as server:
+        server.fill_roll()
+        if has_pitches:
+            server.fill_plan()
+        closes_at = server.open_draws(draws, WINDOW)
+        accepted = server.send_until_down(entries_for(draws, VENDORS[:draw_size]))
+        assert advised_entries <= len(accepted) < draw_count * draw_size, len(accepted)
+
+        wait_until(closes_at, -3)
+        with server.every_slot_stalled("ENTRIES d0"):
+            wait_until(closes_at, 5)
+            results = server.results(draws)
+        check_places(results, accepted)
+        check_restarts(server, draws, results)
+
+
+# A draw has the most unused room when it has just outgrown a power of two.
+run_side_by_side(
+    check_sixteen_draws,
+    partial(check_shape, draw_count=16, draw_size=8_193, has_pitches=True, advised_entries=50_000),
+    partial(check_shape, draw_count=100, draw_size=1_025, has_pitches=True, advised_entries=20_000),
+    partial(check_shape, draw_count=2_000, draw_size=65, has_pitches=False, advised_entries=45_000))

@@ -8,6 +8,7 @@ import socket
 import subprocess
 import time
 from concurrent.futures import ThreadPoolExecutor
+from contextlib import contextmanager
 from datetime import datetime, timedelta, timezone
 from pathlib import Path
 
@@ -92,6 +93,9 @@ class Server:
         assert "couldn't save" not in self.log.read_text(), "another build would refuse the data"
         self.start(OTHER_PROGRAM)
 
+    def largest_file(self):
+        return max(Path(self.name).iterdir(), key=lambda path: path.stat().st_size)
+
     def connect(self, address="127.0.0.1", is_slow=False):
         return Client(self.port, address, is_slow)
 
@@ -138,16 +142,25 @@ class Server:
     def results(self, draws):
         """Returns each draw's key and order, having checked the key against its commitment."""
         results = {}
-        for draw in draws:
-            reply = self.ask(f"KEY {draw}")
-            assert reply.startswith("OK "), f"KEY {draw} got {reply!r}"
-            key = bytes.fromhex(reply.removeprefix("OK "))
-            assert hashlib.sha256(key).hexdigest() == self.commitments[draw]
-            results[draw] = (key, self.ask_list(f"ORDER {draw}"))
+        # An address that has no connection gets one, even if stalled readers hold all the others.
+        with self.connect("127.0.0.2") as vendor:
+            for draw in draws:
+                reply = vendor.ask(f"KEY {draw}")
+                assert reply.startswith("OK "), f"KEY {draw} got {reply!r}"
+                key = bytes.fromhex(reply.removeprefix("OK "))
+                assert hashlib.sha256(key).hexdigest() == self.commitments[draw]
+                results[draw] = (key, vendor.ask_list(f"ORDER {draw}"))
         return results
 
-    def stall_every_slot(self, request):
-        """Returns clients who have sent the request up to 9,000 times, and read no reply to it."""
+    def fill_plan(self):
+        self.send_all([f"PITCH {name} 3 {TOKEN}" for name in VENDORS[:1_000]])
+
+    def fill_roll(self):
+        self.send_all([f"ENROLL {vendor} 0 {code_of(vendor)} {TOKEN}" for vendor in VENDORS])
+
+    @contextmanager
+    def every_slot_stalled(self, request):
+        """Each client sends the request up to 9,000 times, and reads no reply to it."""
         readers = []
         while (reader := self.connect(is_slow=True)).ask("STATUS none") != "ERR busy":
             readers.append(reader)
@@ -156,7 +169,13 @@ class Server:
         for reader in readers:
             reader.socket.setblocking(False)
             reader.socket.send(f"{request}\n".encode() * 9_000)
-        return readers
+        yield
+        for reader in readers:
+            reader.close()
+
+
+def code_of(vendor):
+    return f"secret-{vendor[7:]}"
 
 
 def numbered_draws(count):

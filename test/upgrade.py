@@ -3,7 +3,8 @@
 import time
 
 from harness import (
-    NEXT_YEAR, TOKEN, VENDORS, Server, entries_for, numbered_draws, run_side_by_side, wait_until)
+    NEXT_YEAR, TOKEN, VENDORS, Server, code_of, entries_for, numbered_draws, run_side_by_side,
+    wait_until)
 
 WINDOW = 25
 
@@ -31,17 +32,11 @@ def check_stalled_readers():
         server.start()
         assert server.ask(f"PITCH p 1 {TOKEN}") == "OK"
 
-        readers = server.stall_every_slot("ENTRIES d0")
-        time.sleep(10)
-        server.upgrade()
+        with server.every_slot_stalled("ENTRIES d0"):
+            time.sleep(10)
+            server.upgrade()
         assert server.results(draws) == results
         assert server.ask_list("PLAN") == ["p 1"]
-        for reader in readers:
-            reader.close()
-
-
-def code_of(vendor):
-    return f"secret-{vendor[7:]}"
 
 
 def everything_shown(server, draws):
@@ -50,12 +45,23 @@ def everything_shown(server, draws):
     return server.ask_list("PLAN"), server.results(draws), lists
 
 
+def enroll_through_a_snapshot(server, organizers):
+    """The server takes one by itself once its log has grown enough, and starts another file."""
+    in_use = server.largest_file()
+    request = f"ENROLL {VENDORS[0]} 0 {code_of(VENDORS[0])} {TOKEN}"
+    while server.largest_file() == in_use:
+        for organizer in organizers:
+            organizer.send("\n".join([request] * 20))
+        for organizer in organizers:
+            assert [organizer.read() for _ in range(20)] == ["OK"] * 20
+
+
 def check_largest_advised_market():
     """It has the most of everything, and as many draws as README.md advises for 32M."""
     draws = numbered_draws(5)
     with Server("largest") as server:
-        server.send_all([f"PITCH {name} 3 {TOKEN}" for name in VENDORS[:1_000]])
-        server.send_all([f"ENROLL {vendor} 0 {code_of(vendor)} {TOKEN}" for vendor in VENDORS])
+        server.fill_plan()
+        server.fill_roll()
         closes_at = server.open_draws(draws, WINDOW, "roll")
         server.open_draws(["sun"], NEXT_YEAR, "roll")
         server.send_all([f"{entry} {code_of(entry.split()[2])}" for entry in entries_for(draws)])
@@ -63,13 +69,14 @@ def check_largest_advised_market():
         server.send_all([f"VACATE d0 {vendor} {TOKEN}" for vendor in VENDORS[::2]])
         shown = everything_shown(server, draws)
 
-        readers = server.stall_every_slot("ENTRIES d0")
-        time.sleep(3)
-        server.upgrade()
+        organizers = [server.connect() for _ in range(5)]
+        for organizer in organizers:  # One who had sent nothing would lose their slot.
+            assert organizer.ask("KEY sun") == "ERR early"
+        with server.every_slot_stalled("ORDER d0"):
+            enroll_through_a_snapshot(server, organizers)
+            server.upgrade()
         assert everything_shown(server, draws) == shown
-        server.send_all([f"REGISTER sun {vendor} 3 0 {code_of(vendor)}" for vendor in VENDORS[::20]])
-        for reader in readers:
-            reader.close()
+        server.send_all([f"REGISTER sun {id} 3 0 {code_of(id)}" for id in VENDORS[::20]])
 
 
 run_side_by_side(check_three_full_draws, check_stalled_readers, check_largest_advised_market)
