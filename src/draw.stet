@@ -9,6 +9,11 @@ import ./terms { Admission, Entry, Key, Meters, Name, Releaser, Years }
 
 const max_entries = 10_000
 
+// These were measured with the longest names, and rounded up. An entry's bytes include its place.
+const bytes_per_draw = 1_000
+const bytes_per_pitch = 100
+pub const bytes_per_entry = 300
+
 pub type Commitment = [u8; 32]
 
 pub type Draw {
@@ -88,6 +93,13 @@ pub fn Draw.new(key: Key, closes_at: Moment, admission: Admission, plan: Plan) -
   Draw { key, closes_at, admission, plan, allotment: allotment.hand_out(plan, []) }
 }
 
+// The bytes of memory that the draw will need once it has closed, if nobody else enters.
+pub fn Draw.footprint(self) -> i128 {
+  bytes_per_draw
+    + bytes_per_pitch * i128(@plan.pitches.size)
+    + bytes_per_entry * i128(@entries.size)
+}
+
 pub fn Draw.commitment(self) -> Commitment {
   claim result == sha256.sha256_of(@key)
 
@@ -116,11 +128,15 @@ pub fn Draw.close(edit self, now: Moment) -> Key {
     and order.all_distinct(placing => placing.entry.id)
     and every _, entry in @entries { order.any(placing => placing.entry == entry) }
 
+  @free_spare_room()
   drawn = ranking.rank(@key, @entries.values())
   @allotment = allotment.hand_out(@plan, drawn)
   @order = drawn
   @key
 }
+
+// A map keeps room to grow into, which a closed draw's footprint doesn't allow for.
+pub fn Draw.free_spare_room(edit self) { @entries.shrink_to_fit() }
 
 // Returns false if the draw already had this very entry, so a vendor can safely send it again.
 // `vouched_years` are the roll's years for this vendor, or none if they didn't give their code.

@@ -2,6 +2,7 @@
 import codec
 import error
 import logging
+import runtime
 import tasks
 import time
 import server/state_machine
@@ -24,6 +25,9 @@ pub fn run(folder: Path, serve: concurrent fn() fails error.Error) {
     config.may_grow is some(is_refused) and every now: Moment { not is_refused(:close_next(now)) }
   }
 
+  // The draws get half of the memory. The engine's own limit is higher, and knows nothing of
+  // closes.
+  room = runtime.read(:memory_limit).map(limit => limit / 2)
   state_machine.run(
     Engine,
     folder,
@@ -36,7 +40,10 @@ pub fn run(folder: Path, serve: concurrent fn() fails error.Error) {
       save_last_snapshot()
       fail error.other(already_saved)
     },
-    precheck: Market.precheck,
+    precheck: (state, command) => {
+      state.precheck(command)
+      state.check_memory(command, room)
+    },
   ) catch e {
     if e.reason != already_saved { fail e }
   }

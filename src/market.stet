@@ -13,8 +13,10 @@ pub type Market {
   pub readonly draws: Map<Name, Draw> = Map(),
   pub readonly roll: Roll = Roll.new(),
   pub readonly plan: Plan = Plan.new(),
+  pub readonly footprint: i128 = 0,
   pieces: List<u8> = [],  // empty, except while a snapshot is being loaded
 }
+  claim @footprint == @draws.values().sum(found => found.footprint())
 
 pub fn Market.new() -> Market {
   claim result.draws.is_empty()
@@ -216,6 +218,21 @@ pub fn Market.precheck(self, command: Command) fails Refusal {
   }
 }
 
+// Refuses a change once the draws, counted as if they had all closed, need `room` bytes or more.
+// This isn't part of `execute`, or a restart with less memory would drop entries that got OK.
+pub fn Market.check_memory(self, command: Command, room: Int?) fails Refusal {
+  spec needed = @draws.values().sum(found => {
+    1_000 + 100 * found.plan.pitches.size + 300 * found.entries.size
+  })
+
+  claim fails == (command is not :close_next(_) and room is some(limit) and needed >= limit)
+  claim if fails { fails :down }
+
+  if room is some(limit) and @footprint >= limit and command.is_refused_when_full() {
+    fail Refusal.down
+  }
+}
+
 pub fn Market.execute(edit self, command: Command) -> Event fails Refusal {
   // A panic here would end the server, and again at each start, as the logged command is rerun.
   claim never panics
@@ -231,6 +248,9 @@ pub fn Market.execute(edit self, command: Command) -> Event fails Refusal {
   claim every name, was in old @draws {
     @draws.get(name) is some(found) and found.keeps_promises_of(was)
   }
+
+  // Only a new draw or entry adds to the footprint, so the room for a close is already counted.
+  claim (command is :open(_, _, _, _, _) | :register(_, _, _, _)) or @footprint == old @footprint
 
   // A command touches no draw but its own.
   claim command is :open(_, _, _, _, _) or @draws.keys() == (old @draws).keys()
@@ -459,8 +479,15 @@ fn Market.open(
   }
 
   if closes_at <= now { fail Refusal.past }
-  @draws[name] = Draw.new(key, closes_at, admission, @plan)
+  @add(name, Draw.new(key, closes_at, admission, @plan))
   :opened(name, closes_at, @draws[name].commitment())
+}
+
+fn Market.add(edit self, name: Name, take added: Draw) {
+  require not @draws.has(name)
+
+  @footprint += added.footprint()
+  @draws[name] = added
 }
 
 fn Market.register(
@@ -472,11 +499,9 @@ fn Market.register(
 ) -> Event {
   vouched_years = @roll.vouched_years(entry.id, code_hash)
   edit found = @draws.get(name) else fail Refusal.missing
-  if found.register(entry, vouched_years, now) {
-    :registered(name, entry)
-  } else {
-    :already_registered
-  }
+  if not found.register(entry, vouched_years, now) { return :already_registered }
+  @footprint += draw.bytes_per_entry
+  :registered(name, entry)
 }
 
 fn Market.resize(
@@ -555,15 +580,22 @@ pub Market is state_machine.InRows {
       :piece(piece) => @pieces.extend(piece)
       :roll => @roll = take_saved<Roll>(edit @pieces)
       :plan => @plan = take_saved<Plan>(edit @pieces)
-      :draw(name) => @draws[name] = take_saved<Draw>(edit @pieces)
+      :draw(name) => @restore_draw(name, take_saved<Draw>(edit @pieces))
     }
   }
 
   fn restore_whole(edit self, saved: [u8]) -> Bool {
     whole = bytes.try_decode<WholeMarket>(saved) else return false
-    self = Market { draws: take whole.draws, roll: take whole.roll, plan: take whole.plan }
+    @roll = take whole.roll
+    @plan = take whole.plan
+    for (name, found) in (take whole.draws).into_list() { @restore_draw(name, found) }
     true
   }
+}
+
+fn Market.restore_draw(edit self, name: Name, take saved: Draw) {
+  saved.free_spare_room()
+  @add(name, saved)
 }
 
 fn save_in_pieces(encoded: [u8], last_row: SavedRow, save: fn(take SavedRow)) {

@@ -15,3 +15,4 @@ pub type Refusal =
   | full      // The draw, the roll or the plan has no room for another entry, vendor or pitch.
   | early     // The draw hasn't closed yet.
   | absent    // That id never entered the draw.
+  | down      // The draws have filled their half of the memory.

@@ -231,6 +231,12 @@ pub fn releasing_ignores_the_key(
   proof_only(first == second and differ_only_in_key(one, other, hidden))
 }
 
+// **Memory.** The key makes no difference to the footprint, which decides who gets `ERR down`.
+pub proof fn footprint_ignores_the_key(one: Market, other: Market, hidden: Name) {
+  require differ_only_in_key(one, other, hidden)
+  claim one.footprint == other.footprint
+}
+
 proof fn same_draw_is_due(one: Market, other: Market, hidden: Name, now: Moment) {
   require differ_only_in_key(one, other, hidden)
   claim one.first_due(now) == other.first_due(now)

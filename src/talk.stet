@@ -41,6 +41,9 @@ pub fn handle_connection(edit connection: listener.Connection, access: Access) {
 
           // This client is speaking another protocol, or is guessing at the token.
           if reason is :unknown | :denied { return }
+          if reason is :down {
+            return logging.error("the draws have filled their half of the memory limit", [])
+          }
         }
         error.Error(failure) => {
           logging.error("a request failed", [("reason", "{failure}")])
@@ -162,6 +165,9 @@ fn send_pages(edit connection: listener.Connection, query: Query) {
     connection.send(page.text)
     topic = page.next else return
     :about(draw, _) = query else panic("the plan is all one page")
+
+    // A client that doesn't read then holds one page, and not a backlog of them too.
+    connection.flush()
 
     // An error's line could pass for a row here, so the connection is reset instead.
     page = engine.look_up(:about(draw, topic)) catch e {
