@@ -69,6 +69,11 @@ claim before engine.execute(command) inside talk.respond, engine.close_due_draws
   }
 }
 
+// The library's tables of addresses don't go by the memory limit, so no line may add to them. Its
+// check of a token counts only those of under 16 bytes.
+claim never uses rate.Rates except [auth_throttle.verify_token_text]
+claim before auth_throttle.verify_token_text(_, token, _) inside talk.respond { token.size >= 16 }
+
 // That line is the one that the client has just sent.
 claim before protocol.parse(line) inside talk.handle_connection {
   last listener.Connection.read_line returned received and received == line
