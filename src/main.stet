@@ -4,6 +4,7 @@
 // ORGANIZER_TOKEN holds the token that lets a client act as the organizer.
 import cli
 import net
+import runtime
 import settings
 import system
 import server/auth_throttle
@@ -15,6 +16,7 @@ import ./engine { Engine }
 import ./protocol
 import ./secrecy
 import ./talk
+import ./tries { DailyLimit, Tally, Tries }
 
 // Every command goes through `engine.execute`, so the rules about that function cover them all.
 claim never uses state_machine.execute except [engine.execute]
@@ -88,21 +90,19 @@ claim before engine.execute(command) inside talk.respond, engine.close_due_draws
   }
 }
 
-type DailyLimit = Int where 1 <= it <= 1_000_000
-
 data Options is cli.Cli {
   listen: net.Address,              // where clients connect
   data: cli.File?,                  // the folder that holds the draws (data by default)
   daily_limit: DailyLimit = 1_000,  // REGISTERs, RESIZEs and RELEASEs per address in 24 hours
 }
 
-fn serve(address: net.Address, access: talk.Access) {
+fn serve(address: net.Address, organizer: config.Tokens) {
   has_listened = listener.serve(
     address.host,
     address.port,
     talk.options,
     port => Console.line("listening on {address.line_with_port(port)}"),
-    connection => talk.handle_connection(edit connection, access),
+    connection => talk.handle_connection(edit connection, organizer),
     talk.send_goodbye,
     background: engine.close_draws_on_time,
   )
@@ -110,14 +110,14 @@ fn serve(address: net.Address, access: talk.Access) {
 }
 
 // A client sends the token as one word of a line, and 400 bytes leave room for the rest of it.
-// Guesses from a local address aren't limited, so a token of under 16 bytes would soon be found.
 fn read_organizer_token() -> config.Tokens {
   unusable = config.invalid(
     "ORGANIZER_TOKEN",
     "it has to be one word of 16 to 400 bytes, in UTF-8 with no control characters",
   )
   token = settings.secret("ORGANIZER_TOKEN") else fail unusable
-  if not (16 <= token.expose().size <= 400) or token.expose().words().count() != 1 { fail unusable }
+  if not (talk.min_token_size <= token.expose().size <= 400) { fail unusable }
+  if token.expose().words().count() != 1 { fail unusable }
 
   // This refuses control characters and bad UTF-8, but its own message gives a looser rule.
   config.token_from_env("ORGANIZER_TOKEN", "organizer") catch _ { fail unusable }
@@ -126,13 +126,10 @@ fn read_organizer_token() -> config.Tokens {
 fn main() {
   system.private_file_modes()  // The saved data has the keys of the draws that are still open.
   options = cli.read<Options>("lottery")
-  access = talk.Access {
-    organizer: read_organizer_token(),
-    registrations: rate.Rate { name: "registrations", n: options.daily_limit, per: 24h },
-  }
-
+  organizer = read_organizer_token()
+  tally = Tally.new(options.daily_limit, runtime.read(:memory_limit))
   folder: Path = options.data?.path() else "data"
-  with Engine = state_machine.new(), rate.Rates = rate.Meter.new() {
-    engine.run(folder, () => serve(options.listen, access))
+  with Engine = state_machine.new(), Tries = take tally {
+    engine.run(folder, () => serve(options.listen, organizer))
   }
 }

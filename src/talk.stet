@@ -6,15 +6,18 @@ import net
 import server/auth_throttle
 import server/config
 import server/listener
-import server/rate
 import ./engine
 import ./market { Event }
 import ./protocol
 import ./queries { Query }
 import ./refusal { Refusal }
 import ./terms { Key }
+import ./tries { Tries }
 
 const max_line_size = 512
+
+// Guesses at the organizer's token aren't limited, so a shorter one would soon be found.
+pub const min_token_size = 16
 
 pub const options: listener.Options = listener.Options {
   idle_timeout: 5m,
@@ -26,15 +29,11 @@ pub const options: listener.Options = listener.Options {
   memory_per_connection: 160 << 10,
 }
 
-// The organizer's commands take a token. Anyone may send REGISTER, RESIZE or RELEASE, so each
-// address is held to a pace that keeps it from filling a draw at once, or guessing at many codes.
-pub data Access { organizer: config.Tokens, registrations: rate.Rate }
-
-pub fn handle_connection(edit connection: listener.Connection, access: Access) {
+pub fn handle_connection(edit connection: listener.Connection, organizer: config.Tokens) {
   loop {
     connection.mark_idle()  // A shutdown doesn't wait for a connection that is between requests.
     line = connection.read_line(max_line_size)
-    respond(edit connection, line, access) catch e {
+    respond(edit connection, line, organizer) catch e {
       match e {
         Refusal(reason) => {
           connection.send("ERR {reason.name}\n")
@@ -55,7 +54,7 @@ pub fn handle_connection(edit connection: listener.Connection, access: Access) {
   }
 }
 
-fn respond(edit connection: listener.Connection, line: [u8], access: Access) {
+fn respond(edit connection: listener.Connection, line: [u8], organizer: config.Tokens) {
   // The client is only sent what the engine answered to this request. So an OK follows the save,
   // and a new key, which is made here, isn't sent back.
   claim before listener.Connection.send(_, sent) {
@@ -85,40 +84,39 @@ fn respond(edit connection: listener.Connection, line: [u8], access: Access) {
   claim never uses Log except [
     engine.execute,
     send_pages,
-    rate.spend,
     listener.Connection.send,
     auth_throttle.verify_token_text,
   ]
 
   match protocol.parse(line) {
     :open(draw, closes_at, admission, token) => {
-      check_token(connection, token, access.organizer)
+      check_token(connection, token, organizer)
       connection.send(
         reply_to(engine.execute(:open(draw, closes_at, admission, new_key(), Clock.now())))
       )
     }
     :register(draw, entry, code_hash) => {
-      check_limit(connection, access.registrations)
+      check_limit(connection)
       connection.send(reply_to(engine.execute(:register(draw, entry, code_hash, Clock.now()))))
     }
     :resize(draw, id, size, code_hash) => {
-      check_limit(connection, access.registrations)
+      check_limit(connection)
       connection.send(reply_to(engine.execute(:resize(draw, id, size, code_hash, Clock.now()))))
     }
     :enroll(id, enrollment, token) => {
-      check_token(connection, token, access.organizer)
+      check_token(connection, token, organizer)
       connection.send(reply_to(engine.execute(:enroll(id, enrollment))))
     }
     :set_pitch(name, size, token) => {
-      check_token(connection, token, access.organizer)
+      check_token(connection, token, organizer)
       connection.send(reply_to(engine.execute(:set_pitch(name, size))))
     }
     :release(draw, id, code_hash) => {
-      check_limit(connection, access.registrations)
+      check_limit(connection)
       connection.send(reply_to(engine.execute(:release(draw, id, code_hash))))
     }
     :vacate(draw, id, token) => {
-      check_token(connection, token, access.organizer)
+      check_token(connection, token, organizer)
       connection.send(reply_to(engine.execute(:vacate(draw, id))))
     }
     :query(query) => send_pages(edit connection, query)
@@ -177,11 +175,17 @@ fn send_pages(edit connection: listener.Connection, query: Query) {
   }
 }
 
-fn check_limit(connection: listener.Connection, limit: rate.Rate) {
-  if not rate.spend(limit, "{connection.source()}", 1) { fail Refusal.limit }
+// Anyone may send REGISTER, RESIZE or RELEASE, so each address is held to a pace that keeps it from
+// filling a draw at once, or guessing at many codes.
+fn check_limit(connection: listener.Connection) {
+  if not Tries.spend(connection.source(), Clock.monotonic()) { fail Refusal.limit }
 }
 
 fn check_token(connection: listener.Connection, token: Str, organizer: config.Tokens) {
+  // So short a token can't be right, and the library would keep a count for each address that sent
+  // one.
+  if token.size < min_token_size { fail Refusal.denied }
+
   match auth_throttle.verify_token_text(connection.socket, token, organizer) {
     :valid(_) => {}
     :invalid => fail Refusal.denied
