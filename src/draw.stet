@@ -121,6 +121,8 @@ pub fn Draw.is_due_to_close(self, now: Moment) -> Bool { not @is_closed() and no
 pub fn Draw.close(edit self, now: Moment) -> Key {
   proved require @order is none and now >= @closes_at
   claim result == @revealed_key() and @is_drawn_fairly()
+  claim @keeps_promises_of(old self) and @allotment.releases.is_empty()
+  claim every id: Name { @entries.get(id) == (old @entries).get(id) }
 
   // Every vendor gets exactly one place.
   claim @order is some(order)
@@ -136,7 +138,11 @@ pub fn Draw.close(edit self, now: Moment) -> Key {
 }
 
 // A map keeps room to grow into, which a closed draw's footprint doesn't allow for.
-pub fn Draw.free_spare_room(edit self) { @entries.shrink_to_fit() }
+pub fn Draw.free_spare_room(edit self) {
+  claim @entries.entry_list() == (old @entries).entry_list()
+
+  @entries.shrink_to_fit()
+}
 
 // Returns false if the draw already had this very entry, so a vendor can safely send it again.
 // `vouched_years` are the roll's years for this vendor, or none if they didn't give their code.

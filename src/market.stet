@@ -26,6 +26,13 @@ pub fn Market.new() -> Market {
   Market {}
 }
 
+// So adding to the footprint can't overflow.
+proof fn footprint_fits(state: Market) {
+  claim 0 <= state.footprint <= i128(1) << 122
+
+  sum_bounds(state.draws.values(), found => found.footprint(), 0, 1 << 66)
+}
+
 pub type Command =
   | open(draw: Name, closes_at: Moment, admission: Admission, key: Key, now: Moment)
   | register(draw: Name, entry: Entry, code_hash: CodeHash?, now: Moment)
@@ -486,6 +493,7 @@ fn Market.open(
 fn Market.add(edit self, name: Name, take added: Draw) {
   require not @draws.has(name)
 
+  proof footprint_fits(self)
   @footprint += added.footprint()
   @draws[name] = added
 }
@@ -497,6 +505,7 @@ fn Market.register(
   code_hash: CodeHash?,
   now: Moment,
 ) -> Event {
+  proof footprint_fits(self)
   vouched_years = @roll.vouched_years(entry.id, code_hash)
   edit found = @draws.get(name) else fail Refusal.missing
   if not found.register(entry, vouched_years, now) { return :already_registered }
