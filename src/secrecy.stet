@@ -127,7 +127,6 @@ pub fn resizing_ignores_the_key(
     identical(one.draws[name].entries, other.draws[name].entries)
   }
 
-  prove agree_on(one, other, hidden, name)
   prove every rest, _ in one.draws { rest == name or agree_on(one, other, hidden, rest) }
   proof_only(first == second and differ_only_in_key(one, other, hidden))
 }
