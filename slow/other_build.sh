@@ -1,6 +1,6 @@
 #!/bin/sh
 # Builds the server twice, with two default daily limits, and runs the scripts that upgrade it from
-# one build to the other. The gate runs them too, but has only one build.
+# one build to the other. The gate runs those in test/ too, but has only one build.
 set -e
 project=$(cd "$(dirname "$0")/.." && pwd)
 work=$(mktemp -d)
@@ -15,7 +15,7 @@ for build in this other; do (cd "$work/$build" && stet build); done
 
 export PROGRAM="$work/this/tmp/main" OTHER_PROGRAM="$work/other/tmp/main"
 if cmp -s "$PROGRAM" "$OTHER_PROGRAM"; then echo "the builds don't differ"; exit 1; fi
-for script in test/upgrade.py test/full_market.py; do
+for script in test/upgrade.py test/full_market.py slow/largest_market.py; do
   (cd "$(mktemp -d -p "$work")" && "$project/$script")
   echo "$script passed"
 done

@@ -33,6 +33,13 @@ def check_sixteen_draws():
         wait_until(closes_at, 5)
         results = server.results(draws)
         check_places(results, accepted)
+
+        # The last entries are only in the log, and this much memory would have refused them.
+        server.kill()
+        server.memory = "28M"
+        server.start()
+        assert server.results(draws) == results
+        server.memory = "32M"
         check_restarts(server, draws, results)
 
 

@@ -59,6 +59,7 @@ class Server:
     def __init__(self, name, memory="32M", daily_limit=1_000_000):
         self.name, self.memory, self.daily_limit = name, memory, daily_limit
         self.log = Path(f"{name}.log")
+        self.program = PROGRAM
         self.commitments = {}
 
     def __enter__(self):
@@ -68,11 +69,11 @@ class Server:
     def __exit__(self, *_):
         self.kill()
 
-    def start(self, program=PROGRAM):
+    def start(self):
         limit = ["--daily-limit", str(self.daily_limit)] if self.daily_limit else []
         with self.log.open("w") as log:
             self.process = subprocess.Popen(
-                [program, "--listen", "127.0.0.1:0", "--data", self.name, *limit],
+                [self.program, "--listen", "127.0.0.1:0", "--data", self.name, *limit],
                 env={**os.environ, "ORGANIZER_TOKEN": TOKEN, "STET_MEMORY": self.memory},
                 stdout=subprocess.PIPE, stderr=log, text=True)
         line = self.process.stdout.readline()
@@ -91,7 +92,8 @@ class Server:
         self.stop()
         # The same build would start without a snapshot, so only the log shows that there's none.
         assert "couldn't save" not in self.log.read_text(), "another build would refuse the data"
-        self.start(OTHER_PROGRAM)
+        self.program = OTHER_PROGRAM if self.program == PROGRAM else PROGRAM
+        self.start()
 
     def largest_file(self):
         return max(Path(self.name).iterdir(), key=lambda path: path.stat().st_size)
