@@ -7,8 +7,10 @@
 4. The same key and entries give the same order, whoever registered first.
 5. No two vendors share a place. Equal scores go by registration id.
 6. More years of attendance never give me a worse score.
-7. Once I'm told that I'm in, I get exactly one place, even if the server restarts.
-8. An entry gets into a draw only by its own REGISTER, and the market turns no valid one away.
+7. Once I'm told that I'm in, I get exactly one place, and can get it and the key after the close,
+   however full the market is, and even if the server restarts with the same memory.
+8. An entry gets into a draw only by its own REGISTER, and the market turns no valid one away while
+   the draws are within their half of the memory.
 9. ENTRIES and ORDER show the saved lists, and a row never moves.
 10. Nobody gets into a roll draw without that id's current code, or with years other than the
     roll's.
@@ -23,6 +25,8 @@
 18. Nobody changes my size without my current code.
 19. A correction that got `OK` survives a restart.
 20. Correcting a size never changes anyone's score.
+21. Lines that were refused never use up the memory that my entry needs.
+22. After a stop by SIGTERM that exits with 0, the next build starts on the data and has all of it.
 
 ## Other rules
 - Several draws can be open at once. They're kept for good, and a name can't be used twice, so a
@@ -40,8 +44,9 @@
 - Every ENROLL that gets `OK` is logged, even one that changes nothing. A PITCH, a RESIZE, a
   RELEASE or a VACATE is logged only if it changes something. The log gives a corrected entry's old
   size and its new one. It names a pitch that's given up, and its new holder.
-- When memory is short, ENROLL, PITCH, RESIZE, RELEASE and VACATE get `ERR down`, as OPEN and
-  REGISTER do.
+- When the draws have filled their half of the memory, ENROLL, PITCH, RESIZE, RELEASE and VACATE get
+  `ERR down`, as OPEN and REGISTER do. So does a repeat of a change that was already made.
+- A wrong token always gets `ERR denied`, however many an address has sent.
 - Only an entry's size can be changed, and only in a roll draw. An entry stays in ENTRIES and ORDER
   after its vendor has given up. Sending it again, as it now stands, gets `OK` until the closing
   time, and `ERR closed` after it, even for a vendor who is in. In a roll draw, that takes the
@@ -54,7 +59,11 @@
 - ENTRIES lists vendors in the order that they arrived.
 - Every well-formed REGISTER, RESIZE or RELEASE counts toward its address's daily limit, unless that
   limit refuses it. So a wrong code counts, and a repeat over the limit is refused. PITCH and VACATE
-  don't count. A restart resets the counts. In IPv6, a whole /48 counts as one address.
+  don't count. A restart resets the counts. In IPv6, a whole /48 counts as one address. A try that
+  gets `ERR limit` still keeps its address from being forgotten.
 - A change is logged after it's saved, so a crash or a disk fault at that moment can lose its log
   line. A shutdown waits for the changes that are being saved, and logs them.
+- A stop waits as long as the disk takes to save its snapshot. It exits with 1 if that fails, even
+  if nothing has changed since the last one. SIGTERM ends a server that's still loading as a kill
+  does, and not with 0.
 - A connection is closed after five minutes of silence, or if a line takes 30 seconds to arrive.

@@ -21,13 +21,6 @@ changes to the plan, openings, registrations, corrections, closes, key reveals a
 logged to standard error. The token has to be one word of 16 to 400 bytes, so that it's hard to
 guess and a line can carry it. Otherwise the server exits with 2 before it listens.
 
-SIGTERM stops the server. Stop it that way before an upgrade, since a new build refuses the data
-that an old one left in a crash. A build that has no pitches can't read what this one saves.
-
-The server keeps within the machine's memory, or a limit such as `STET_MEMORY=1G`. Half of that is
-for connections, at about 3,200 for each GB of the limit, and any more get `ERR busy`. Keep the
-draws within the other half. A full one takes about 3 MB.
-
 **Whoever can read the data folder knows the key early,** and could pick an id that wins. So the
 server should be run by someone who has no stake in the draw. Connections aren't encrypted, so send
 the organizer's token and vendors' codes only over a network that you trust.
@@ -48,6 +41,36 @@ This runs a ten-second draw from bash:
     echo "ORDER sat" >&3
     echo "PITCHES sat" >&3
     echo "WAITING sat" >&3
+
+### Memory
+The server keeps within the machine's memory, or a limit such as `STET_MEMORY=1G`. Half of that is
+for connections, at about 3,200 for each GB of the limit, and any more get `ERR busy`.
+
+The other half is for the draws, which are kept for good. **A full one takes about 3 MB,** so 32M
+holds 5 and 1G holds 170. Each is counted at what it needs once it has closed: 300 bytes for an
+entry, 100 for a pitch and 1,000 for the draw itself. When the draws have filled their half, every
+change gets `ERR down` until the limit is raised, but they still close and queries are still
+answered. So whoever was told `OK` gets the key and a place, also after a restart with the same
+memory.
+
+For the daily limit, the server remembers **one address for each 32 KB of the memory limit,** which
+is 1,024 at 32M and 32,768 at 1G. When there are too many, it forgets the one whose last try is the
+oldest, and that address starts afresh. So refused lines don't take the memory that entries need,
+and never count against another address.
+
+### Upgrading
+Stop the server with SIGTERM. **If it exits with 0, the next build starts on its data and has all of
+it.** The stop saves a snapshot, which takes a second or two for each 100 full draws, and needs
+room on the disk for a second copy of the data. If it can't, as on a full disk, it logs that the
+data isn't ready for another build and exits with 1. Nothing is lost. After that, or a crash, start
+the same build again and stop it with SIGTERM, or else a new build exits with 2.
+
+Builds that saved the market whole can't read what this one saves, so keep a copy of the folder if
+you may go back to one. This build opens their data. But with large draws or stalled clients, they
+could log "couldn't save a last snapshot" and still exit with 0. To carry that data over:
+1. Start this build once with `DATA_NEW_RULES=1`, which lets it run the old build's logged commands.
+   Its rules for them are the same. If the draws are over half of the memory limit, raise that too.
+2. Stop it with SIGTERM, and start it again without that setting.
 
 ## The protocol
 A request is one line of words.
@@ -110,7 +133,7 @@ A refusal is `ERR` and one word:
 | `absent` | That id never entered the draw |
 | `limit` | Your address has tried too often |
 | `unknown`, `too_long`, `denied` | There's no such command, the line is over 512 bytes, or the token is wrong |
-| `busy`, `down` | The server has too many connections, or can't save or read its data |
+| `busy`, `down` | The server has too many connections. Or its memory is full, or it can't save or read its data |
 
 A well-formed REGISTER is checked for `limit`, `missing`, `closed` and `unlisted`, in that order.
 Then an id that's already in gets `OK` or `taken`, and a new one is checked for `years`, `size` and
@@ -177,8 +200,8 @@ change, and a query only reads. All of these rules share the gaps under "Where t
   `unknown` if it doesn't.
 - No entry is accepted at or after the closing time, or once the draw has closed. The time is the
   server's clock, read as the request is handled.
-- The market carries out every valid command that reaches it. It refuses any other for the reason in
-  the table above, and changes nothing. No command makes it panic.
+- Unless memory is full, the market carries out every valid command that reaches it. It refuses any
+  other for the reason in the table above, and changes nothing. No command makes it panic.
 - No command loses an entry, moves its row, replaces a key, moves a closing time, changes whether a
   draw uses the roll, or changes a closed draw's entries or order.
 
@@ -219,6 +242,12 @@ src/main.stet)
 - A vendor loses their pitch or their turn only by a line that names them: a RELEASE with their
   current code, or a VACATE whose token passed the check.
 
+**Memory** (src/market.stet and src/secrecy.stet)
+- The market's count of its draws' memory is always the sum given under "Memory". Only an OPEN or a
+  REGISTER changes it, so a close is already paid for.
+- The market refuses a change for memory just when that count has reached the draws' share, and it
+  never refuses a close. The count doesn't depend on any key.
+
 **The replies** (src/replies.stet, src/queries.stet, src/engine.stet and src/talk.stet)
 - The answer to each query is, byte for byte, what the first table gives for the saved draw or plan.
   A long list is sent in pages. Unless it's cut short by a failure, they make up the list as it was
@@ -230,13 +259,13 @@ src/main.stet)
 - **A code doesn't protect a vendor from the organizer,** who can know or replace it. So the
   organizer can enter a vendor, change their size or give up their pitch. No public list shows that
   a size was changed.
-- **They say nothing of running out of memory,** or of how long a reply takes. It's proved that a
-  close isn't among the commands that are refused when memory is short. That the draw then closes is
-  only tested, with two entries. If the draws are large, closing them can leave the server answering
-  nobody until it's given more memory (see REVIEWS.md).
-- **They don't cover a restart.** It's only tested that draws, keys, published orders and confirmed
-  enrollments, pitches, entries, corrections and releases survive crashes, power failures and disk
-  faults, with each entry in its row and each pitch with its holder.
+- **They say nothing of the memory that's really used,** or of how long a reply takes. It's only
+  tested that the draws' share is half of the limit, and that a full market then closes, answers and
+  restarts. The gate does that at 32M, and slow/other_build.sh at 1G too.
+- **They don't cover a restart or an upgrade.** It's only tested that draws, keys, published orders
+  and confirmed enrollments, pitches, entries, corrections and releases survive crashes, power
+  failures and disk faults, with each entry in its row and each pitch with its holder. It's also
+  only tested that another build has all of them after an exit code of 0.
 - They take for granted that the random source can't be predicted, that SHA-256 doesn't give its
   input away or give two codes the same hash, and that the clock is right.
 - They end at Stet's libraries, which read the lines, check the token, and save and run the
@@ -251,12 +280,12 @@ src/main.stet)
   pitch that fits.
 
 These are only tested too:
-- The daily limit, the timeouts, and that an unusable token stops the start.
+- The daily limit and the addresses that it remembers, the timeouts, and that an unusable token
+  stops the start.
 - That the timer closes each draw, and that a shutdown loses no log line.
 - That clients who don't read stay within their share of memory.
 - That no other user can read the data folder.
 - That SipHash and SHA-256 agree with other implementations.
-- That an earlier build's data still opens. It may not, even after SIGTERM, once the draws take over
-  about a quarter of the memory limit (see REVIEWS.md).
+- That an earlier build's data still opens.
 
 src/main.tests also compares the whole server with a plain model.

@@ -1,4 +1,5 @@
 # Reviews
+The four bugs below have since been fixed, and a short token is now refused. The other gaps stand.
 
 ## 2027-01-07, at 1afc212
 Two bugs, both about memory. Neither loses data, and each takes a large market or a small limit.

@@ -25,8 +25,7 @@ pub fn run(folder: Path, serve: concurrent fn() fails error.Error) {
     config.may_grow is some(is_refused) and every now: Moment { not is_refused(:close_next(now)) }
   }
 
-  // The draws get half of the memory. The engine's own limit is higher, and knows nothing of
-  // closes.
+  // The draws get half of the memory. The engine's own limit leaves no room for their closes.
   room = runtime.read(:memory_limit).map(limit => limit / 2)
   state_machine.run(
     Engine,
