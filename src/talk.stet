@@ -164,14 +164,14 @@ fn send_pages(edit connection: listener.Connection, query: Query) {
     topic = page.next else return
     :about(draw, _) = query else panic("the plan is all one page")
 
-    // A client that doesn't read then holds one page, and not a backlog of them too.
-    connection.flush()
-
     // An error's line could pass for a row here, so the connection is reset instead.
     page = engine.look_up(:about(draw, topic)) catch e {
       logging.error("a list was cut short", [("reason", "{e}")])
       fail listener.EndReason.aborted
     }
+
+    // A client that doesn't read a long list then holds one page of it, and not a backlog.
+    if page.next is not none { connection.flush() }
   }
 }
 
