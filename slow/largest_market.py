@@ -24,7 +24,6 @@ with Server("largest", memory="1G") as server:
         wait_until(closes_at, 5)
         results = server.results(draws[:opened])
         assert sum(len(order) for _, order in results.values()) == entry_count
-        server.kill()
-        server.start()
+        server.crash_and_restart()
         server.upgrade()
         assert server.results(draws[:opened]) == results

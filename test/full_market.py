@@ -9,8 +9,7 @@ WINDOW = 35
 
 
 def check_restarts(server, draws, results):
-    server.kill()
-    server.start()
+    server.crash_and_restart()
     assert server.results(draws) == results
     server.upgrade()
     assert server.results(draws) == results

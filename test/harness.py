@@ -1,4 +1,4 @@
-"""Starts, drives and stops the built server, for the scripts that test it near its memory limit.
+"""Starts, drives and stops the built server, for all of the scripts that test it.
 
 The test runner sets PROGRAM. slow/other_build.sh also sets OTHER_PROGRAM, to a build that differs.
 """
@@ -10,6 +10,7 @@ import time
 from concurrent.futures import ThreadPoolExecutor
 from contextlib import contextmanager
 from datetime import datetime, timedelta, timezone
+from itertools import cycle
 from pathlib import Path
 
 PROGRAM = os.environ["PROGRAM"]
@@ -21,13 +22,13 @@ NEXT_YEAR = 365 * 24 * 3600
 
 
 class Client:
-    def __init__(self, port, address, is_slow):
+    def __init__(self, port, address, is_slow, timeout):
         self.socket = socket.socket()
         self.socket.bind((address, 0))
         if is_slow:  # The system would otherwise take megabytes off the server's hands.
             self.socket.setsockopt(socket.SOL_SOCKET, socket.SO_RCVBUF, 2048)
             self.socket.setsockopt(socket.IPPROTO_TCP, socket.TCP_MAXSEG, 536)
-        self.socket.settimeout(10)
+        self.socket.settimeout(timeout)
         self.socket.connect(("127.0.0.1", port))
         self.replies = self.socket.makefile()
 
@@ -47,17 +48,24 @@ class Client:
     def read(self):
         return self.replies.readline().rstrip("\n")
 
+    def read_list(self):
+        return [self.read() for _ in range(int(self.read().removeprefix("OK ")))]
+
     def ask(self, request):
         self.send(request)
         return self.read()
 
     def ask_list(self, request):
-        return [self.read() for _ in range(int(self.ask(request).removeprefix("OK ")))]
+        self.send(request)
+        return self.read_list()
 
 
 class Server:
-    def __init__(self, name, memory="32M", daily_limit=1_000_000):
-        self.name, self.memory, self.daily_limit = name, memory, daily_limit
+    """`name` is its data folder. A `memory` or a `daily_limit` of None leaves the server's default,
+    and `timeout` is how many seconds a client waits for it."""
+
+    def __init__(self, name, memory="32M", daily_limit=1_000_000, timeout=10):
+        self.name, self.memory, self.daily_limit, self.timeout = name, memory, daily_limit, timeout
         self.log = Path(f"{name}.log")
         self.program = PROGRAM
         self.commitments = {}
@@ -71,10 +79,11 @@ class Server:
 
     def start(self):
         limit = ["--daily-limit", str(self.daily_limit)] if self.daily_limit else []
-        with self.log.open("w") as log:
+        memory = {"STET_MEMORY": self.memory} if self.memory else {}
+        with self.log.open("a") as log:
             self.process = subprocess.Popen(
                 [self.program, "--listen", "127.0.0.1:0", "--data", self.name, *limit],
-                env={**os.environ, "ORGANIZER_TOKEN": TOKEN, "STET_MEMORY": self.memory},
+                env={**os.environ, "ORGANIZER_TOKEN": TOKEN, **memory},
                 stdout=subprocess.PIPE, stderr=log, text=True)
         line = self.process.stdout.readline()
         assert line.startswith("listening on"), f"the server didn't start: {self.log.read_text()}"
@@ -84,9 +93,13 @@ class Server:
         self.process.kill()
         self.process.wait()
 
+    def crash_and_restart(self):
+        self.kill()
+        self.start()
+
     def stop(self):
         self.process.terminate()
-        assert self.process.wait(60) == 0, "the server didn't stop cleanly"
+        assert self.process.wait(30) == 0, "the server didn't stop cleanly"
 
     def upgrade(self):
         self.stop()
@@ -99,7 +112,7 @@ class Server:
         return max(Path(self.name).iterdir(), key=lambda path: path.stat().st_size)
 
     def connect(self, address="127.0.0.1", is_slow=False):
-        return Client(self.port, address, is_slow)
+        return Client(self.port, address, is_slow, self.timeout)
 
     def ask(self, request, address="127.0.0.1"):
         with self.connect(address) as client:
@@ -109,27 +122,37 @@ class Server:
         with self.connect() as client:
             return client.ask_list(request)
 
-    def send_until_down(self, requests):
-        """Sends changes on many connections, until one gets ERR down. Returns those that got OK."""
-        clients = [self.connect() for _ in range(CONNECTIONS)]
+    def send_until_down(self, requests, connections=CONNECTIONS, in_a_row=1, address="127.0.0.1"):
+        """Sends changes on many connections, until one gets ERR down. Returns those that got OK.
+        Each connection sends `in_a_row` of them before it reads their replies."""
+        clients = [self.connect(address) for _ in range(connections)]
         accepted = []
-        for start in range(0, len(requests), CONNECTIONS):
-            batch = list(zip(clients, requests[start:start + CONNECTIONS]))
-            for client, request in batch:
-                client.send(request)
-            for client, request in batch:
+        for start in range(0, len(requests), connections * in_a_row):
+            batch = requests[start:start + connections * in_a_row]
+            for number, client in enumerate(clients[:len(batch)]):
+                client.send("\n".join(batch[number::connections]))
+            hung_up = set()
+            for client, request in zip(cycle(clients), batch):
+                if client in hung_up:
+                    continue
                 reply = client.read()
-                if reply != "ERR down":
-                    assert reply.split(" ")[0] == "OK", f"{request} got {reply!r}"
+                if reply == "ERR down":
+                    hung_up.add(client)
+                else:
+                    assert reply == "OK", f"{request} got {reply!r}"
                     accepted.append(request)
-            if len(accepted) < start + len(batch):
+            if hung_up:
                 break
         for client in clients:
             client.close()
         return accepted
 
-    def send_all(self, requests):
-        assert self.send_until_down(requests) == requests, "a change got ERR down"
+    def send_all(self, requests, **how):
+        assert self.send_until_down(requests, **how) == requests, "a change got ERR down"
+
+    def send_at_once(self, requests, connections):
+        """Sends all of the changes before it reads any reply."""
+        self.send_all(requests, connections=connections, in_a_row=len(requests))
 
     def open_draws(self, draws, seconds, admission=""):
         """Returns the time that they all close at."""
@@ -188,8 +211,12 @@ def entries_for(draws, vendors=VENDORS):
     return [f"REGISTER {draw} {vendor} 3 0" for draw in draws for vendor in vendors]
 
 
+def seconds_until(moment):
+    return (moment - datetime.now(timezone.utc)).total_seconds()
+
+
 def wait_until(moment, seconds_after):
-    time.sleep(max((moment - datetime.now(timezone.utc)).total_seconds() + seconds_after, 0))
+    time.sleep(max(seconds_until(moment) + seconds_after, 0))
 
 
 def run_side_by_side(*checks):
