@@ -3,7 +3,9 @@
 key and a place, then and after restarts."""
 from functools import partial
 
-from harness import VENDORS, Server, entries_for, numbered_draws, run_side_by_side, wait_until
+from harness import (
+    NEXT_YEAR, TOKEN, VENDORS, Server, entries_for, numbered_draws, run_side_by_side, seconds_until,
+    wait_until)
 
 WINDOW = 35
 
@@ -42,6 +44,26 @@ def check_sixteen_draws():
         check_restarts(server, draws, results)
 
 
+def check_close_beside_open_draws():
+    """Sixteen draws that stay open grow side by side, from clients who send many lines in a row."""
+    fillers = numbered_draws(16)
+    with Server("beside", timeout=30) as server:
+        server.send_all([f"PITCH p1 3 {TOKEN}", f"PITCH p2 6 {TOKEN}"])
+        closes_at = server.open_draws(["sat"], WINDOW)
+        accepted = ["REGISTER sat ann 3 12", "REGISTER sat bo 6 0"]
+        server.send_all(accepted)
+        server.open_draws(fillers, NEXT_YEAR)
+        entries = [entry for vendor in VENDORS for entry in entries_for(fillers, [vendor])]
+        assert len(server.send_until_down(entries, connections=64, in_a_row=25)) < len(entries)
+        assert seconds_until(closes_at) > 0, "the memory didn't fill up before the close"
+
+        wait_until(closes_at, 2)
+        check_places(server.results(["sat"]), accepted)
+        assert server.ask_list("PITCHES sat") == ["p1 3 ann", "p2 6 bo"]
+        assert server.ask(f"VACATE sat ann {TOKEN}") == "ERR down"
+        assert server.ask("REGISTER d0 late 3 0") == "ERR down"
+
+
 def check_shape(draw_count, draw_size, has_pitches, advised_entries):
     """The roll is full too, and clients who don't read hold every slot from before the close."""
     draws = numbered_draws(draw_count)
@@ -64,6 +86,7 @@ def check_shape(draw_count, draw_size, has_pitches, advised_entries):
 # A draw has the most unused room when it has just outgrown a power of two.
 run_side_by_side(
     check_sixteen_draws,
+    check_close_beside_open_draws,
     partial(check_shape, draw_count=16, draw_size=8_193, has_pitches=True, advised_entries=50_000),
     partial(check_shape, draw_count=100, draw_size=1_025, has_pitches=True, advised_entries=20_000),
     partial(check_shape, draw_count=2_000, draw_size=65, has_pitches=False, advised_entries=45_000))

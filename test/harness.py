@@ -18,6 +18,7 @@ OTHER_PROGRAM = os.environ.get("OTHER_PROGRAM", PROGRAM)
 TOKEN = "the-organizers-own-token"
 VENDORS = [f"{number:032}" for number in range(10_000)]
 CONNECTIONS = 50
+MAX_READERS = 900
 NEXT_YEAR = 365 * 24 * 3600
 
 
@@ -183,17 +184,32 @@ class Server:
     def fill_roll(self):
         self.send_all([f"ENROLL {vendor} 0 {code_of(vendor)} {TOKEN}" for vendor in VENDORS])
 
-    @contextmanager
-    def every_slot_stalled(self, request):
-        """Each client sends the request up to 9,000 times, and reads no reply to it."""
+    def take_every_slot(self, at_least, within):
+        """Returns slow clients. Others that have just hung up get `within` seconds to leave."""
         readers = []
-        while (reader := self.connect(is_slow=True)).ask("STATUS none") != "ERR busy":
-            readers.append(reader)
-        reader.close()
-        assert len(readers) >= CONNECTIONS, f"only {len(readers)} clients got in"
+        deadline = time.monotonic() + within
+        while len(readers) < MAX_READERS:
+            reader = self.connect(is_slow=True)
+            reply = reader.ask("STATUS none")
+            if reply != "ERR busy":
+                assert reply == "ERR missing", reply
+                readers.append(reader)
+                continue
+            reader.close()
+            if len(readers) >= at_least:
+                return readers
+            assert time.monotonic() < deadline, f"only {len(readers)} clients got in"
+            time.sleep(0.1)
+        raise AssertionError("the server has no limit on connections")
+
+    @contextmanager
+    def every_slot_stalled(self, request, at_least=CONNECTIONS, within=0):
+        """Each client sends the request until it has sent 100 KB, and reads no reply to it."""
+        readers = self.take_every_slot(at_least, within)
+        line = f"{request}\n".encode()
         for reader in readers:
             reader.socket.setblocking(False)
-            reader.socket.send(f"{request}\n".encode() * 9_000)
+            reader.socket.send(line * (100_000 // len(line)))
         yield
         for reader in readers:
             reader.close()
