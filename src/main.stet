@@ -123,7 +123,7 @@ fn read_organizer_token() -> config.Tokens {
   config.token_from_env("ORGANIZER_TOKEN", "organizer") catch _ { fail unusable }
 }
 
-fn main() {
+pub fn main() {
   system.private_file_modes()  // The saved data has the keys of the draws that are still open.
   options = cli.read<Options>("lottery")
   organizer = read_organizer_token()

@@ -1,51 +1,17 @@
 // These tests run the real main on a simulated network, disk and clock. Each one starts just after
 // 09:00 UTC on 2027-03-01.
 import codec
-import sha256
-import siphash
 import tasks
-import time
 import server/scenarios {
   checkpoint, move_clock, power_loss, send_sigterm, set_disk_fault, start, start_build, wait,
   write_bytes,
 }
+import ./scenes/steps {
+  ask, closing_time, enroll, list_of, open_draw, open_roll_draw, recompute_order, revealed_key,
+  rows_in, rows_of, set_pitches, skip_to, times_logged, token, under_faults, value_of, with_server,
+}
 
 with scenarios
-
-const token = "the-organizers-own-token"
-const closing_time = "2027-03-01T10:00:00.000Z"
-
-fn with_server(scenario: fn()) {
-  scenarios.run(main, settings: ["--listen", "127.0.0.1:8090", "ORGANIZER_TOKEN={token}"], scenario)
-}
-
-// Sends a request on the named connection, which stays open. Returns the reply, which is empty if
-// there wasn't one.
-fn send(connection: Str, request: Str) -> Text {
-  write_bytes(connection, "{request}\n", 10s).bytes().utf8_lossy().trim_end()
-}
-
-// Returns what follows the "OK " of a reply.
-fn value_of(reply: Str) -> Text {
-  reply.strip_prefix("OK ") else panic("the reply was {reply}")
-}
-
-// Opens a draw that closes at 10:00, and returns its commitment.
-fn open_draw(name: Str) -> Text {
-  value_of(send("organizer", "OPEN {name} {closing_time} {token}"))
-}
-
-// A simulation may stop the server while its disk is failing. Such a stop has to say so, if it's to
-// exit with 1.
-fn under_faults<R: Owned>(steps: fn() -> R) -> R {
-  since = checkpoint()
-  outcome = simulate(steps)
-  if since.was_logged("the data isn't ready for another build") {
-    expect since.exit_codes().all(code => code is 0 | 1)
-  }
-
-  outcome
-}
 
 // ## Starting
 
@@ -72,7 +38,7 @@ test "the server doesn't start with a token that's short enough to guess" {
     expect not since.was_logged(short)
 
     start(["ORGANIZER_TOKEN=0123456789abcdef"])
-    expect send("organizer", "PITCH p1 6 0123456789abcdef") == "OK"
+    expect ask("PITCH p1 6 0123456789abcdef", from: "organizer") == "OK"
   })
 }
 
@@ -97,8 +63,8 @@ fn expect_to_start_only_if(is_usable: Bool, chosen: Str) {
     start(["ORGANIZER_TOKEN={chosen}"])
     if is_usable {
       name = "n".repeat(32)
-      expect send("organizer", "ENROLL {name} 100 {"c".repeat(32)} {chosen}") == "OK"
-      expect send("organizer", "OPEN {name} 2027-03-01T11:00:00.000000000+01:00 {chosen} roll")
+      expect ask("ENROLL {name} 100 {"c".repeat(32)} {chosen}", from: "organizer") == "OK"
+      expect ask("OPEN {name} 2027-03-01T11:00:00.000000000+01:00 {chosen} roll", from: "organizer")
         .starts_with("OK ")
     } else {
       expect since.exit_codes() == [2]
@@ -142,21 +108,21 @@ test "opening a draw again changes neither its key nor its closing time" {
     commitment = open_draw("sat")
     power_loss()
     start([])
-    expect send("again", "OPEN sat 2027-03-01T11:00:00Z {token}") == "ERR exists"
-    expect send("again", "OPEN sat {closing_time} {token}") == "OK {commitment}"
+    expect ask("OPEN sat 2027-03-01T11:00:00Z {token}", from: "again") == "ERR exists"
+    expect ask("OPEN sat {closing_time} {token}", from: "again") == "OK {commitment}"
   })
 }
 
 test "a draw can't close in the past" {
   with_server(() => {
-    expect send("organizer", "OPEN sat 2027-03-01T08:59:00Z {token}") == "ERR past"
+    expect ask("OPEN sat 2027-03-01T08:59:00Z {token}", from: "organizer") == "ERR past"
   })
 }
 
 test "organizers who open one draw at once get the same commitment" {
   with_server(() => {
     request = "OPEN sat {closing_time} {token}"
-    replies = simulate(only: [], () => tasks.map_index(2, i => send("organizer-{i}", request)))
+    replies = simulate(only: [], () => tasks.map_index(2, i => ask(request, from: "organizer-{i}")))
     expect value_of(replies[0]) == value_of(replies[1])
   })
 }
@@ -176,10 +142,6 @@ const apple = "apple-apple-apple"
 const berry = "berry-berry-berry"
 const cherry = "cherry-cherry-16"
 
-fn enroll(id: Str, years: Int, code: Str) {
-  expect send("organizer", "ENROLL {id} {years} {code} {token}") == "OK"
-}
-
 test "an enrollment is logged with its id and years, and its code is neither logged nor saved" {
   with_server(() => {
     since = checkpoint()
@@ -197,7 +159,7 @@ test "an enrollment is logged with its id and years, and its code is neither log
 test "a wrong token enrolls nobody, and closes the connection" {
   with_server(() => {
     since = checkpoint()
-    expect send("stranger", "ENROLL cy 1 cherry-cherry-1 {token}") == "ERR bad"
+    expect ask("ENROLL cy 1 cherry-cherry-1 {token}", from: "stranger") == "ERR bad"
     reply = write_bytes("stranger", "ENROLL cy 1 {cherry} wrong\n", 1s)
     expect reply.bytes() == "ERR denied\n"
     expect reply.is_closed()
@@ -211,10 +173,10 @@ test "an entry can be sent again but not changed, and is logged once" {
   with_server(() => {
     _ = open_draw("sat")
     since = checkpoint()
-    expect send("ann", "REGISTER sat ann 3 12") == "OK"
-    expect send("ann", "REGISTER sat ann 3 12") == "OK"
-    expect send("bo", "REGISTER sat ann 3 0") == "ERR taken"
-    expect send("bo", "REGISTER sat ann 4 12") == "ERR taken"
+    expect ask("REGISTER sat ann 3 12", from: "ann") == "OK"
+    expect ask("REGISTER sat ann 3 12", from: "ann") == "OK"
+    expect ask("REGISTER sat ann 3 0", from: "bo") == "ERR taken"
+    expect ask("REGISTER sat ann 4 12", from: "bo") == "ERR taken"
     expect since.log_lines().count(line => line.contains("registered")) == 1
     expect since.was_logged(`registered draw="sat" id="ann" size=3 years=12`)
   })
@@ -222,14 +184,14 @@ test "an entry can be sent again but not changed, and is logged once" {
 
 test "each draw has its own entries and its own window" {
   with_server(() => {
-    expect send("ann", "REGISTER sat ann 3 12") == "ERR missing"
+    expect ask("REGISTER sat ann 3 12", from: "ann") == "ERR missing"
     _ = open_draw("sat")
-    _ = value_of(send("organizer", "OPEN next-sat 2027-03-08T10:00:00Z {token}"))
-    expect send("ann", "REGISTER sat ann 3 12") == "OK"
+    _ = value_of(ask("OPEN next-sat 2027-03-08T10:00:00Z {token}", from: "organizer"))
+    expect ask("REGISTER sat ann 3 12", from: "ann") == "OK"
 
     move_clock(1h)
-    expect send("bo", "REGISTER sat bo 3 0") == "ERR closed"
-    expect send("ann", "REGISTER next-sat ann 4 12") == "OK"
+    expect ask("REGISTER sat bo 3 0", from: "bo") == "ERR closed"
+    expect ask("REGISTER next-sat ann 4 12", from: "ann") == "OK"
   })
 }
 
@@ -237,7 +199,7 @@ test "when two vendors want one id at once, only one gets it" {
   with_server(() => {
     _ = open_draw("sat")
     replies = simulate(only: [], () => {
-      tasks.map_index(2, i => send("vendor-{i}", "REGISTER sat ann 3 {i}"))
+      tasks.map_index(2, i => ask("REGISTER sat ann 3 {i}", from: "vendor-{i}"))
     })
 
     expect replies.sorted() == ["ERR taken", "OK"]
@@ -248,13 +210,13 @@ test "an address that has reached its daily limit has to wait, even on a new con
   with_server(() => {
     send_sigterm()
     start(["--listen", "127.0.0.1:8090", "--daily-limit", "2"])
-    _ = value_of(send("organizer", "OPEN sat 2027-03-08T10:00:00Z {token}"))
-    for id in ["ann", "bo"] { expect send("office", "REGISTER sat {id} 3 0") == "OK" }
-    expect send("cy", "REGISTER sat cy 3 0") == "ERR limit"
-    expect send("cy", "ENTRIES sat") == "OK 2\nann 3 0\nbo 3 0"
+    _ = value_of(ask("OPEN sat 2027-03-08T10:00:00Z {token}", from: "organizer"))
+    for id in ["ann", "bo"] { expect ask("REGISTER sat {id} 3 0", from: "office") == "OK" }
+    expect ask("REGISTER sat cy 3 0", from: "cy") == "ERR limit"
+    expect ask("ENTRIES sat", from: "cy") == "OK 2 / ann 3 0 / bo 3 0"
 
     wait(25h)
-    expect send("cy-later", "REGISTER sat cy 3 0") == "OK"
+    expect ask("REGISTER sat cy 3 0", from: "cy-later") == "OK"
   })
 }
 
@@ -263,13 +225,13 @@ test "a refused REGISTER counts toward the limit, a malformed one doesn't, and a
     settings: List<Text> = ["--listen", "127.0.0.1:8090", "--daily-limit", "2"]
     start(settings)
     _ = open_draw("sat")
-    expect send("ann", "REGISTER sat ann 0 0") == "ERR bad"
-    expect send("ann", "REGISTER sun ann 3 0") == "ERR missing"
-    expect send("ann", "REGISTER sat ann 3 0") == "OK"
-    expect send("ann", "REGISTER sat bo 3 0") == "ERR limit"
+    expect ask("REGISTER sat ann 0 0", from: "ann") == "ERR bad"
+    expect ask("REGISTER sun ann 3 0", from: "ann") == "ERR missing"
+    expect ask("REGISTER sat ann 3 0", from: "ann") == "OK"
+    expect ask("REGISTER sat bo 3 0", from: "ann") == "ERR limit"
 
     start(settings)
-    expect send("bo", "REGISTER sat bo 3 0") == "OK"
+    expect ask("REGISTER sat bo 3 0", from: "bo") == "OK"
   })
 }
 
@@ -277,14 +239,14 @@ test "a refused REGISTER counts toward the limit, a malformed one doesn't, and a
 
 test "anyone can read a draw's commitment, closing time and entries" {
   with_server(() => {
-    expect send("visitor", "{each("STATUS", "ENTRIES", "KEY", "ORDER")} sat") == "ERR missing"
+    expect ask("{each("STATUS", "ENTRIES", "KEY", "ORDER")} sat") == "ERR missing"
     commitment = open_draw("sat")
-    expect send("visitor", "ENTRIES sat") == "OK 0"
+    expect ask("ENTRIES sat") == "OK 0"
 
-    expect send("bo", "REGISTER sat bo 6 0") == "OK"
-    expect send("ann", "REGISTER sat ann 3 12") == "OK"
-    expect send("visitor", "STATUS sat") == "OK open {commitment} {closing_time} 2"
-    expect send("visitor", "ENTRIES sat") == "OK 2\nbo 6 0\nann 3 12"
+    expect ask("REGISTER sat bo 6 0", from: "bo") == "OK"
+    expect ask("REGISTER sat ann 3 12", from: "ann") == "OK"
+    expect ask("STATUS sat") == "OK open {commitment} {closing_time} 2"
+    expect ask("ENTRIES sat") == "OK 2 / bo 6 0 / ann 3 12"
   })
 }
 
@@ -293,12 +255,12 @@ test "the entries are in the same rows after a restart" {
   with_server(() => {
     _ = open_draw("sat")
     rows = List.filled_by(250, number => "v{number * 7 % 250} 3 {number % 30}")
-    for row in rows { expect send("vendors", "REGISTER sat {row}") == "OK" }
+    for row in rows { expect ask("REGISTER sat {row}", from: "vendors") == "OK" }
 
     if each(true, false) { send_sigterm() } else { power_loss() }
     start([])
-    expect send("ann", "REGISTER sat ann 3 12") == "OK"
-    expect send("visitor", "ENTRIES sat") == "OK 251\n{rows.join("\n")}\nann 3 12"
+    expect ask("REGISTER sat ann 3 12", from: "ann") == "OK"
+    expect ask("ENTRIES sat") == list_of(rows + ["ann 3 12"])
   })
 }
 
@@ -306,8 +268,8 @@ test "an entry that can't be saved isn't confirmed or listed" {
   with_server(() => {
     _ = open_draw("sat")
     set_disk_fault(:full)
-    expect send("ann", "REGISTER sat ann 3 12") == "ERR down"
-    expect send("visitor", "ENTRIES sat") == "OK 0"
+    expect ask("REGISTER sat ann 3 12", from: "ann") == "ERR down"
+    expect ask("ENTRIES sat") == "OK 0"
   })
 }
 
@@ -315,61 +277,33 @@ test "an entry that can't be saved isn't confirmed or listed" {
 test "whatever fails, a confirmed entry is kept, and sending it again doesn't repeat it" {
   with_server(() => {
     commitment = open_draw("sat")
-    reply = under_faults(() => send("ann", "REGISTER sat ann 3 12"))
+    reply = under_faults(() => ask("REGISTER sat ann 3 12", from: "ann"))
 
-    listing = send("visitor", "ENTRIES sat")
-    expect listing == "OK 1\nann 3 12" or (listing == "OK 0" and reply != "OK")
+    listing = ask("ENTRIES sat")
+    expect listing == "OK 1 / ann 3 12" or (listing == "OK 0" and reply != "OK")
 
     wait(1m)
-    expect send("ann-again", "REGISTER sat ann 3 12") == "OK"
+    expect ask("REGISTER sat ann 3 12", from: "ann-again") == "OK"
     power_loss()
     start([])
-    expect send("later", "STATUS sat") == "OK open {commitment} {closing_time} 1"
+    expect ask("STATUS sat", from: "later") == "OK open {commitment} {closing_time} 1"
   })
 }
 
 // ## Closing
-
-// Sets the clock to this long before 10:00.
-fn skip_to(time_left: Duration) {
-  closes_at = time.parse(closing_time) else panic("it's a valid time")
-  move_clock(closes_at - time_left - Moment.from_ms(checkpoint().at))
-}
-
-// Fetches the draw's key, and checks it against the commitment.
-fn revealed_key(commitment: Str, name: Str = "sat") -> List<u8> {
-  key = codec.from_hex(value_of(send("auditor", "KEY {name}"))) else panic("the key isn't in hex")
-  expect codec.hex(sha256.sha256(key)) == commitment
-  key
-}
-
-// Works out the reply to ORDER by README.md's recipe, from the key and the reply to ENTRIES.
-fn recompute_order(key_bytes: [u8], listing: Str) -> Text {
-  var key: [u8; 16] = [0; 16], rows = List<(i128, Text)>()
-  key.copy_from(key_bytes)
-  for line in listing.lines()[1..] {
-    [id, _, years] = line.words().list() else panic("a row has three words")
-    weight = 10 + (years.to_int() else panic("the years are a number"))
-    rows.push((-i128(siphash.siphash(key, id.bytes)) * weight, copy line))
-  }
-
-  var reply = "OK {rows.size}"
-  for at, row in rows.sorted() { reply.add("\n{at + 1} {row.1} {-row.0}") }
-  reply
-}
 
 test "after the close, anyone can check the key and recompute the order" {
   with_server(() => {
     commitment = open_draw("sat")
     vendors = each(0, 1, 201)
     requests = List.filled_by(vendors, i => "REGISTER sat v{i} {1 + i % 7} {i % 30}")
-    if vendors > 0 { _ = send("vendors", requests.join("\n")) }
+    if vendors > 0 { _ = ask(requests.join("\n"), from: "vendors") }
     skip_to(0s)
     wait(2s)
 
-    expect send("auditor", "STATUS sat") == "OK closed {commitment} {closing_time} {vendors}"
-    expected = recompute_order(revealed_key(commitment), send("auditor", "ENTRIES sat"))
-    expect send("auditor", "ORDER sat") == expected
+    expect ask("STATUS sat", from: "auditor") == "OK closed {commitment} {closing_time} {vendors}"
+    expected = recompute_order(revealed_key(commitment), ask("ENTRIES sat", from: "auditor"))
+    expect ask("ORDER sat", from: "auditor") == expected
   })
 }
 
@@ -396,11 +330,11 @@ test "the key and the order are kept back until the close, which is logged unask
   with_server(() => {
     since = checkpoint()
     commitment = open_draw("sat")
-    expect send("ann", "REGISTER sat ann 3 12") == "OK"
+    expect ask("REGISTER sat ann 3 12", from: "ann") == "OK"
     skip_to(3s)
     wait(2s)
-    expect send("visitor", "KEY sat") == "ERR early"
-    expect send("visitor", "ORDER sat") == "ERR early"
+    expect ask("KEY sat") == "ERR early"
+    expect ask("ORDER sat") == "ERR early"
     early_log = since.log_lines().join("\n")
 
     wait(2s)
@@ -417,10 +351,10 @@ test "whatever fails as a draw is opened, neither its key nor the token is given
     since = checkpoint()
     request = "OPEN sat {closing_time} {token}"
     set_disk_fault(each(:ok, :error, :full))
-    reply = under_faults(() => send("organizer", request))
+    reply = under_faults(() => ask(request, from: "organizer"))
     set_disk_fault(:ok)
     wait(1m)
-    commitment = value_of(send("again", request))
+    commitment = value_of(ask(request, from: "again"))
     if reply.starts_with("OK") { expect reply == "OK {commitment}" }
     told = "{reply}\n{since.output()}\n{since.log_lines().join("\n")}"
 
@@ -435,12 +369,12 @@ test "whatever fails as a draw is opened, neither its key nor the token is given
 
 test "closing one draw doesn't reveal another's key" {
   with_server(() => {
-    _ = value_of(send("organizer", "OPEN next-sat 2027-03-08T10:00:00Z {token}"))
+    _ = value_of(ask("OPEN next-sat 2027-03-08T10:00:00Z {token}", from: "organizer"))
     commitment = open_draw("sat")
     skip_to(0s)
     wait(2s)
     _ = revealed_key(commitment)
-    expect send("visitor", "KEY next-sat") == "ERR early"
+    expect ask("KEY next-sat") == "ERR early"
   })
 }
 
@@ -454,9 +388,9 @@ test "setting the clock back doesn't reopen a draw, even after a restart" {
     if each(true, false) { send_sigterm() } else { power_loss() }
     skip_to(30m)
     start([])
-    expect send("ann", "REGISTER sat ann 3 12") == "ERR closed"
-    expect send("ann", "OPEN sat {closing_time} {token}") == "OK {commitment}"
-    expect send("ann", "ORDER sat") == "OK 0"
+    expect ask("REGISTER sat ann 3 12", from: "ann") == "ERR closed"
+    expect ask("OPEN sat {closing_time} {token}", from: "ann") == "OK {commitment}"
+    expect ask("ORDER sat", from: "ann") == "OK 0"
   })
 }
 
@@ -467,9 +401,9 @@ test "draws whose time came while the server was down close when it starts" {
     send_sigterm()
     skip_to(-1h)
     start([])
-    expect send("ann", "REGISTER sat ann 3 12") == "ERR closed"
+    expect ask("REGISTER sat ann 3 12", from: "ann") == "ERR closed"
     _ = revealed_key(commitment)
-    expect send("ann", "ORDER sun") == "OK 0"
+    expect ask("ORDER sun", from: "ann") == "OK 0"
   })
 }
 
@@ -480,7 +414,7 @@ test "the key isn't revealed until the close is on disk" {
     set_disk_fault(:full)
     skip_to(0s)
     wait(5s)
-    expect send("visitor", "KEY sat") == "ERR early"
+    expect ask("KEY sat") == "ERR early"
     expect not since.was_logged("key revealed")
 
     set_disk_fault(:ok)
@@ -495,10 +429,10 @@ test "vendors who race the close are in the order exactly if they were told OK" 
     skip_to(1s)
     replies = simulate(only: [], () => tasks.map_index(4, i => {
       wait([0s, 999ms, 1s, 3s][i])
-      send("vendor-{i}", "REGISTER sat v{i} 3 0")
+      ask("REGISTER sat v{i} 3 0", from: "vendor-{i}")
     }))
 
-    order = send("auditor", "ORDER sat")
+    order = ask("ORDER sat", from: "auditor")
     for i, reply in replies {
       expect reply == if order.contains(" v{i} ") { "OK" } else { "ERR closed" }
     }
@@ -510,17 +444,17 @@ test "vendors who race the close are in the order exactly if they were told OK" 
 test "whatever fails around the close, what was published stands" {
   with_server(() => {
     commitment = open_draw("sat")
-    expect send("ann", "REGISTER sat ann 3 12") == "OK"
+    expect ask("REGISTER sat ann 3 12", from: "ann") == "OK"
     skip_to(1s)
     (receipt, published) = under_faults(() => {
-      reply = send("bo", "REGISTER sat bo 6 0")
+      reply = ask("REGISTER sat bo 6 0", from: "bo")
       wait(2s)
-      (reply, send("visitor", "ORDER sat"))
+      (reply, ask("ORDER sat"))
     })
 
     wait(1m)
-    order = send("reader", "ORDER sat")
-    expect order == recompute_order(revealed_key(commitment), send("reader", "ENTRIES sat"))
+    order = ask("ORDER sat", from: "reader")
+    expect order == recompute_order(revealed_key(commitment), ask("ENTRIES sat", from: "reader"))
     expect order.contains(" ann 3 12 ")
     if receipt == "OK" { expect order.contains(" bo 6 0 ") }
 
@@ -531,56 +465,52 @@ test "whatever fails around the close, what was published stands" {
 
 // ## Roll draws
 
-fn open_roll_draw(name: Str) -> Text {
-  value_of(send("organizer", "OPEN {name} {closing_time} {token} roll"))
-}
-
 test "a roll draw admits vendors only with their current code and the roll's years" {
   with_server(() => {
     since = checkpoint()
     enroll("ann", 12, apple)
     enroll("bo", 0, berry)
     commitment = open_roll_draw("sat")
-    expect send("vendor", "REGISTER sat ann 3 12 {apple}") == "OK"
-    expect send("vendor", "STATUS sat") == "OK open {commitment} {closing_time} 1 roll"
+    expect ask("REGISTER sat ann 3 12 {apple}", from: "vendor") == "OK"
+    expect ask("STATUS sat", from: "vendor") == "OK open {commitment} {closing_time} 1 roll"
 
     // None of these refusals hangs up.
     for entry in ["bo 6 0", "bo 6 40 apple-apple-apple", "cy 3 0 berry-berry-berry", "ann 3 12"] {
-      expect send("vendor", "REGISTER sat {entry}") == "ERR unlisted"
+      expect ask("REGISTER sat {entry}", from: "vendor") == "ERR unlisted"
     }
 
-    expect send("vendor", "REGISTER sat bo 6 40 {berry}") == "ERR years"
-    expect send("vendor", "ENTRIES sat") == "OK 1\nann 3 12"
+    expect ask("REGISTER sat bo 6 40 {berry}", from: "vendor") == "ERR years"
+    expect ask("ENTRIES sat", from: "vendor") == "OK 1 / ann 3 12"
 
     // Enrolling ann again changes her code, and not her entry.
     enroll("ann", 13, cherry)
-    expect send("vendor", "REGISTER sat ann 3 12 {apple}") == "ERR unlisted"
-    expect send("vendor", "REGISTER sat ann 3 12 {cherry}") == "OK"
-    expect send("vendor", "REGISTER sat ann 3 13 {cherry}") == "ERR taken"
-    expect send("vendor", "ENTRIES sat") == "OK 1\nann 3 12"
+    expect ask("REGISTER sat ann 3 12 {apple}", from: "vendor") == "ERR unlisted"
+    expect ask("REGISTER sat ann 3 12 {cherry}", from: "vendor") == "OK"
+    expect ask("REGISTER sat ann 3 13 {cherry}", from: "vendor") == "ERR taken"
+    expect ask("ENTRIES sat", from: "vendor") == "OK 1 / ann 3 12"
 
     // Any other draw ignores the roll.
-    expect send("organizer", "OPEN sat {closing_time} {token}") == "ERR exists"
+    expect ask("OPEN sat {closing_time} {token}", from: "organizer") == "ERR exists"
     other_commitment = open_draw("sun")
-    expect send("vendor", "REGISTER sun ann 3 50") == "OK"
-    expect send("vendor", "REGISTER sun cy 3 0 {berry}") == "OK"
-    expect send("vendor", "STATUS sun") == "OK open {other_commitment} {closing_time} 2"
-    expect send("organizer", "ENROLL cy 1 cherry-cherry-1 {token}") == "ERR bad"
-    expect send("stranger", "ENROLL cy 1 {cherry} wrong") == "ERR denied"
+    expect ask("REGISTER sun ann 3 50", from: "vendor") == "OK"
+    expect ask("REGISTER sun cy 3 0 {berry}", from: "vendor") == "OK"
+    expect ask("STATUS sun", from: "vendor") == "OK open {other_commitment} {closing_time} 2"
+    expect ask("ENROLL cy 1 cherry-cherry-1 {token}", from: "organizer") == "ERR bad"
+    expect ask("ENROLL cy 1 {cherry} wrong", from: "stranger") == "ERR denied"
 
     if each(true, false) { scenarios.kill() } else { send_sigterm() }
     start([])
-    expect send("later", "REGISTER sat cy 3 1 {cherry}") == "ERR unlisted"
-    expect send("later", "REGISTER sat bo 6 0 {berry}") == "OK"
+    expect ask("REGISTER sat cy 3 1 {cherry}", from: "later") == "ERR unlisted"
+    expect ask("REGISTER sat bo 6 0 {berry}", from: "later") == "OK"
     skip_to(0s)
     wait(2s)
-    order = recompute_order(revealed_key(commitment), "OK 2\nann 3 12\nbo 6 0")
-    expect send("later", "ORDER sat") == order
-    expect send("later", "REGISTER sat cy 3 1") == "ERR closed"
-    expect send("later", "STATUS sat") == "OK closed {commitment} {closing_time} 2 roll"
+    order = recompute_order(revealed_key(commitment), "OK 2 / ann 3 12 / bo 6 0")
+    expect ask("ORDER sat", from: "later") == order
+    expect ask("REGISTER sat cy 3 1", from: "later") == "ERR closed"
+    expect ask("STATUS sat", from: "later") == "OK closed {commitment} {closing_time} 2 roll"
 
-    expect send("later", "ENROLL bo 50 {berry} {token}") == "OK"
-    expect send("later", "ORDER sat") == order
+    expect ask("ENROLL bo 50 {berry} {token}", from: "later") == "OK"
+    expect ask("ORDER sat", from: "later") == order
     for code in [apple, berry, cherry] {
       expect not since.was_logged(code) and not since.output().contains(code)
     }
@@ -592,7 +522,7 @@ test "a draw can be opened again only with the same admission" {
     commitment = open_roll_draw("sat")
     expect open_roll_draw("sat") == commitment
     _ = open_draw("sun")
-    expect send("organizer", "OPEN sun {closing_time} {token} roll") == "ERR exists"
+    expect ask("OPEN sun {closing_time} {token} roll", from: "organizer") == "ERR exists"
   })
 }
 
@@ -606,12 +536,13 @@ test "when a vendor registers as they're enrolled again, their code and years go
       "REGISTER sat ann 3 13 {apple}",
       "REGISTER sat ann 3 12 {cherry}",
     ]
-    replies = simulate(only: [], () => tasks.map_index(4, i => send("client-{i}", requests[i])))
+    replies =
+      simulate(only: [], () => tasks.map_index(4, i => ask(requests[i], from: "client-{i}")))
 
     is_in = replies[1] == "OK"
     expect replies[0] == "OK" and (is_in or replies[1] == "ERR unlisted")
     expect replies[2] != "OK" and (is_in or replies[3] != "OK")
-    expect send("visitor", "ENTRIES sat") == if is_in { "OK 1\nann 3 12" } else { "OK 0" }
+    expect ask("ENTRIES sat") == if is_in { "OK 1 / ann 3 12" } else { "OK 0" }
   })
 }
 
@@ -623,8 +554,8 @@ test "whatever fails, a confirmed ENROLL is kept whole, and no code is given awa
     set_disk_fault(each(:ok, :error, :full))
     (reply, receipt) = under_faults(
       () => (
-        send("organizer", "ENROLL ann 13 {cherry} {token}"),
-        send("ann", "REGISTER sat ann 3 13 {cherry}"),
+        ask("ENROLL ann 13 {cherry} {token}", from: "organizer"),
+        ask("REGISTER sat ann 3 13 {cherry}", from: "ann"),
       )
     )
     set_disk_fault(:ok)
@@ -632,9 +563,12 @@ test "whatever fails, a confirmed ENROLL is kept whole, and no code is given awa
     power_loss()
     start([])
 
-    if receipt == "OK" { expect send("later", "ENTRIES sat") == "OK 1\nann 3 13" }
-    with_new_code = send("later", "REGISTER sat ann 3 13 {cherry}")
-    with_old_code = send("later", "REGISTER sat ann 3 12 {apple}")
+    if receipt == "OK" {
+      expect ask("ENTRIES sat", from: "later") == "OK 1 / ann 3 13"
+    }
+
+    with_new_code = ask("REGISTER sat ann 3 13 {cherry}", from: "later")
+    with_old_code = ask("REGISTER sat ann 3 12 {apple}", from: "later")
     if with_new_code == "OK" {
       expect with_old_code == "ERR unlisted"
     } else {
@@ -652,22 +586,14 @@ test "guesses at a code count toward the daily limit" {
     enroll("ann", 12, apple)
     _ = open_roll_draw("sat")
     for guess in [berry, cherry] {
-      expect send("stranger", "REGISTER sat ann 3 12 {guess}") == "ERR unlisted"
+      expect ask("REGISTER sat ann 3 12 {guess}", from: "stranger") == "ERR unlisted"
     }
 
-    expect send("stranger", "REGISTER sat ann 3 12 {each(apple, berry)}") == "ERR limit"
+    expect ask("REGISTER sat ann 3 12 {each(apple, berry)}", from: "stranger") == "ERR limit"
   })
 }
 
 // ## The plan
-
-// Sends a PITCH for each name and size, as in "p1 6".
-fn set_pitches(pitches: [Str]) {
-  for pitch in pitches { expect send("organizer", "PITCH {pitch} {token}") == "OK" }
-}
-
-// Returns the reply as the ticket writes it, with a slash between its lines.
-fn ask(request: Str) -> Text { send("visitor", request).replace("\n", " / ") }
 
 fn lay_out_four_pitches() {
   expect ask("PLAN") == "OK 0"
@@ -678,14 +604,14 @@ fn lay_out_four_pitches() {
 test "the organizer adds, changes and removes pitches, and nobody else can" {
   with_server(() => {
     lay_out_four_pitches()
-    expect send("organizer", "PITCH p6 101 {token}") == "ERR bad"
+    expect ask("PITCH p6 101 {token}", from: "organizer") == "ERR bad"
     reply = write_bytes("stranger", "PITCH p6 3 wrong\n", 1s)
     expect reply.bytes() == "ERR denied\n"
     expect reply.is_closed()
 
     if each(true, false) { send_sigterm() } else { power_loss() }
     start([])
-    expect send("later", "PLAN") == "OK 4\np1 6\np10 3\np2 3\np3 4"
+    expect ask("PLAN", from: "later") == "OK 4 / p1 6 / p10 3 / p2 3 / p3 4"
   })
 }
 
@@ -745,15 +671,16 @@ test "a stall has to fit one of the pitches that its draw was opened with" {
     _ = open_draw("sun")
     if each(true, false) { send_sigterm() } else { power_loss() }
     start([])
-    expect send("later", "REGISTER sat hal 7 5 {code_of("hal")}") == "ERR size"
-    expect send("later", "REGISTER sun hal 13 5") == "ERR size"
-    expect send("later", "REGISTER sun hal 12 5") == "OK"
+    expect ask("REGISTER sat hal 7 5 {code_of("hal")}", from: "later") == "ERR size"
+    expect ask("REGISTER sun hal 13 5", from: "later") == "ERR size"
+    expect ask("REGISTER sun hal 12 5", from: "later") == "OK"
   })
 }
 
 // ## Handing out the pitches
 
-// Closes "sat" with the ticket's key, so that the order is gus, flo, bo, ed, ann, di, cy.
+// Closes "sat" with the key of README.md's example, so that the order is gus, flo, bo, ed, ann, di,
+// cy.
 fn close_with_seven_vendors() {
   enter_seven_vendors()
   skip_to(0s)
@@ -911,7 +838,8 @@ test "when vendors give up at once, the pitches end up as RELEASES says they sho
       "RELEASE sat flo {code_of("flo")}",
       "VACATE sat bo {token}",
     ]
-    replies = simulate(only: [], () => tasks.map_index(5, i => send("client-{i}", requests[i])))
+    replies =
+      simulate(only: [], () => tasks.map_index(5, i => ask(requests[i], from: "client-{i}")))
     expect replies.all(reply => reply == "OK")
 
     releases = rows_of("RELEASES sat")
@@ -928,7 +856,7 @@ test "whatever fails, a confirmed release is kept whole, and nobody else loses a
     since = checkpoint()
     request = "RELEASE sat gus {code_of("gus")}"
     set_disk_fault(each(:ok, :error, :full))
-    reply = under_faults(() => send("gus", request))
+    reply = under_faults(() => ask(request, from: "gus"))
     set_disk_fault(:ok)
     wait(1m)
     power_loss()
@@ -1072,7 +1000,8 @@ test "when corrections race each other and a new code, the log leads to the size
       "ENROLL ann 13 {cherry} {token}",
       "RESIZE sat ann 4 {cherry}",
     ]
-    replies = simulate(only: [], () => tasks.map_index(4, i => send("client-{i}", requests[i])))
+    replies =
+      simulate(only: [], () => tasks.map_index(4, i => ask(requests[i], from: "client-{i}")))
     expect replies[2] == "OK" and replies.all(reply => reply == "OK" or reply == "ERR unlisted")
 
     // The old code stops working before the new one starts, so 3 can't follow 4.
@@ -1095,7 +1024,7 @@ test "a correction that races the close is in the order exactly if it was told O
     replies = simulate(only: [], () => tasks.map_index(3, i => {
       wait([0s, 999ms, 3s][i])
       id = ["ann", "bo", "cy"][i]
-      send(id, "RESIZE sat {id} 1 {code_of(id)}")
+      ask("RESIZE sat {id} 1 {code_of(id)}", from: id)
     }))
 
     order = ask("ORDER sat")
@@ -1112,7 +1041,7 @@ test "whatever fails, a confirmed correction is kept, and no code is given away"
     enter_three_vendors()
     since = checkpoint()
     set_disk_fault(each(:ok, :error, :full))
-    reply = under_faults(() => send("ann", "RESIZE sat ann 3 {code_of("ann")}"))
+    reply = under_faults(() => ask("RESIZE sat ann 3 {code_of("ann")}", from: "ann"))
     set_disk_fault(:ok)
     wait(1m)
     power_loss()
@@ -1137,13 +1066,6 @@ data ModelPitches {
   waiting: List<ModelVendor> = [],
   out: List<(ModelVendor, Text)> = [],
 }
-
-// Asks for a list, and returns the words of each row.
-fn rows_of(request: Str) -> List<List<Text>> {
-  send("visitor", request).lines()[1..].map(line => line.words().map(word => copy word))
-}
-
-fn list_of(rows: [Text]) -> Text { "OK {rows.size}" + rows.map(row => " / {row}").join("") }
 
 // Follows README.md's recipe, from the reply to "ORDER sat".
 fn hand_out_in_model(sizes: Map<Text, Int>) -> ModelPitches {
@@ -1300,7 +1222,7 @@ test "a close that's being saved as the server is stopped is still logged" {
 test "a shutdown doesn't wait for the rest of a batch, or for all the draws that are due" {
   with_server(() => {
     for number in 0..40 { _ = open_draw("draw-{number}") }
-    _ = value_of(send("organizer", "OPEN sun 2027-03-08T10:00:00Z {token}"))
+    _ = value_of(ask("OPEN sun 2027-03-08T10:00:00Z {token}", from: "organizer"))
     set_disk_fault(:slow(500ms))
     skip_to(0s)
     batch = List.filled_by(200, number => "REGISTER sun v{number} 3 0\n").join("")
@@ -1316,10 +1238,6 @@ type SyncSeconds = Int where 1 <= it <= 8
 type HalfSeconds = Int where 0 <= it <= 12
 type BatchSize = Int where 0 <= it <= 12
 
-fn times_logged(since: scenarios.Checkpoint, text: Str) -> Int {
-  since.log_lines().count(line => line.contains(text))
-}
-
 test "whenever the server is stopped, its log has each saved change once, and no other" (
   sync_time: SyncSeconds,
   stop_after: HalfSeconds,
@@ -1329,7 +1247,7 @@ test "whenever the server is stopped, its log has each saved change once, and no
   with_server(() => {
     since = checkpoint()
     for name in ["fri", "sat"] { _ = open_draw(name) }
-    _ = value_of(send("organizer", "OPEN sun 2027-03-08T10:00:00Z {token}"))
+    _ = value_of(ask("OPEN sun 2027-03-08T10:00:00Z {token}", from: "organizer"))
     skip_to(2s)
 
     set_disk_fault(:slow(1s * sync_time), optional: true)
@@ -1345,16 +1263,16 @@ test "whenever the server is stopped, its log has each saved change once, and no
     start([])
     wait(5s)
 
-    rows = send("auditor", "ENTRIES sun").lines()[1..].map(row => copy row)
+    rows = rows_in(ask("ENTRIES sun", from: "auditor"))
     expect rows == List.filled_by(rows.size, number => "v{number} 3 0")
     expect times_logged(since, "registered") == rows.size
     for name in ["fri", "sat"] {
-      key = value_of(send("auditor", "KEY {name}"))
+      key = value_of(ask("KEY {name}", from: "auditor"))
       expect times_logged(since, "closed draw=\"{name}\"") == 1
       expect times_logged(since, "key revealed draw=\"{name}\" key=\"{key}\"") == 1
     }
 
-    is_open = send("auditor", "STATUS mon") != "ERR missing"
+    is_open = ask("STATUS mon", from: "auditor") != "ERR missing"
     expect times_logged(since, `opened draw="mon"`) == if is_open { 1 } else { 0 }
   })
 }
@@ -1377,7 +1295,7 @@ test "a stop that can't save the data for another build says so, and doesn't exi
     send_sigterm()
     expect since.exit_codes() == [1, 0]
     start_build(1, [])
-    expect send("later", "ENTRIES sat") == "OK 1\nann 3 12"
+    expect ask("ENTRIES sat", from: "later") == "OK 1 / ann 3 12"
   })
 }
 
@@ -1406,9 +1324,9 @@ test "whatever fails during a stop, an exit code of 0 means that another build h
 test "a stop waits for a slow disk, and isn't put off by one that was full before" {
   with_server(() => {
     _ = open_draw("sat")
-    expect send("ann", "REGISTER sat ann 3 12") == "OK"
+    expect ask("REGISTER sat ann 3 12", from: "ann") == "OK"
     set_disk_fault(:full)
-    expect send("bo", "REGISTER sat bo 6 0") == "ERR down"
+    expect ask("REGISTER sat bo 6 0", from: "bo") == "ERR down"
     set_disk_fault(each(:ok, :slow(3s)))
     since = checkpoint()
     send_sigterm()
@@ -1524,12 +1442,13 @@ fn roll_word(is_for_roll: Bool) -> Str {
 }
 
 fn enroll_in_both(edit roll: ModelRoll, vendor: Vendor, years: Seniority, fruit: Fruit) {
-  expect send("auditor", "ENROLL {vendor.name} {years} {fruit.code} {token}") == "OK"
+  expect ask("ENROLL {vendor.name} {years} {fruit.code} {token}", from: "auditor") == "OK"
   roll[vendor] = (years, fruit)
 }
 
 fn open_in_both(edit model: Map<Day, ModelDraw>, day: Day, is_for_roll: Bool, hour: Int) {
-  reply = send("auditor", "OPEN {day.name} {closing_time_of(day)} {token}{roll_word(is_for_roll)}")
+  reply =
+    ask("OPEN {day.name} {closing_time_of(day)} {token}{roll_word(is_for_roll)}", from: "auditor")
   if model.get(day) is some(found) {
     expect reply
       == if found.is_for_roll == is_for_roll { "OK {found.commitment}" } else { "ERR exists" }
@@ -1581,18 +1500,18 @@ fn resize_in(
 
 fn expect_to_read(day: Day, found: ModelDraw) {
   stage = if found.is_closed { "closed" } else { "open" }
-  expect send("auditor", "STATUS {day.name}")
+  expect ask("STATUS {day.name}", from: "auditor")
     == "OK {stage} {found.commitment} {closing_time_of(day)} {found.rows.size}"
       + roll_word(found.is_for_roll)
 
-  listing = "OK {found.rows.size}" + found.rows.map(row => "\n{row}").join("")
-  expect send("auditor", "ENTRIES {day.name}") == listing
+  listing = list_of(found.rows)
+  expect ask("ENTRIES {day.name}", from: "auditor") == listing
   if found.is_closed {
-    expect send("auditor", "ORDER {day.name}")
+    expect ask("ORDER {day.name}", from: "auditor")
       == recompute_order(revealed_key(found.commitment, day.name), listing)
   } else {
-    expect send("auditor", "KEY {day.name}") == "ERR early"
-    expect send("auditor", "ORDER {day.name}") == "ERR early"
+    expect ask("KEY {day.name}", from: "auditor") == "ERR early"
+    expect ask("ORDER {day.name}", from: "auditor") == "ERR early"
   }
 }
 
@@ -1612,13 +1531,13 @@ test "the server agrees with a plain model, through restarts and changes of the 
         :open(day, is_for_roll) => open_in_both(edit model, day, is_for_roll, hour)
         :enroll(vendor, years, fruit) => enroll_in_both(edit roll, vendor, years, fruit)
         :register(day, vendor, years, fruit) => {
-          expect send(
-            "auditor",
+          expect ask(
             "REGISTER {day.name} {vendor.name} 3 {years} {fruit?.code else ""}",
+            from: "auditor",
           ) == register_in(edit model, roll, day, vendor, years, fruit)
         }
         :resize(day, vendor, size, fruit) => {
-          expect send("auditor", "RESIZE {day.name} {vendor.name} {size} {fruit.code}")
+          expect ask("RESIZE {day.name} {vendor.name} {size} {fruit.code}", from: "auditor")
             == resize_in(edit model, roll, day, vendor, size, fruit)
         }
         :an_hour_on | :an_hour_back => {
@@ -1675,7 +1594,7 @@ test "a line that's too long closes the connection" {
 test "a connection is closed after five minutes of silence, or a line that takes 30 seconds" {
   (sent, limit) = each(("", 5m), ("STATUS s", 30s))
   with_server(() => {
-    expect send("visitor", "STATUS sat") == "ERR missing"
+    expect ask("STATUS sat") == "ERR missing"
     expect not write_bytes("visitor", sent, limit - 2s).is_closed()
     expect write_bytes("visitor", "", 4s).is_closed()
   })
