@@ -3,12 +3,13 @@
 import codec
 import tasks
 import server/scenarios {
-  checkpoint, move_clock, power_loss, send_sigterm, set_disk_fault, start, start_build, wait,
-  write_bytes,
+  checkpoint, move_clock, send_sigterm, set_disk_fault, start, start_build, wait, write_bytes,
 }
 import ./scenes/steps {
-  ask, closing_time, enroll, list_of, open_draw, open_roll_draw, recompute_order, revealed_key,
-  rows_in, rows_of, set_pitches, skip_to, times_logged, token, under_faults, value_of, with_server,
+  ask, ask_at_once, close_draws, closing_time, enroll, expect_hang_up, list_of, next_week,
+  on_a_failing_disk, open_draw, open_later_draw, open_roll_draw, recompute_order, reconnect,
+  restart, revealed_key, rows_in, rows_of, set_pitches, skip_to, start_with_daily_limit, stop,
+  times_logged, token, under_faults, upgrade, value_of, with_server,
 }
 
 with scenarios
@@ -106,8 +107,7 @@ test "each draw has a commitment of its own, which is logged" {
 test "opening a draw again changes neither its key nor its closing time" {
   with_server(() => {
     commitment = open_draw("sat")
-    power_loss()
-    start([])
+    restart(:power_loss)
     expect ask("OPEN sat 2027-03-01T11:00:00Z {token}", from: "again") == "ERR exists"
     expect ask("OPEN sat {closing_time} {token}", from: "again") == "OK {commitment}"
   })
@@ -122,16 +122,14 @@ test "a draw can't close in the past" {
 test "organizers who open one draw at once get the same commitment" {
   with_server(() => {
     request = "OPEN sat {closing_time} {token}"
-    replies = simulate(only: [], () => tasks.map_index(2, i => ask(request, from: "organizer-{i}")))
+    replies = ask_at_once([request, request])
     expect value_of(replies[0]) == value_of(replies[1])
   })
 }
 
 test "a wrong token opens nothing, and closes the connection" {
   with_server(() => {
-    reply = write_bytes("stranger", "OPEN sat 2027-03-02T10:00:00Z guess\n", 1s)
-    expect reply.bytes() == "ERR denied\n"
-    expect reply.is_closed()
+    expect_hang_up("OPEN sat 2027-03-02T10:00:00Z guess", "ERR denied")
     _ = open_draw("sat")
   })
 }
@@ -160,9 +158,7 @@ test "a wrong token enrolls nobody, and closes the connection" {
   with_server(() => {
     since = checkpoint()
     expect ask("ENROLL cy 1 cherry-cherry-1 {token}", from: "stranger") == "ERR bad"
-    reply = write_bytes("stranger", "ENROLL cy 1 {cherry} wrong\n", 1s)
-    expect reply.bytes() == "ERR denied\n"
-    expect reply.is_closed()
+    expect_hang_up("ENROLL cy 1 {cherry} wrong", "ERR denied")
     expect not since.was_logged("enrolled")
   })
 }
@@ -186,7 +182,7 @@ test "each draw has its own entries and its own window" {
   with_server(() => {
     expect ask("REGISTER sat ann 3 12", from: "ann") == "ERR missing"
     _ = open_draw("sat")
-    _ = value_of(ask("OPEN next-sat 2027-03-08T10:00:00Z {token}", from: "organizer"))
+    open_later_draw("next-sat")
     expect ask("REGISTER sat ann 3 12", from: "ann") == "OK"
 
     move_clock(1h)
@@ -198,9 +194,7 @@ test "each draw has its own entries and its own window" {
 test "when two vendors want one id at once, only one gets it" {
   with_server(() => {
     _ = open_draw("sat")
-    replies = simulate(only: [], () => {
-      tasks.map_index(2, i => ask("REGISTER sat ann 3 {i}", from: "vendor-{i}"))
-    })
+    replies = ask_at_once(["REGISTER sat ann 3 0", "REGISTER sat ann 3 1"])
 
     expect replies.sorted() == ["ERR taken", "OK"]
   })
@@ -208,9 +202,8 @@ test "when two vendors want one id at once, only one gets it" {
 
 test "an address that has reached its daily limit has to wait, even on a new connection" {
   with_server(() => {
-    send_sigterm()
-    start(["--listen", "127.0.0.1:8090", "--daily-limit", "2"])
-    _ = value_of(ask("OPEN sat 2027-03-08T10:00:00Z {token}", from: "organizer"))
+    start_with_daily_limit(2)
+    open_later_draw("sat")
     for id in ["ann", "bo"] { expect ask("REGISTER sat {id} 3 0", from: "office") == "OK" }
     expect ask("REGISTER sat cy 3 0", from: "cy") == "ERR limit"
     expect ask("ENTRIES sat", from: "cy") == "OK 2 / ann 3 0 / bo 3 0"
@@ -222,15 +215,14 @@ test "an address that has reached its daily limit has to wait, even on a new con
 
 test "a refused REGISTER counts toward the limit, a malformed one doesn't, and a restart resets it" {
   with_server(() => {
-    settings: List<Text> = ["--listen", "127.0.0.1:8090", "--daily-limit", "2"]
-    start(settings)
+    start_with_daily_limit(2)
     _ = open_draw("sat")
     expect ask("REGISTER sat ann 0 0", from: "ann") == "ERR bad"
     expect ask("REGISTER sun ann 3 0", from: "ann") == "ERR missing"
     expect ask("REGISTER sat ann 3 0", from: "ann") == "OK"
     expect ask("REGISTER sat bo 3 0", from: "ann") == "ERR limit"
 
-    start(settings)
+    start_with_daily_limit(2)
     expect ask("REGISTER sat bo 3 0", from: "bo") == "OK"
   })
 }
@@ -250,15 +242,13 @@ test "anyone can read a draw's commitment, closing time and entries" {
   })
 }
 
-// A shutdown saves a snapshot, while after a power loss the commands are run again.
 test "the entries are in the same rows after a restart" {
   with_server(() => {
     _ = open_draw("sat")
     rows = List.filled_by(250, number => "v{number * 7 % 250} 3 {number % 30}")
     for row in rows { expect ask("REGISTER sat {row}", from: "vendors") == "OK" }
 
-    if each(true, false) { send_sigterm() } else { power_loss() }
-    start([])
+    restart(each(:sigterm, :power_loss))
     expect ask("REGISTER sat ann 3 12", from: "ann") == "OK"
     expect ask("ENTRIES sat") == list_of(rows + ["ann 3 12"])
   })
@@ -284,9 +274,8 @@ test "whatever fails, a confirmed entry is kept, and sending it again doesn't re
 
     wait(1m)
     expect ask("REGISTER sat ann 3 12", from: "ann-again") == "OK"
-    power_loss()
-    start([])
-    expect ask("STATUS sat", from: "later") == "OK open {commitment} {closing_time} 1"
+    restart(:power_loss)
+    expect ask("STATUS sat") == "OK open {commitment} {closing_time} 1"
   })
 }
 
@@ -298,8 +287,7 @@ test "after the close, anyone can check the key and recompute the order" {
     vendors = each(0, 1, 201)
     requests = List.filled_by(vendors, i => "REGISTER sat v{i} {1 + i % 7} {i % 30}")
     if vendors > 0 { _ = ask(requests.join("\n"), from: "vendors") }
-    skip_to(0s)
-    wait(2s)
+    close_draws()
 
     expect ask("STATUS sat", from: "auditor") == "OK closed {commitment} {closing_time} {vendors}"
     expected = recompute_order(revealed_key(commitment), ask("ENTRIES sat", from: "auditor"))
@@ -311,8 +299,7 @@ test "after the close, anyone can check the key and recompute the order" {
 test "every bit of a key varies from draw to draw, and no two of its bytes go together" {
   with_server(() => {
     commitments = List.filled_by(40, number => open_draw("draw-{number}"))
-    skip_to(0s)
-    wait(2s)
+    close_draws()
     keys = List.filled_by(40, number => revealed_key(commitments[number], "draw-{number}"))
 
     expect Set.of(keys).size == 40
@@ -350,16 +337,12 @@ test "whatever fails as a draw is opened, neither its key nor the token is given
   with_server(() => {
     since = checkpoint()
     request = "OPEN sat {closing_time} {token}"
-    set_disk_fault(each(:ok, :error, :full))
-    reply = under_faults(() => ask(request, from: "organizer"))
-    set_disk_fault(:ok)
-    wait(1m)
+    reply = on_a_failing_disk(() => ask(request, from: "organizer"))
     commitment = value_of(ask(request, from: "again"))
     if reply.starts_with("OK") { expect reply == "OK {commitment}" }
     told = "{reply}\n{since.output()}\n{since.log_lines().join("\n")}"
 
-    skip_to(0s)
-    wait(2s)
+    close_draws()
     key = revealed_key(commitment)
     for secret in [codec.hex(key), codec.base64(key), "{key.map(byte => Int(byte))}", token] {
       expect not told.contains(secret)
@@ -369,10 +352,9 @@ test "whatever fails as a draw is opened, neither its key nor the token is given
 
 test "closing one draw doesn't reveal another's key" {
   with_server(() => {
-    _ = value_of(ask("OPEN next-sat 2027-03-08T10:00:00Z {token}", from: "organizer"))
+    open_later_draw("next-sat")
     commitment = open_draw("sat")
-    skip_to(0s)
-    wait(2s)
+    close_draws()
     _ = revealed_key(commitment)
     expect ask("KEY next-sat") == "ERR early"
   })
@@ -381,11 +363,10 @@ test "closing one draw doesn't reveal another's key" {
 test "setting the clock back doesn't reopen a draw, even after a restart" {
   with_server(() => {
     commitment = open_draw("sat")
-    skip_to(0s)
-    wait(2s)
+    close_draws()
     _ = revealed_key(commitment)
 
-    if each(true, false) { send_sigterm() } else { power_loss() }
+    stop(each(:sigterm, :power_loss))
     skip_to(30m)
     start([])
     expect ask("REGISTER sat ann 3 12", from: "ann") == "ERR closed"
@@ -498,19 +479,17 @@ test "a roll draw admits vendors only with their current code and the roll's yea
     expect ask("ENROLL cy 1 cherry-cherry-1 {token}", from: "organizer") == "ERR bad"
     expect ask("ENROLL cy 1 {cherry} wrong", from: "stranger") == "ERR denied"
 
-    if each(true, false) { scenarios.kill() } else { send_sigterm() }
-    start([])
-    expect ask("REGISTER sat cy 3 1 {cherry}", from: "later") == "ERR unlisted"
-    expect ask("REGISTER sat bo 6 0 {berry}", from: "later") == "OK"
-    skip_to(0s)
-    wait(2s)
+    restart(each(:kill, :sigterm))
+    expect ask("REGISTER sat cy 3 1 {cherry}") == "ERR unlisted"
+    expect ask("REGISTER sat bo 6 0 {berry}") == "OK"
+    close_draws()
     order = recompute_order(revealed_key(commitment), "OK 2 / ann 3 12 / bo 6 0")
-    expect ask("ORDER sat", from: "later") == order
-    expect ask("REGISTER sat cy 3 1", from: "later") == "ERR closed"
-    expect ask("STATUS sat", from: "later") == "OK closed {commitment} {closing_time} 2 roll"
+    expect ask("ORDER sat") == order
+    expect ask("REGISTER sat cy 3 1") == "ERR closed"
+    expect ask("STATUS sat") == "OK closed {commitment} {closing_time} 2 roll"
 
-    expect ask("ENROLL bo 50 {berry} {token}", from: "later") == "OK"
-    expect ask("ORDER sat", from: "later") == order
+    expect ask("ENROLL bo 50 {berry} {token}") == "OK"
+    expect ask("ORDER sat") == order
     for code in [apple, berry, cherry] {
       expect not since.was_logged(code) and not since.output().contains(code)
     }
@@ -530,14 +509,13 @@ test "when a vendor registers as they're enrolled again, their code and years go
   with_server(() => {
     enroll("ann", 12, apple)
     _ = open_roll_draw("sat")
-    requests = [
+    requests: List<Text> = [
       "ENROLL ann 13 {cherry} {token}",
       "REGISTER sat ann 3 12 {apple}",
       "REGISTER sat ann 3 13 {apple}",
       "REGISTER sat ann 3 12 {cherry}",
     ]
-    replies =
-      simulate(only: [], () => tasks.map_index(4, i => ask(requests[i], from: "client-{i}")))
+    replies = ask_at_once(requests)
 
     is_in = replies[1] == "OK"
     expect replies[0] == "OK" and (is_in or replies[1] == "ERR unlisted")
@@ -551,24 +529,18 @@ test "whatever fails, a confirmed ENROLL is kept whole, and no code is given awa
     since = checkpoint()
     enroll("ann", 12, apple)
     _ = open_roll_draw("sat")
-    set_disk_fault(each(:ok, :error, :full))
-    (reply, receipt) = under_faults(
+    (reply, receipt) = on_a_failing_disk(
       () => (
         ask("ENROLL ann 13 {cherry} {token}", from: "organizer"),
         ask("REGISTER sat ann 3 13 {cherry}", from: "ann"),
       )
     )
-    set_disk_fault(:ok)
-    wait(1m)
-    power_loss()
-    start([])
+    restart(:power_loss)
 
-    if receipt == "OK" {
-      expect ask("ENTRIES sat", from: "later") == "OK 1 / ann 3 13"
-    }
+    if receipt == "OK" { expect ask("ENTRIES sat") == "OK 1 / ann 3 13" }
 
-    with_new_code = ask("REGISTER sat ann 3 13 {cherry}", from: "later")
-    with_old_code = ask("REGISTER sat ann 3 12 {apple}", from: "later")
+    with_new_code = ask("REGISTER sat ann 3 13 {cherry}")
+    with_old_code = ask("REGISTER sat ann 3 12 {apple}")
     if with_new_code == "OK" {
       expect with_old_code == "ERR unlisted"
     } else {
@@ -582,7 +554,7 @@ test "whatever fails, a confirmed ENROLL is kept whole, and no code is given awa
 
 test "guesses at a code count toward the daily limit" {
   with_server(() => {
-    start(["--listen", "127.0.0.1:8090", "--daily-limit", "2"])
+    start_with_daily_limit(2)
     enroll("ann", 12, apple)
     _ = open_roll_draw("sat")
     for guess in [berry, cherry] {
@@ -605,13 +577,10 @@ test "the organizer adds, changes and removes pitches, and nobody else can" {
   with_server(() => {
     lay_out_four_pitches()
     expect ask("PITCH p6 101 {token}", from: "organizer") == "ERR bad"
-    reply = write_bytes("stranger", "PITCH p6 3 wrong\n", 1s)
-    expect reply.bytes() == "ERR denied\n"
-    expect reply.is_closed()
+    expect_hang_up("PITCH p6 3 wrong", "ERR denied")
 
-    if each(true, false) { send_sigterm() } else { power_loss() }
-    start([])
-    expect ask("PLAN", from: "later") == "OK 4 / p1 6 / p10 3 / p2 3 / p3 4"
+    restart(each(:sigterm, :power_loss))
+    expect ask("PLAN") == "OK 4 / p1 6 / p10 3 / p2 3 / p3 4"
   })
 }
 
@@ -669,11 +638,10 @@ test "a stall has to fit one of the pitches that its draw was opened with" {
   with_server(() => {
     enter_seven_vendors()
     _ = open_draw("sun")
-    if each(true, false) { send_sigterm() } else { power_loss() }
-    start([])
-    expect ask("REGISTER sat hal 7 5 {code_of("hal")}", from: "later") == "ERR size"
-    expect ask("REGISTER sun hal 13 5", from: "later") == "ERR size"
-    expect ask("REGISTER sun hal 12 5", from: "later") == "OK"
+    restart(each(:sigterm, :power_loss))
+    expect ask("REGISTER sat hal 7 5 {code_of("hal")}") == "ERR size"
+    expect ask("REGISTER sun hal 13 5") == "ERR size"
+    expect ask("REGISTER sun hal 12 5") == "OK"
   })
 }
 
@@ -683,8 +651,7 @@ test "a stall has to fit one of the pitches that its draw was opened with" {
 // cy.
 fn close_with_seven_vendors() {
   enter_seven_vendors()
-  skip_to(0s)
-  wait(2s)
+  close_draws()
   expect ask("KEY sat") == "OK 000102030405060708090a0b0c0d0e0f"
 }
 
@@ -752,9 +719,7 @@ test "a pitch that's given up goes to the first waiting vendor who fits it, and 
     expect ask("PITCHES sat") == "OK 4 / p1 6 flo / p10 3 cy / p2 3 / p3 4 ann"
     expect ask("WAITING sat") == "OK 1 / 6 di 4"
 
-    if each(true, false) { scenarios.kill() } else { send_sigterm() }
-    start([])
-    scenarios.close("visitor")
+    restart(each(:kill, :sigterm))
     expect ask("VACATE sat flo {token}") == "OK"
     expect ask("PITCHES sat") == "OK 4 / p1 6 di / p10 3 cy / p2 3 / p3 4 ann"
     expect ask("WAITING sat") == "OK 0"
@@ -787,9 +752,7 @@ test "each release is logged once, with what became of the pitch" {
 test "a wrong token takes nobody out, and closes the connection" {
   with_server(() => {
     close_with_seven_vendors()
-    reply = write_bytes("stranger", "VACATE {each("sat", "sun")} gus {code_of("gus")}\n", 1s)
-    expect reply.bytes() == "ERR denied\n"
-    expect reply.is_closed()
+    expect_hang_up("VACATE {each("sat", "sun")} gus {code_of("gus")}", "ERR denied")
     expect ask("RESULT sat gus") == "OK 1 pitch p10"
   })
 }
@@ -799,8 +762,7 @@ test "with no pitches everyone waits, and without the roll only the organizer ta
     enroll("ann", 12, code_of("ann"))
     _ = open_draw("sun")
     expect ask("REGISTER sun ann 100 12") == "OK"
-    skip_to(0s)
-    wait(2s)
+    close_draws()
     expect ask("PITCHES sun") == "OK 0"
     expect ask("RESULT sun ann") == "OK 1 waiting 1"
     expect ask("RELEASE sun ann {code_of("ann")}") == "ERR unlisted"
@@ -811,12 +773,11 @@ test "with no pitches everyone waits, and without the roll only the organizer ta
 
 test "RELEASE shares the daily limit with REGISTER, and VACATE is outside it" {
   with_server(() => {
-    start(["--listen", "127.0.0.1:8090", "--daily-limit", "2"])
+    start_with_daily_limit(2)
     enroll("ann", 12, apple)
     _ = open_roll_draw("sat")
     expect ask("REGISTER sat ann 3 12 {apple}") == "OK"
-    skip_to(0s)
-    wait(2s)
+    close_draws()
     expect ask("VACATE sat bo {token}") == "ERR absent"
     expect ask("RELEASE sat ann apple") == "ERR bad"
     expect ask("RELEASE sat ann {berry}") == "ERR unlisted"
@@ -831,15 +792,14 @@ test "RELEASE shares the daily limit with REGISTER, and VACATE is outside it" {
 test "when vendors give up at once, the pitches end up as RELEASES says they should" {
   with_server(() => {
     close_with_seven_vendors()
-    requests = [
+    requests: List<Text> = [
       "RELEASE sat gus {code_of("gus")}",
       "VACATE sat gus {token}",
       "RELEASE sat cy {code_of("cy")}",
       "RELEASE sat flo {code_of("flo")}",
       "VACATE sat bo {token}",
     ]
-    replies =
-      simulate(only: [], () => tasks.map_index(5, i => ask(requests[i], from: "client-{i}")))
+    replies = ask_at_once(requests)
     expect replies.all(reply => reply == "OK")
 
     releases = rows_of("RELEASES sat")
@@ -855,13 +815,8 @@ test "whatever fails, a confirmed release is kept whole, and nobody else loses a
     close_with_seven_vendors()
     since = checkpoint()
     request = "RELEASE sat gus {code_of("gus")}"
-    set_disk_fault(each(:ok, :error, :full))
-    reply = under_faults(() => ask(request, from: "gus"))
-    set_disk_fault(:ok)
-    wait(1m)
-    power_loss()
-    start([])
-    scenarios.close("visitor")
+    reply = on_a_failing_disk(() => ask(request, from: "gus"))
+    restart(:power_loss)
 
     holder = if reply != "OK" and ask("RELEASES sat") == "OK 0" { "gus" } else { "cy" }
     expect ask("PITCHES sat") == "OK 4 / p1 6 flo / p10 3 {holder} / p2 3 ed / p3 4 ann"
@@ -916,13 +871,10 @@ test "a vendor corrects their size with their current code, and it decides their
     enroll("cy", 13, cherry)
     expect resize("cy", 4) == "ERR unlisted"
     expect ask("RESIZE sat cy 4 {cherry}") == "OK"
-    if each(true, false) { scenarios.kill() } else { send_sigterm() }
-    start([])
-    scenarios.close("visitor")
+    restart(each(:kill, :sigterm))
     expect ask("ENTRIES sat") == "OK 3 / ann 3 12 / bo 6 0 / cy 4 12"
 
-    skip_to(0s)
-    wait(2s)
+    close_draws()
     expect ask("PITCHES sat") == "OK 3 / p1 6 bo / p2 3 ann / p3 4 cy"
     expect ask("WAITING sat") == "OK 0"
     expect ask("ORDER sat") == list_of([
@@ -955,7 +907,7 @@ test "only a roll draw takes corrections, and with no pitches any size will do" 
 
 test "RESIZE shares the daily limit with REGISTER, unless it's malformed" {
   with_server(() => {
-    start(["--listen", "127.0.0.1:8090", "--daily-limit", "3"])
+    start_with_daily_limit(3)
     enroll("ann", 12, code_of("ann"))
     _ = open_roll_draw("sat")
     expect ask("REGISTER sat ann 3 12 {code_of("ann")}") == "OK"
@@ -994,14 +946,13 @@ test "when corrections race each other and a new code, the log leads to the size
   with_server(() => {
     enter_three_vendors()
     since = checkpoint()
-    requests = [
+    requests: List<Text> = [
       "RESIZE sat ann 3 {code_of("ann")}",
       "RESIZE sat ann 3 {code_of("ann")}",
       "ENROLL ann 13 {cherry} {token}",
       "RESIZE sat ann 4 {cherry}",
     ]
-    replies =
-      simulate(only: [], () => tasks.map_index(4, i => ask(requests[i], from: "client-{i}")))
+    replies = ask_at_once(requests)
     expect replies[2] == "OK" and replies.all(reply => reply == "OK" or reply == "ERR unlisted")
 
     // The old code stops working before the new one starts, so 3 can't follow 4.
@@ -1040,13 +991,8 @@ test "whatever fails, a confirmed correction is kept, and no code is given away"
   with_server(() => {
     enter_three_vendors()
     since = checkpoint()
-    set_disk_fault(each(:ok, :error, :full))
-    reply = under_faults(() => ask("RESIZE sat ann 3 {code_of("ann")}", from: "ann"))
-    set_disk_fault(:ok)
-    wait(1m)
-    power_loss()
-    start([])
-    scenarios.close("visitor")
+    reply = on_a_failing_disk(() => ask("RESIZE sat ann 3 {code_of("ann")}", from: "ann"))
+    restart(:power_loss)
 
     listing = ask("ENTRIES sat")
     size = if reply != "OK" and listing.contains("ann 6") { 6 } else { 3 }
@@ -1168,8 +1114,7 @@ test "the pitches agree with a plain model, through releases and restarts" (
       }
     }
 
-    skip_to(0s)
-    wait(2s)
+    close_draws()
     expect rows_of("ORDER sat").map(words => "{words[1]} {words[2]}").sorted()
       == entered.map((number, stall) => "v{number} {stall}")
     var model = hand_out_in_model(sizes), build = 0
@@ -1186,12 +1131,9 @@ test "the pitches agree with a plain model, through releases and restarts" (
           expect ask(request) == if entered.has(number) { "OK" } else { "ERR absent" }
           model.take_out("v{number}", releaser)
         }
-        :restart | :power_cut | :upgrade => {
-          if departure == :power_cut { power_loss() } else { send_sigterm() }
-          if departure == :upgrade { build += 1 }
-          start_build(build, [])
-          scenarios.close("visitor")
-        }
+        :restart => restart(:sigterm)
+        :power_cut => restart(:power_loss)
+        :upgrade => upgrade(edit build)
       }
 
       expect_to_match(model)
@@ -1222,7 +1164,7 @@ test "a close that's being saved as the server is stopped is still logged" {
 test "a shutdown doesn't wait for the rest of a batch, or for all the draws that are due" {
   with_server(() => {
     for number in 0..40 { _ = open_draw("draw-{number}") }
-    _ = value_of(ask("OPEN sun 2027-03-08T10:00:00Z {token}", from: "organizer"))
+    open_later_draw("sun")
     set_disk_fault(:slow(500ms))
     skip_to(0s)
     batch = List.filled_by(200, number => "REGISTER sun v{number} 3 0\n").join("")
@@ -1247,14 +1189,14 @@ test "whenever the server is stopped, its log has each saved change once, and no
   with_server(() => {
     since = checkpoint()
     for name in ["fri", "sat"] { _ = open_draw(name) }
-    _ = value_of(ask("OPEN sun 2027-03-08T10:00:00Z {token}", from: "organizer"))
+    open_later_draw("sun")
     skip_to(2s)
 
     set_disk_fault(:slow(1s * sync_time), optional: true)
     batch = List.filled_by(vendors, number => "REGISTER sun v{number} 3 0\n").join("")
     _ = write_bytes("vendors", batch, 10ms)
     if opens_another {
-      _ = write_bytes("organizer", "OPEN mon 2027-03-08T10:00:00Z {token}\n", 10ms)
+      _ = write_bytes("organizer", "OPEN mon {next_week} {token}\n", 10ms)
     }
 
     wait(500ms * stop_after)
@@ -1295,7 +1237,8 @@ test "a stop that can't save the data for another build says so, and doesn't exi
     send_sigterm()
     expect since.exit_codes() == [1, 0]
     start_build(1, [])
-    expect ask("ENTRIES sat", from: "later") == "OK 1 / ann 3 12"
+    reconnect()
+    expect ask("ENTRIES sat") == "OK 1 / ann 3 12"
   })
 }
 
@@ -1308,14 +1251,14 @@ test "whatever fails during a stop, an exit code of 0 means that another build h
   with_server(() => {
     close_with_seven_vendors()
     expect ask("VACATE sat gus {token}") == "OK"
-    _ = value_of(ask("OPEN sun 2027-03-08T10:00:00Z {token} roll"))
+    _ = value_of(ask("OPEN sun {next_week} {token} roll"))
     expect ask("REGISTER sun hal 3 5 {code_of("hal")}") == "OK"
     shown = everything_shown()
 
     since = checkpoint()
     under_faults(() => send_sigterm())
     if since.exit_codes().last() == 0 { start_build(1, []) } else { start([]) }
-    scenarios.close("visitor")
+    reconnect()
     expect everything_shown() == shown
     expect ask("RESIZE sun hal 4 {code_of("hal")}") == "OK"
   })
@@ -1367,10 +1310,7 @@ test "data that an earlier build saved whole still opens, and survives the next 
     scenarios.write_file("data/state_machine.0", "\n{"-".repeat(62)}\n")
     scenarios.write_file("data/state_machine.1", codec.from_hex(whole_log) else panic("it's hex"))
     start_build(1, [])
-    if each(false, true) {
-      send_sigterm()
-      start_build(2, [])
-    }
+    if each(false, true) { start_build(2, []) }
 
     expect everything_shown() == [
       "OK 1 / p1 6",
@@ -1546,12 +1486,9 @@ test "the server agrees with a plain model, through restarts and changes of the 
           move_clock(1h * hours)
           wait(2s)
         }
-        :restart | :power_cut | :upgrade => {
-          if action == :power_cut { power_loss() } else { send_sigterm() }
-          if action == :upgrade { build += 1 }
-          start_build(build, [])
-          scenarios.close("auditor")
-        }
+        :restart => restart(:sigterm)
+        :power_cut => restart(:power_loss)
+        :upgrade => upgrade(edit build)
       }
 
       for day in model.keys() {
@@ -1566,9 +1503,7 @@ test "the server agrees with a plain model, through restarts and changes of the 
 
 test "a line that isn't a command closes the connection, and the lines after it aren't run" {
   with_server(() => {
-    reply = write_bytes("stranger", "HELLO\nOPEN sat 2027-03-02T10:00:00Z {token}\n", 1s)
-    expect reply.bytes() == "ERR unknown\n"
-    expect reply.is_closed()
+    expect_hang_up("HELLO\nOPEN sat 2027-03-02T10:00:00Z {token}", "ERR unknown")
     _ = open_draw("sat")
   })
 }
@@ -1584,11 +1519,7 @@ test "an id that isn't UTF-8 is a bad argument, and the lines after it are still
 }
 
 test "a line that's too long closes the connection" {
-  with_server(() => {
-    reply = write_bytes("stranger", "OPEN {"a".repeat(600)}\n", 1s)
-    expect reply.bytes() == "ERR too_long\n"
-    expect reply.is_closed()
-  })
+  with_server(() => expect_hang_up("OPEN {"a".repeat(600)}", "ERR too_long"))
 }
 
 test "a connection is closed after five minutes of silence, or a line that takes 30 seconds" {

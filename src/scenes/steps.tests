@@ -3,12 +3,14 @@
 import codec
 import sha256
 import siphash
+import tasks
 import time
-import server/scenarios { checkpoint, move_clock, write_bytes }
+import server/scenarios { checkpoint, move_clock, set_disk_fault, start, wait, write_bytes }
 import ../main
 
 pub const token = "the-organizers-own-token"
 pub const closing_time = "2027-03-01T10:00:00.000Z"
+pub const next_week = "2027-03-08T10:00:00Z"
 
 // ## The server
 
@@ -18,6 +20,39 @@ pub fn with_server(scenario: fn()) {
     settings: ["--listen", "127.0.0.1:8090", "ORGANIZER_TOKEN={token}"],
     scenario,
   )
+}
+
+pub fn start_with_daily_limit(limit: Int) {
+  start(["--listen", "127.0.0.1:8090", "--daily-limit", "{limit}"])
+}
+
+// SIGTERM saves a snapshot, while after the other two the logged commands are run again.
+pub type Stop = sigterm | kill | power_loss
+
+pub fn stop(how: Stop) {
+  match how {
+    :sigterm => scenarios.send_sigterm()
+    :kill => scenarios.kill()
+    :power_loss => scenarios.power_loss()
+  }
+}
+
+pub fn restart(how: Stop) {
+  stop(how)
+  start([])
+  reconnect()
+}
+
+// Stops the server with SIGTERM, and starts the build that has the next number.
+pub fn upgrade(edit build: Int) {
+  build += 1
+  scenarios.start_build(build, [])
+  reconnect()
+}
+
+// A stop breaks every connection. This replaces the ones that these steps use.
+pub fn reconnect() {
+  for name in ["visitor", "organizer", "auditor"] { scenarios.connect_to(name, scenarios.port) }
 }
 
 // A simulation may stop the server while its disk is failing. Such a stop has to say so, if it's to
@@ -32,6 +67,16 @@ pub fn under_faults<R: Owned>(steps: fn() -> R) -> R {
   outcome
 }
 
+// Simulates faults on a disk that works, one that fails and one that's full. Then the disk is
+// mended, and the server has a minute to recover.
+pub fn on_a_failing_disk<R: Owned>(steps: fn() -> R) -> R {
+  set_disk_fault(each(:ok, :error, :full))
+  outcome = under_faults(steps)
+  set_disk_fault(:ok)
+  wait(1m)
+  outcome
+}
+
 pub fn times_logged(since: scenarios.Checkpoint, text: Str) -> Int {
   since.log_lines().count(line => line.contains(text))
 }
@@ -42,12 +87,34 @@ pub fn skip_to(time_left: Duration) {
   move_clock(closes_at - time_left - Moment.from_ms(checkpoint().at))
 }
 
+// Sets the clock to 10:00, and gives the server time to close the draws that are due.
+pub fn close_draws() {
+  skip_to(0s)
+  wait(2s)
+}
+
 // ## Requests and replies
 
 // Sends a request on the named connection, which stays open. Returns the reply with a slash between
 // its lines, as in "OK 2 / p1 6 / p2 3", or an empty text if there wasn't one.
 pub fn ask(request: Str, from: Str = "visitor") -> Text {
   write_bytes(from, "{request}\n", 10s).bytes().utf8_lossy().trim_end().replace("\n", " / ")
+}
+
+// Sends each request on a connection of its own, and tries the orders that they could be run in.
+pub fn ask_at_once(requests: [Text]) -> List<Text> {
+  simulate(
+    only: [],
+    () => tasks.map_index(requests.size, i => ask(requests[i], from: "client-{i}")),
+  )
+}
+
+// A stranger's request has to get just this line, and the server then has to hang up.
+pub fn expect_hang_up(request: Str, line: Str) {
+  reply = write_bytes("stranger", "{request}\n", 1s)
+  expect reply.bytes() == "{line}\n".bytes
+  expect reply.is_closed()
+  scenarios.close("stranger")
 }
 
 // Returns what follows the "OK " of a reply.
@@ -87,6 +154,11 @@ pub fn open_draw(name: Str) -> Text {
 
 pub fn open_roll_draw(name: Str) -> Text {
   value_of(ask("OPEN {name} {closing_time} {token} roll", from: "organizer"))
+}
+
+// Opens a draw that stays open after 10:00.
+pub fn open_later_draw(name: Str) {
+  _ = value_of(ask("OPEN {name} {next_week} {token}", from: "organizer"))
 }
 
 // ## Checking a draw
