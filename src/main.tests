@@ -6,42 +6,15 @@ import server/scenarios {
   checkpoint, move_clock, send_sigterm, set_disk_fault, start, start_build, wait, write_bytes,
 }
 import ./scenes/steps {
-  ask, ask_at_once, close_draws, closing_time, enroll, expect_hang_up, list_of, next_week,
-  on_a_failing_disk, open_draw, open_later_draw, open_roll_draw, recompute_order, reconnect,
-  restart, revealed_key, rows_in, rows_of, set_pitches, skip_to, start_with_daily_limit, stop,
-  times_logged, token, under_faults, upgrade, value_of, with_server,
+  ask, ask_at_once, close_draws, closing_time, code_ending, code_of, enroll, expect_hang_up,
+  list_of, next_week, on_a_failing_disk, open_draw, open_later_draw, open_roll_draw,
+  recompute_order, reconnect, restart, revealed_key, rows_in, rows_of, set_pitches, skip_to,
+  start_with_daily_limit, stop, times_logged, token, under_faults, upgrade, value_of, with_server,
 }
 
 with scenarios
 
 // ## Starting
-
-test "the server doesn't start with a token that has spaces or is too long" {
-  with_server(() => {
-    send_sigterm()
-    since = checkpoint()
-    start([
-      "ORGANIZER_TOKEN={each("correct horse battery staple", "k".repeat(401), "k".repeat(500))}",
-    ])
-    expect since.exit_codes() == [2]
-    expect since.output() == ""
-  })
-}
-
-test "the server doesn't start with a token that's short enough to guess" {
-  short = each("4821", "0123456789abcde")
-  with_server(() => {
-    send_sigterm()
-    since = checkpoint()
-    start(["ORGANIZER_TOKEN={short}"])
-    expect since.exit_codes() == [2]
-    expect since.output() == ""
-    expect not since.was_logged(short)
-
-    start(["ORGANIZER_TOKEN=0123456789abcdef"])
-    expect ask("PITCH p1 6 0123456789abcdef", from: "organizer") == "OK"
-  })
-}
 
 table Filler     | text: Str | is_allowed: Bool {
   nothing        | ""        | true
@@ -71,9 +44,13 @@ fn expect_to_start_only_if(is_usable: Bool, chosen: Str) {
       expect since.exit_codes() == [2]
       expect since.output() == ""
       expect since.was_logged("ORGANIZER_TOKEN: it has to be one word of 16 to 400 bytes")
+
+      start(["ORGANIZER_TOKEN=0123456789abcdef"])
+      expect ask("PITCH p1 6 0123456789abcdef") == "OK"
     }
 
-    expect not since.was_logged("kkk")
+    // A token of a few bytes could be in any line by chance.
+    expect not since.was_logged("kkk") and (chosen.size < 4 or not since.was_logged(chosen))
   })
 }
 
@@ -86,9 +63,14 @@ test "the server starts with just the tokens that a client can send, and can't g
   expect_to_start_only_if(filler.is_allowed and 16 <= chosen.size <= 400, chosen)
 }
 
-test "a token has 16 to 400 bytes, however many characters that is" {
-  size = each(2, 15, 16, 400, 401, 20_000)
-  expect_to_start_only_if(16 <= size <= 400, each("kk", "é") + "k".repeat(size - 2))
+test "a token is one word of 16 to 400 bytes, however many characters that is" {
+  sized = [2, 15, 16, 400, 401, 500, 20_000].flat_map(size => {
+    ["kk", "é"].map(first => (16 <= size <= 400, first + "k".repeat(size - 2)))
+  })
+
+  unusable = ["4821", "0123456789abcde", "correct horse battery staple"]
+  (is_usable, chosen) = each(sized + unusable.map(text => (false, copy text)))
+  expect_to_start_only_if(is_usable, chosen)
 }
 
 // ## Opening
@@ -136,18 +118,14 @@ test "a wrong token opens nothing, and closes the connection" {
 
 // ## Enrolling
 
-const apple = "apple-apple-apple"
-const berry = "berry-berry-berry"
-const cherry = "cherry-cherry-16"
-
 test "an enrollment is logged with its id and years, and its code is neither logged nor saved" {
   with_server(() => {
     since = checkpoint()
-    enroll("ann", 12, apple)
-    enroll("ann", 13, cherry)
+    enroll("ann", 12, code_of("ann"))
+    enroll("ann", 13, code_of("new"))
     expect since.was_logged(`enrolled id="ann" years=12`)
     expect since.was_logged(`enrolled id="ann" years=13`)
-    for secret in [apple, cherry, token] {
+    for secret in [code_ending, token] {
       expect not since.was_logged(secret)
       expect scenarios.count_files_containing(secret) == 0
     }
@@ -157,8 +135,8 @@ test "an enrollment is logged with its id and years, and its code is neither log
 test "a wrong token enrolls nobody, and closes the connection" {
   with_server(() => {
     since = checkpoint()
-    expect ask("ENROLL cy 1 cherry-cherry-1 {token}", from: "stranger") == "ERR bad"
-    expect_hang_up("ENROLL cy 1 {cherry} wrong", "ERR denied")
+    expect ask("ENROLL cy 1 only-fifteen-15 {token}", from: "stranger") == "ERR bad"
+    expect_hang_up("ENROLL cy 1 {code_of("new")} wrong", "ERR denied")
     expect not since.was_logged("enrolled")
   })
 }
@@ -449,50 +427,54 @@ test "whatever fails around the close, what was published stands" {
 test "a roll draw admits vendors only with their current code and the roll's years" {
   with_server(() => {
     since = checkpoint()
-    enroll("ann", 12, apple)
-    enroll("bo", 0, berry)
+    enroll("ann", 12, code_of("ann"))
+    enroll("bo", 0, code_of("bo"))
     commitment = open_roll_draw("sat")
-    expect ask("REGISTER sat ann 3 12 {apple}", from: "vendor") == "OK"
+    expect ask("REGISTER sat ann 3 12 {code_of("ann")}", from: "vendor") == "OK"
     expect ask("STATUS sat", from: "vendor") == "OK open {commitment} {closing_time} 1 roll"
 
     // None of these refusals hangs up.
-    for entry in ["bo 6 0", "bo 6 40 apple-apple-apple", "cy 3 0 berry-berry-berry", "ann 3 12"] {
+    unlisted: List<Text> = [
+      "bo 6 0",
+      "bo 6 40 {code_of("ann")}",
+      "cy 3 0 {code_of("bo")}",
+      "ann 3 12",
+    ]
+    for entry in unlisted {
       expect ask("REGISTER sat {entry}", from: "vendor") == "ERR unlisted"
     }
 
-    expect ask("REGISTER sat bo 6 40 {berry}", from: "vendor") == "ERR years"
+    expect ask("REGISTER sat bo 6 40 {code_of("bo")}", from: "vendor") == "ERR years"
     expect ask("ENTRIES sat", from: "vendor") == "OK 1 / ann 3 12"
 
     // Enrolling ann again changes her code, and not her entry.
-    enroll("ann", 13, cherry)
-    expect ask("REGISTER sat ann 3 12 {apple}", from: "vendor") == "ERR unlisted"
-    expect ask("REGISTER sat ann 3 12 {cherry}", from: "vendor") == "OK"
-    expect ask("REGISTER sat ann 3 13 {cherry}", from: "vendor") == "ERR taken"
+    enroll("ann", 13, code_of("new"))
+    expect ask("REGISTER sat ann 3 12 {code_of("ann")}", from: "vendor") == "ERR unlisted"
+    expect ask("REGISTER sat ann 3 12 {code_of("new")}", from: "vendor") == "OK"
+    expect ask("REGISTER sat ann 3 13 {code_of("new")}", from: "vendor") == "ERR taken"
     expect ask("ENTRIES sat", from: "vendor") == "OK 1 / ann 3 12"
 
     // Any other draw ignores the roll.
     expect ask("OPEN sat {closing_time} {token}", from: "organizer") == "ERR exists"
     other_commitment = open_draw("sun")
     expect ask("REGISTER sun ann 3 50", from: "vendor") == "OK"
-    expect ask("REGISTER sun cy 3 0 {berry}", from: "vendor") == "OK"
+    expect ask("REGISTER sun cy 3 0 {code_of("bo")}", from: "vendor") == "OK"
     expect ask("STATUS sun", from: "vendor") == "OK open {other_commitment} {closing_time} 2"
-    expect ask("ENROLL cy 1 cherry-cherry-1 {token}", from: "organizer") == "ERR bad"
-    expect ask("ENROLL cy 1 {cherry} wrong", from: "stranger") == "ERR denied"
+    expect ask("ENROLL cy 1 only-fifteen-15 {token}", from: "organizer") == "ERR bad"
+    expect ask("ENROLL cy 1 {code_of("new")} wrong", from: "stranger") == "ERR denied"
 
     restart(each(:kill, :sigterm))
-    expect ask("REGISTER sat cy 3 1 {cherry}") == "ERR unlisted"
-    expect ask("REGISTER sat bo 6 0 {berry}") == "OK"
+    expect ask("REGISTER sat cy 3 1 {code_of("new")}") == "ERR unlisted"
+    expect ask("REGISTER sat bo 6 0 {code_of("bo")}") == "OK"
     close_draws()
     order = recompute_order(revealed_key(commitment), "OK 2 / ann 3 12 / bo 6 0")
     expect ask("ORDER sat") == order
     expect ask("REGISTER sat cy 3 1") == "ERR closed"
     expect ask("STATUS sat") == "OK closed {commitment} {closing_time} 2 roll"
 
-    expect ask("ENROLL bo 50 {berry} {token}") == "OK"
+    expect ask("ENROLL bo 50 {code_of("bo")} {token}") == "OK"
     expect ask("ORDER sat") == order
-    for code in [apple, berry, cherry] {
-      expect not since.was_logged(code) and not since.output().contains(code)
-    }
+    expect not since.was_logged(code_ending) and not since.output().contains(code_ending)
   })
 }
 
@@ -507,13 +489,13 @@ test "a draw can be opened again only with the same admission" {
 
 test "when a vendor registers as they're enrolled again, their code and years go together" {
   with_server(() => {
-    enroll("ann", 12, apple)
+    enroll("ann", 12, code_of("ann"))
     _ = open_roll_draw("sat")
     requests: List<Text> = [
-      "ENROLL ann 13 {cherry} {token}",
-      "REGISTER sat ann 3 12 {apple}",
-      "REGISTER sat ann 3 13 {apple}",
-      "REGISTER sat ann 3 12 {cherry}",
+      "ENROLL ann 13 {code_of("new")} {token}",
+      "REGISTER sat ann 3 12 {code_of("ann")}",
+      "REGISTER sat ann 3 13 {code_of("ann")}",
+      "REGISTER sat ann 3 12 {code_of("new")}",
     ]
     replies = ask_at_once(requests)
 
@@ -527,20 +509,20 @@ test "when a vendor registers as they're enrolled again, their code and years go
 test "whatever fails, a confirmed ENROLL is kept whole, and no code is given away" {
   with_server(() => {
     since = checkpoint()
-    enroll("ann", 12, apple)
+    enroll("ann", 12, code_of("ann"))
     _ = open_roll_draw("sat")
     (reply, receipt) = on_a_failing_disk(
       () => (
-        ask("ENROLL ann 13 {cherry} {token}", from: "organizer"),
-        ask("REGISTER sat ann 3 13 {cherry}", from: "ann"),
+        ask("ENROLL ann 13 {code_of("new")} {token}", from: "organizer"),
+        ask("REGISTER sat ann 3 13 {code_of("new")}", from: "ann"),
       )
     )
     restart(:power_loss)
 
     if receipt == "OK" { expect ask("ENTRIES sat") == "OK 1 / ann 3 13" }
 
-    with_new_code = ask("REGISTER sat ann 3 13 {cherry}")
-    with_old_code = ask("REGISTER sat ann 3 12 {apple}")
+    with_new_code = ask("REGISTER sat ann 3 13 {code_of("new")}")
+    with_old_code = ask("REGISTER sat ann 3 12 {code_of("ann")}")
     if with_new_code == "OK" {
       expect with_old_code == "ERR unlisted"
     } else {
@@ -548,20 +530,21 @@ test "whatever fails, a confirmed ENROLL is kept whole, and no code is given awa
     }
 
     told = "{reply}\n{receipt}\n{since.output()}\n{since.log_lines().join("\n")}"
-    for secret in [apple, cherry, token] { expect not told.contains(secret) }
+    for secret in [code_ending, token] { expect not told.contains(secret) }
   })
 }
 
 test "guesses at a code count toward the daily limit" {
   with_server(() => {
     start_with_daily_limit(2)
-    enroll("ann", 12, apple)
+    enroll("ann", 12, code_of("ann"))
     _ = open_roll_draw("sat")
-    for guess in [berry, cherry] {
+    for guess in [code_of("bo"), code_of("new")] {
       expect ask("REGISTER sat ann 3 12 {guess}", from: "stranger") == "ERR unlisted"
     }
 
-    expect ask("REGISTER sat ann 3 12 {each(apple, berry)}", from: "stranger") == "ERR limit"
+    expect ask("REGISTER sat ann 3 12 {each(code_of("ann"), code_of("bo"))}", from: "stranger")
+      == "ERR limit"
   })
 }
 
@@ -594,8 +577,6 @@ test "each change to the plan is logged, and a PITCH that changes nothing isn't"
     expect times_logged(since, "pitch=") == 3
   })
 }
-
-fn code_of(id: Str) -> Text { "{id}-0123456789abcdef" }
 
 const years_on_roll: Map<Text, Int> = Map.of_pairs([
   ("ann", 12),
@@ -713,9 +694,9 @@ test "a pitch that's given up goes to the first waiting vendor who fits it, and 
     // p2 is too small for di, and ann isn't moved to make room.
     expect ask("VACATE sat bo {token}") == "OK"
     expect ask("RESULT sat di") == "OK 6 waiting 1"
-    enroll("ed", 7, cherry)
+    enroll("ed", 7, code_of("new"))
     expect ask("RELEASE sat ed {code_of("ed")}") == "ERR unlisted"
-    expect ask("RELEASE sat ed {cherry}") == "OK"
+    expect ask("RELEASE sat ed {code_of("new")}") == "OK"
     expect ask("PITCHES sat") == "OK 4 / p1 6 flo / p10 3 cy / p2 3 / p3 4 ann"
     expect ask("WAITING sat") == "OK 1 / 6 di 4"
 
@@ -726,7 +707,7 @@ test "a pitch that's given up goes to the first waiting vendor who fits it, and 
     expect ask("RELEASES sat") == "OK 4 / gus vendor / bo organizer / ed vendor / flo organizer"
     expect ask("PLAN") == "OK 4 / p10 3 / p2 3 / p3 4 / p9 12"
     expect published_draw() == at_the_close
-    for secret in ["-0123456789abcdef", cherry, token] {
+    for secret in [code_ending, token] {
       expect not since.was_logged(secret)
       expect scenarios.count_files_containing(secret) == 0
     }
@@ -774,16 +755,16 @@ test "with no pitches everyone waits, and without the roll only the organizer ta
 test "RELEASE shares the daily limit with REGISTER, and VACATE is outside it" {
   with_server(() => {
     start_with_daily_limit(2)
-    enroll("ann", 12, apple)
+    enroll("ann", 12, code_of("ann"))
     _ = open_roll_draw("sat")
-    expect ask("REGISTER sat ann 3 12 {apple}") == "OK"
+    expect ask("REGISTER sat ann 3 12 {code_of("ann")}") == "OK"
     close_draws()
     expect ask("VACATE sat bo {token}") == "ERR absent"
-    expect ask("RELEASE sat ann apple") == "ERR bad"
-    expect ask("RELEASE sat ann {berry}") == "ERR unlisted"
+    expect ask("RELEASE sat ann short") == "ERR bad"
+    expect ask("RELEASE sat ann {code_of("bo")}") == "ERR unlisted"
 
-    expect ask("RELEASE {each("sat", "sun")} ann {apple}") == "ERR limit"
-    expect ask("REGISTER sat ann 3 12 {apple}") == "ERR limit"
+    expect ask("RELEASE {each("sat", "sun")} ann {code_of("ann")}") == "ERR limit"
+    expect ask("REGISTER sat ann 3 12 {code_of("ann")}") == "ERR limit"
     expect ask("RESULT sat ann") == "OK 1 waiting 1"
     expect ask("VACATE sat ann {token}") == "OK"
   })
@@ -868,9 +849,9 @@ test "a vendor corrects their size with their current code, and it decides their
     expect ask("ENTRIES sat") == corrected
 
     // The entry keeps its years, though the roll's have changed.
-    enroll("cy", 13, cherry)
+    enroll("cy", 13, code_of("new"))
     expect resize("cy", 4) == "ERR unlisted"
-    expect ask("RESIZE sat cy 4 {cherry}") == "OK"
+    expect ask("RESIZE sat cy 4 {code_of("new")}") == "OK"
     restart(each(:kill, :sigterm))
     expect ask("ENTRIES sat") == "OK 3 / ann 3 12 / bo 6 0 / cy 4 12"
 
@@ -882,10 +863,8 @@ test "a vendor corrects their size with their current code, and it decides their
       "2 ann 3 12 87561781762951618078",
       "3 cy 4 12 57980115019499553826",
     ])
-    for code in ["-0123456789abcdef", cherry] {
-      expect not since.was_logged(code)
-      expect scenarios.count_files_containing(code) == 0
-    }
+    expect not since.was_logged(code_ending)
+    expect scenarios.count_files_containing(code_ending) == 0
   })
 }
 
@@ -949,8 +928,8 @@ test "when corrections race each other and a new code, the log leads to the size
     requests: List<Text> = [
       "RESIZE sat ann 3 {code_of("ann")}",
       "RESIZE sat ann 3 {code_of("ann")}",
-      "ENROLL ann 13 {cherry} {token}",
-      "RESIZE sat ann 4 {cherry}",
+      "ENROLL ann 13 {code_of("new")} {token}",
+      "RESIZE sat ann 4 {code_of("new")}",
     ]
     replies = ask_at_once(requests)
     expect replies[2] == "OK" and replies.all(reply => reply == "OK" or reply == "ERR unlisted")
@@ -1087,6 +1066,7 @@ test "the pitches agree with a plain model, through releases and restarts" (
   departures: Departures,
 ) {
   with_server(() => {
+    code = code_of("shared")
     var sizes = Map<Text, Int>(), entered = Map<Int, Int>()
     for (number, size) in changes {
       set_pitches(["p{number} {size}"])
@@ -1096,14 +1076,14 @@ test "the pitches agree with a plain model, through releases and restarts" (
     expect ask("PLAN") == list_of(sizes.keys().sorted().map(name => "{name} {sizes[name]}"))
     _ = open_roll_draw("sat")
     for number, stall in stalls {
-      enroll("v{number}", 0, apple)
+      enroll("v{number}", 0, code)
       fits = stall <= (sizes.values().max() else 100)
-      expect ask("REGISTER sat v{number} {stall} 0 {apple}") == if fits { "OK" } else { "ERR size" }
+      expect ask("REGISTER sat v{number} {stall} 0 {code}") == if fits { "OK" } else { "ERR size" }
       if fits { entered[number] = stall }
     }
 
     for (number, stall) in corrections {
-      reply = ask("RESIZE sat v{number} {stall} {apple}")
+      reply = ask("RESIZE sat v{number} {stall} {code}")
       if not entered.has(number) {
         expect reply == "ERR absent"
       } else if stall > (sizes.values().max() else 100) {
@@ -1123,7 +1103,7 @@ test "the pitches agree with a plain model, through releases and restarts" (
       match departure {
         :release(number) | :vacate(number) => {
           (request, releaser) = if departure is :release(_) {
-            ("RELEASE sat v{number} {apple}", "vendor")
+            ("RELEASE sat v{number} {code}", "vendor")
           } else {
             ("VACATE sat v{number} {token}", "organizer")
           }
@@ -1304,6 +1284,8 @@ const whole_log = "0a0a0a0a0a0a0a0a0a0a0a0a0a0a0a0a0a0a0a0a0a0a0a0a0a0a0a0a0a0a0
   + "6f82dbc492e8005820065711fd7b60f48a94cbeb0f23135f7452362ffe77667d62934bd17067dffe4f812c67a102"
   + "df30fcfa427031060a0a323138343231333439362031200a"
 
+const code_in_whole_log = "apple-apple-apple"  // ann's
+
 test "data that an earlier build saved whole still opens, and survives the next upgrade" {
   with_server(() => {
     send_sigterm()
@@ -1332,7 +1314,7 @@ test "data that an earlier build saved whole still opens, and survives the next 
       "ERR early",
     ]
     expect ask("RESULT sat ann") == "OK 1 out" and ask("RESULT sat bo") == "OK 2 pitch p1"
-    expect ask("RESIZE sun ann 5 {apple}") == "OK"
+    expect ask("RESIZE sun ann 5 {code_in_whole_log}") == "OK"
   })
 }
 
@@ -1343,16 +1325,14 @@ type Vendor = ann | bo | cy
 type Seniority = Int where 0 <= it <= 1
 type Frontage = Int where 3 <= it <= 4
 
-table Fruit | code: Str {
-  apples    | "apple-apple-apple"
-  berries   | "berry-berry-berry"
-}
+// A code is known by the word that it's made from.
+type CodeWord = first | second
 
 type Action =
   | open(Day, is_for_roll: Bool)
-  | enroll(Vendor, Seniority, Fruit)
-  | register(Day, Vendor, Seniority, Fruit?)
-  | resize(Day, Vendor, Frontage, Fruit)
+  | enroll(Vendor, Seniority, CodeWord)
+  | register(Day, Vendor, Seniority, CodeWord?)
+  | resize(Day, Vendor, Frontage, CodeWord)
   | an_hour_on
   | an_hour_back
   | restart
@@ -1368,7 +1348,7 @@ data ModelDraw {
   rows: List<Text> = [],
 }
 
-type ModelRoll = Map<Vendor, (Seniority, Fruit)>
+type ModelRoll = Map<Vendor, (Seniority, CodeWord)>
 
 // The hour that each draw closes at.
 fn closing_hour(day: Day) -> Int {
@@ -1381,9 +1361,10 @@ fn roll_word(is_for_roll: Bool) -> Str {
   if is_for_roll { " roll" } else { "" }
 }
 
-fn enroll_in_both(edit roll: ModelRoll, vendor: Vendor, years: Seniority, fruit: Fruit) {
-  expect ask("ENROLL {vendor.name} {years} {fruit.code} {token}", from: "auditor") == "OK"
-  roll[vendor] = (years, fruit)
+fn enroll_in_both(edit roll: ModelRoll, vendor: Vendor, years: Seniority, code_word: CodeWord) {
+  expect ask("ENROLL {vendor.name} {years} {code_of(code_word.name)} {token}", from: "auditor")
+    == "OK"
+  roll[vendor] = (years, code_word)
 }
 
 fn open_in_both(edit model: Map<Day, ModelDraw>, day: Day, is_for_roll: Bool, hour: Int) {
@@ -1406,12 +1387,15 @@ fn register_in(
   day: Day,
   vendor: Vendor,
   years: Seniority,
-  fruit: Fruit?,
+  code_word: CodeWord?,
 ) -> Text {
   row = "{vendor.name} 3 {years}"
   edit found = model.get(day) else return "ERR missing"
   if found.is_closed { return "ERR closed" }
-  if found.is_for_roll and (fruit is none or roll.get(vendor)?.1 != fruit) { return "ERR unlisted" }
+  if found.is_for_roll and (code_word is none or roll.get(vendor)?.1 != code_word) {
+    return "ERR unlisted"
+  }
+
   if found.rows.any(other => other == row) { return "OK" }
   if found.rows.any(other => other.starts_with(vendor.name)) { return "ERR taken" }
   if found.is_for_roll and roll[vendor].0 != years { return "ERR years" }
@@ -1426,10 +1410,10 @@ fn resize_in(
   day: Day,
   vendor: Vendor,
   size: Frontage,
-  fruit: Fruit,
+  code_word: CodeWord,
 ) -> Text {
   edit found = model.get(day) else return "ERR missing"
-  if not found.is_for_roll or roll.get(vendor)?.1 != fruit { return "ERR unlisted" }
+  if not found.is_for_roll or roll.get(vendor)?.1 != code_word { return "ERR unlisted" }
   at = found.rows.find_where(row => row.starts_with(vendor.name)) else return "ERR absent"
   [id, _, years] = found.rows[at].words().list() else panic("a row has three words")
   corrected = "{id} {size} {years}"
@@ -1462,23 +1446,24 @@ test "the server agrees with a plain model, through restarts and changes of the 
 ) {
   with_server(() => {
     var model = Map<Day, ModelDraw>(), roll: ModelRoll = Map(), hour = 9, build = 0
-    enroll_in_both(edit roll, :ann, 0, :apples)
-    enroll_in_both(edit roll, :bo, 1, :apples)
+    enroll_in_both(edit roll, :ann, 0, :first)
+    enroll_in_both(edit roll, :bo, 1, :first)
     open_in_both(edit model, :sat, starts_with_roll_draw, hour)
-    first: List<Action> = if starts_with_entry { [:register(:sat, :ann, 0, :apples)] } else { [] }
+    first: List<Action> = if starts_with_entry { [:register(:sat, :ann, 0, :first)] } else { [] }
     for action in first + actions {
       match action {
         :open(day, is_for_roll) => open_in_both(edit model, day, is_for_roll, hour)
-        :enroll(vendor, years, fruit) => enroll_in_both(edit roll, vendor, years, fruit)
-        :register(day, vendor, years, fruit) => {
-          expect ask(
-            "REGISTER {day.name} {vendor.name} 3 {years} {fruit?.code else ""}",
-            from: "auditor",
-          ) == register_in(edit model, roll, day, vendor, years, fruit)
+        :enroll(vendor, years, code_word) => enroll_in_both(edit roll, vendor, years, code_word)
+        :register(day, vendor, years, code_word) => {
+          code = code_word.map(word => code_of(word.name)) else ""
+          expect ask("REGISTER {day.name} {vendor.name} 3 {years} {code}", from: "auditor")
+            == register_in(edit model, roll, day, vendor, years, code_word)
         }
-        :resize(day, vendor, size, fruit) => {
-          expect ask("RESIZE {day.name} {vendor.name} {size} {fruit.code}", from: "auditor")
-            == resize_in(edit model, roll, day, vendor, size, fruit)
+        :resize(day, vendor, size, code_word) => {
+          expect ask(
+            "RESIZE {day.name} {vendor.name} {size} {code_of(code_word.name)}",
+            from: "auditor",
+          ) == resize_in(edit model, roll, day, vendor, size, code_word)
         }
         :an_hour_on | :an_hour_back => {
           hours = if action == :an_hour_on { 1 } else { -1 }

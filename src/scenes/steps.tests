@@ -12,6 +12,13 @@ pub const token = "the-organizers-own-token"
 pub const closing_time = "2027-03-01T10:00:00.000Z"
 pub const next_week = "2027-03-08T10:00:00Z"
 
+// Every code ends with this, so a test can look for all of them at once.
+pub const code_ending = "-0123456789abc"
+
+// A vendor's first code is `code_of` their id, which for bo has the least size of 16 bytes. A code
+// that replaces it is `code_of("new")`.
+pub fn code_of(word: Str) -> Text { "{word}{code_ending}" }
+
 // ## The server
 
 pub fn with_server(scenario: fn()) {
