@@ -1,6 +1,6 @@
 // Tests the whole server's start and its connections. The rest of its tests are in scenes/.
 import server/scenarios { checkpoint, send_sigterm, start, write_bytes }
-import ./scenes/steps { ask, expect_hang_up, open_draw, token, with_server }
+import ./scenes/steps { ask, expect_hang_up, open_draw, start_with_daily_limit, token, with_server }
 
 with scenarios
 
@@ -63,7 +63,36 @@ test "a token is one word of 16 to 400 bytes, however many characters that is" {
   expect_to_start_only_if(is_usable, chosen)
 }
 
+test "the server doesn't start with a daily limit that's out of range" {
+  with_server(() => {
+    send_sigterm()
+    since = checkpoint()
+    start_with_daily_limit(each(0, 1_000_001))
+    expect since.exit_codes() == [2]
+    expect since.output() == ""
+  })
+}
+
 // ## Connections
+
+test "wrong tokens are denied however many there are, and don't count toward the daily limit" {
+  with_server(() => {
+    start_with_daily_limit(1)
+    for guess in ["guess", "0123456789abcdef0123456789abcdef"] {
+      for _ in 0..40 { expect_hang_up("PITCH p1 6 {guess}", "ERR denied") }
+    }
+
+    expect ask("PITCH p1 6 {token}") == "OK"
+    expect ask("REGISTER none a 1 1") == "ERR missing"
+  })
+}
+
+test "a blank line ends a batch, and a line may end in CR LF" {
+  with_server(() => {
+    expect_hang_up("PLAN\n\nPITCH p1 6 {token}", "OK 0\nERR unknown")
+    expect ask("PLAN\r") == "OK 0"
+  })
+}
 
 test "a line that isn't a command closes the connection, and the lines after it aren't run" {
   with_server(() => {
@@ -83,7 +112,11 @@ test "an id that isn't UTF-8 is a bad argument, and the lines after it are still
 }
 
 test "a line that's too long closes the connection" {
-  with_server(() => expect_hang_up("OPEN {"a".repeat(600)}", "ERR too_long"))
+  with_server(() => {
+    expect ask("PLAN{" ".repeat(508)}") == "OK 0"
+    expect_hang_up("PLAN{" ".repeat(509)}", "ERR too_long")
+    expect_hang_up("OPEN {"a".repeat(600)}", "ERR too_long")
+  })
 }
 
 test "a connection is closed after five minutes of silence, or a line that takes 30 seconds" {

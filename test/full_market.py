@@ -64,6 +64,36 @@ def check_close_beside_open_draws():
         assert server.ask("REGISTER d0 late 3 0") == "ERR down"
 
 
+def check_corrections_and_releases():
+    """Draws with no entries fill the memory. A change that's wrong anyway is refused for that."""
+    code, wrong_code = "a" * 16, "b" * 16
+    with Server("plans") as server:
+        server.send_all([f"PITCH p{number} 6 {TOKEN}" for number in range(1_000)])
+        server.send_all([f"ENROLL ann 12 {code} {TOKEN}"])
+        closes_at = server.open_draws(["sat"], 20, "roll")
+        server.send_all([f"REGISTER sat ann 3 12 {code}"])
+        next_year = server.open_draws(numbered_draws(167)[1:], NEXT_YEAR)
+        assert server.ask(f"OPEN d167 {next_year.isoformat()} {TOKEN}") == "ERR down"
+
+        with server.connect() as ann:
+            assert ann.ask(f"RESIZE sat ann 4 {wrong_code}") == "ERR unlisted"
+            assert ann.ask(f"RESIZE sat ann 4 {code}") == "ERR down"
+            assert ann.read_to_end() == ""
+        assert server.ask_list("ENTRIES sat") == ["ann 3 12"]
+
+        wait_until(closes_at, 3)
+        assert server.ask(f"RELEASE sat ann {code}") == "ERR down"
+        assert server.ask("RESULT sat ann") == "OK 1 pitch p0"
+        server.stop()
+        server.memory = "64M"
+        server.start()
+        assert server.ask(f"RELEASE sat ann {code}") == "OK"
+        assert server.ask("RESULT sat ann") == "OK 1 out"
+        log = server.log.read_text()
+        assert log.count("the draws have filled their half of the memory limit") == 3
+        assert "a request failed" not in log
+
+
 def check_shape(draw_count, draw_size, has_pitches, advised_entries):
     """The roll is full too, and clients who don't read hold every slot from before the close."""
     draws = numbered_draws(draw_count)
@@ -87,6 +117,7 @@ def check_shape(draw_count, draw_size, has_pitches, advised_entries):
 run_side_by_side(
     check_sixteen_draws,
     check_close_beside_open_draws,
+    check_corrections_and_releases,
     partial(check_shape, draw_count=16, draw_size=8_193, has_pitches=True, advised_entries=50_000),
     partial(check_shape, draw_count=100, draw_size=1_025, has_pitches=True, advised_entries=20_000),
     partial(check_shape, draw_count=2_000, draw_size=65, has_pitches=False, advised_entries=45_000))

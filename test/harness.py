@@ -49,6 +49,10 @@ class Client:
     def read(self):
         return self.replies.readline().rstrip("\n")
 
+    def read_to_end(self):
+        """Returns all that arrives until the server hangs up."""
+        return self.replies.read()
+
     def read_list(self):
         return [self.read() for _ in range(int(self.read().removeprefix("OK ")))]
 
@@ -78,14 +82,17 @@ class Server:
     def __exit__(self, *_):
         self.kill()
 
-    def start(self):
+    def launch(self, port=0):
         limit = ["--daily-limit", str(self.daily_limit)] if self.daily_limit else []
         memory = {"STET_MEMORY": self.memory} if self.memory else {}
         with self.log.open("a") as log:
             self.process = subprocess.Popen(
-                [self.program, "--listen", "127.0.0.1:0", "--data", self.name, *limit],
+                [self.program, "--listen", f"127.0.0.1:{port}", "--data", self.name, *limit],
                 env={**os.environ, "ORGANIZER_TOKEN": TOKEN, **memory},
                 stdout=subprocess.PIPE, stderr=log, text=True)
+
+    def start(self):
+        self.launch()
         line = self.process.stdout.readline()
         assert line.startswith("listening on"), f"the server didn't start: {self.log.read_text()}"
         self.port = int(line.rsplit(":", 1)[1])

@@ -42,6 +42,18 @@ def check_default_limit():
         assert server.ask(f"PITCH p1 6 {TOKEN}") == "OK"
 
 
+def check_who_is_forgotten():
+    """At 32M the server remembers 1,024 addresses, and a refused try still counts as recent."""
+    request = "REGISTER none a 1 1"
+    strangers = addresses("127.1.0.0", 4_000)
+    with Server("forgetful", daily_limit=1) as server:
+        assert server.ask(request) == "ERR missing"
+        for others, reply in [(1_023, "ERR limit"), (1_023, "ERR limit"), (1_024, "ERR missing")]:
+            for _ in range(others):
+                assert server.ask(request, next(strangers)) == "ERR missing"
+            assert server.ask(request) == reply
+
+
 def check_largest_advised_market():
     """Each stranger uses up a small daily limit, and then is refused in the other ways."""
     code = code_of(VENDORS[0])
@@ -72,4 +84,6 @@ def check_largest_advised_market():
         assert server.results(draws) == results
 
 
-run_side_by_side(check_three_full_draws, check_default_limit, check_largest_advised_market)
+run_side_by_side(
+    check_three_full_draws, check_default_limit, check_who_is_forgotten,
+    check_largest_advised_market)

@@ -159,6 +159,22 @@ test "with no pitches everyone waits, and without the roll only the organizer ta
   })
 }
 
+test "two draws hand out the same pitch, and giving it up in one leaves the other alone" {
+  with_server(() => {
+    set_pitches(["p1 6"])
+    for name in ["sat", "sun"] {
+      _ = open_draw(name)
+      expect ask("REGISTER {name} ann 3 0") == "OK"
+    }
+
+    close_draws()
+    for name in ["sat", "sun"] { expect ask("RESULT {name} ann") == "OK 1 pitch p1" }
+    expect ask("VACATE sat ann {token}") == "OK"
+    expect ask("PITCHES sat") == "OK 1 / p1 6"
+    expect ask("PITCHES sun") == "OK 1 / p1 6 ann"
+  })
+}
+
 test "RELEASE shares the daily limit with REGISTER, and VACATE is outside it" {
   with_server(() => {
     start_with_daily_limit(2)

@@ -55,3 +55,8 @@ pub fn close_with_seven_vendors() {
 pub fn published_draw() -> List<Text> {
   ["STATUS", "ENTRIES", "KEY", "ORDER"].map(verb => ask("{verb} sat"))
 }
+
+pub fn everything_shown() -> List<Text> {
+  verbs = ["STATUS", "ENTRIES", "KEY", "ORDER", "PITCHES", "WAITING", "RELEASES"]
+  [ask("PLAN")] + ["sat", "sun"].flat_map(name => verbs.map(verb => ask("{verb} {name}")))
+}

@@ -116,10 +116,10 @@ pub fn ask_at_once(requests: [Text]) -> List<Text> {
   )
 }
 
-// A stranger's request has to get just this line, and the server then has to hang up.
-pub fn expect_hang_up(request: Str, line: Str) {
+// A stranger's request has to get just this reply, and the server then has to hang up.
+pub fn expect_hang_up(request: Str, expected: Str) {
   reply = write_bytes("stranger", "{request}\n", 1s)
-  expect reply.bytes() == "{line}\n".bytes
+  expect reply.bytes() == "{expected}\n".bytes
   expect reply.is_closed()
   scenarios.close("stranger")
 }
