@@ -1,4 +1,7 @@
 // One draw. Its key is private to this module, and other modules can't write its fields.
+//
+// A vendor's request comes with `vouched_years`, which are the roll's years for their id, or none
+// if they didn't give its current code.
 import bytes { Bytes }
 import sha256
 import ./allotment { Allotment }
@@ -145,7 +148,6 @@ pub fn Draw.free_spare_room(edit self) {
 }
 
 // Returns false if the draw already had this very entry, so a vendor can safely send it again.
-// `vouched_years` are the roll's years for this vendor, or none if they didn't give their code.
 pub fn Draw.register(edit self, entry: Entry, vouched_years: Years?, now: Moment) -> Bool
     fails Refusal {
   spec is_new = not (old @entries).has(entry.id)
@@ -190,19 +192,23 @@ pub fn Draw.check_entry(self, entry: Entry, vouched_years: Years?, now: Moment) 
   }
 }
 
-// Sets the size of a vendor's entry, and returns the size that it had. `has_code` says whether the
-// request came with that id's current code.
-pub fn Draw.resize(edit self, id: Name, size: Meters, has_code: Bool, now: Moment) -> Meters
+// Sets the size of a vendor's entry, and returns the size that it had.
+pub fn Draw.resize(edit self, id: Name, size: Meters, vouched_years: Years?, now: Moment) -> Meters
     fails Refusal {
-  old_size = @size_to_correct(id, size, has_code, now)
+  old_size = @size_to_correct(id, size, vouched_years, now)
   if size != old_size { @entries[id].size = size }
   old_size
 }
 
 // Returns the size that the entry has now, or fails if `resize` would.
-pub fn Draw.size_to_correct(self, id: Name, size: Meters, has_code: Bool, now: Moment) -> Meters
-    fails Refusal {
-  if not (@admission == :roll and has_code) { fail Refusal.unlisted }
+pub fn Draw.size_to_correct(
+  self,
+  id: Name,
+  size: Meters,
+  vouched_years: Years?,
+  now: Moment,
+) -> Meters fails Refusal {
+  @check_identity(vouched_years)
   entry = @entries.get(id) else fail Refusal.absent
   if @plan.is_too_small_for(size) { fail Refusal.size }
 
@@ -217,13 +223,17 @@ pub fn Draw.row_of(self, id: Name) -> Size fails Refusal {
   drawn.find_where(placing => placing.entry.id == id) else fail Refusal.absent
 }
 
-// Returns the row of the vendor who is to be taken out, or fails if they can't be. `has_code` says
-// whether the request came with that id's current code.
-pub fn Draw.row_to_release(self, id: Name, releaser: Releaser, has_code: Bool) -> Size
-    fails Refusal {
+// Returns the row of a vendor who asks to give up, or fails if they can't.
+pub fn Draw.row_to_release(self, id: Name, vouched_years: Years?) -> Size fails Refusal {
   if not @is_closed() { fail Refusal.early }
-  if releaser == :vendor and not (@admission == :roll and has_code) { fail Refusal.unlisted }
+  @check_identity(vouched_years)
   @row_of(id)
+}
+
+// In a draw without the roll, anyone may have entered an id, so its code doesn't show whose entry
+// that is.
+fn Draw.check_identity(self, vouched_years: Years?) fails Refusal {
+  if @admission != :roll or vouched_years is none { fail Refusal.unlisted }
 }
 
 // A pitch that was given up, and who has it now.

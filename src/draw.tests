@@ -21,11 +21,11 @@ test "the window ends exactly at the closing time" {
 test "a size is final from the closing time, and stays so if the clock is set back" {
   var sat = Draw.new(key, closes_at, :roll, Plan.new())
   expect sat.register(entry_for("ann"), 0, Moment.epoch())
-  expect sat.resize("ann", 4, true, closes_at - 1us) == 3
-  expect sat.resize("ann", 5, true, closes_at) fails :closed
+  expect sat.resize("ann", 4, 0, closes_at - 1us) == 3
+  expect sat.resize("ann", 5, 0, closes_at) fails :closed
 
   _ = sat.close(closes_at)
-  expect sat.resize("ann", 5, true, Moment.epoch()) fails :closed
+  expect sat.resize("ann", 5, 0, Moment.epoch()) fails :closed
 }
 
 test "a full draw refuses a new vendor, and still confirms one who is in" {

@@ -164,10 +164,10 @@ pub fn Market.precheck(self, command: Command) fails Refusal {
     :enroll(id, _) => @roll.check_room(id)
     :set_pitch(name, size) => @plan.check_room(name, size)
     :release(name, id, code_hash) =>
-      _ = @draw(name).row_to_release(id, :vendor, @roll.has_code(id, code_hash))
-    :vacate(name, id) => _ = @draw(name).row_to_release(id, :organizer, false)
+      _ = @draw(name).row_to_release(id, @roll.vouched_years(id, code_hash))
+    :vacate(name, id) => _ = @draw(name).row_of(id)
     :resize(name, id, size, code_hash, now) =>
-      _ = @draw(name).size_to_correct(id, size, @roll.has_code(id, code_hash), now)
+      _ = @draw(name).size_to_correct(id, size, @roll.vouched_years(id, code_hash), now)
   }
 }
 
@@ -410,10 +410,9 @@ pub fn Market.execute(edit self, command: Command) -> Event fails Refusal {
     :close_next(now) => @close_next(now)
     :enroll(id, enrollment) => @enroll(id, enrollment)
     :set_pitch(name, size) => @set_pitch(name, size)
-    :release(name, id, code_hash) => @release(name, id, :vendor, @roll.has_code(id, code_hash))
-    :vacate(name, id) => @release(name, id, :organizer, false)
-    :resize(name, id, size, code_hash, now) =>
-      @resize(name, id, size, @roll.has_code(id, code_hash), now)
+    :release(name, id, code_hash) => @release(name, id, code_hash)
+    :vacate(name, id) => @vacate(name, id)
+    :resize(name, id, size, code_hash, now) => @resize(name, id, size, code_hash, now)
   }
 }
 
@@ -464,11 +463,12 @@ fn Market.resize(
   name: Name,
   id: Name,
   size: Meters,
-  has_code: Bool,
+  code_hash: CodeHash,
   now: Moment,
 ) -> Event {
+  vouched_years = @roll.vouched_years(id, code_hash)
   edit found = @draws.get(name) else fail Refusal.missing
-  old_size = found.resize(id, size, has_code, now)
+  old_size = found.resize(id, size, vouched_years, now)
   if size == old_size { :already_that_size } else { :resized(name, id, old_size, size) }
 }
 
@@ -481,9 +481,20 @@ fn Market.set_pitch(edit self, name: Name, size: Meters?) -> Event {
   if @plan.set(name, size) { :pitch_set(name, size) } else { :pitch_already_set }
 }
 
-fn Market.release(edit self, name: Name, id: Name, releaser: Releaser, has_code: Bool) -> Event {
+fn Market.release(edit self, name: Name, id: Name, code_hash: CodeHash) -> Event {
+  vouched_years = @roll.vouched_years(id, code_hash)
   edit found = @draws.get(name) else fail Refusal.missing
-  row = found.row_to_release(id, releaser, has_code)
+  take_out(edit found, name, id, found.row_to_release(id, vouched_years), :vendor)
+}
+
+fn Market.vacate(edit self, name: Name, id: Name) -> Event {
+  edit found = @draws.get(name) else fail Refusal.missing
+  take_out(edit found, name, id, found.row_of(id), :organizer)
+}
+
+fn take_out(edit found: Draw, name: Name, id: Name, row: Size, releaser: Releaser) -> Event {
+  proved require found.order is some(drawn) and row < drawn.size
+
   if found.allotment.releases.has(row) { return :already_released }
   :released(name, id, releaser, found.release(row, releaser))
 }

@@ -13,14 +13,11 @@ pub Roll is Bytes
 
 pub fn Roll.new() -> Roll { Roll {} }
 
-// Returns the years that the organizer vouches for, if that's the vendor's current code.
+// Returns the years that the organizer vouches for, or none unless that's the id's current code.
+// This is all that a draw is told of who sent a request.
 pub fn Roll.vouched_years(self, id: Name, code_hash: CodeHash?) -> Years? {
   enrollment = try @vendors.get(id)
   if code_hash == enrollment.code_hash { enrollment.years } else { none }
-}
-
-pub fn Roll.has_code(self, id: Name, code_hash: CodeHash) -> Bool {
-  @vouched_years(id, code_hash) is not none
 }
 
 // Adds a vendor, or replaces the years and code of one who's already there.
