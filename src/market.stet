@@ -186,7 +186,11 @@ pub fn Market.check_memory(self, command: Command, room: Int?) fails Refusal {
   }
 }
 
+// Its claims come in the order of the commands below, after those about all of them. Each group
+// says first that nothing else has that command's effect, and then what the command does.
 pub fn Market.execute(edit self, command: Command) -> Event fails Refusal {
+  // ## Every command
+
   // A panic here would end the server, and again at each start, as the logged command is rerun.
   claim never panics
 
@@ -202,9 +206,6 @@ pub fn Market.execute(edit self, command: Command) -> Event fails Refusal {
     @draws.get(name) is some(found) and found.keeps_promises_of(was)
   }
 
-  // Only a new draw or entry adds to the footprint, so the room for a close is already counted.
-  claim (command is :open(_, _, _, _, _) | :register(_, _, _, _)) or @footprint == old @footprint
-
   // A command touches no draw but its own.
   claim command is :open(_, _, _, _, _) or @draws.keys() == (old @draws).keys()
   claim every name, was in old @draws {
@@ -216,6 +217,11 @@ pub fn Market.execute(edit self, command: Command) -> Event fails Refusal {
     }
   }
 
+  // Only a new draw or entry adds to the footprint, so the room for a close is already counted.
+  claim (command is :open(_, _, _, _, _) | :register(_, _, _, _)) or @footprint == old @footprint
+
+  // ## OPEN
+
   // A draw appears only by its own OPEN, with that command's key and terms, the plan as it stood,
   // and no entries.
   claim every name, found in @draws {
@@ -225,6 +231,19 @@ pub fn Market.execute(edit self, command: Command) -> Event fails Refusal {
         and found.is_new(key, closes_at, admission, old @plan)
     }
   }
+
+  // It reports the draw's own commitment, and nothing else of the key. A repeat is reported as one.
+  claim if succeeds and command is :open(name, closes_at, _, key, _) {
+    @draws.get(name) is some(found)
+      and if (old @draws).has(name) {
+        result == :already_opened(found.commitment())
+      } else {
+        result == :opened(name, closes_at, found.commitment())
+          and found.commitment() == sha256.sha256(key)
+      }
+  }
+
+  // ## REGISTER
 
   // An entry gets into a draw only by its own REGISTER, and only before the close.
   claim every name, was in old @draws {
@@ -252,6 +271,28 @@ pub fn Market.execute(edit self, command: Command) -> Event fails Refusal {
     }
   }
 
+  // A vendor is told OK only before the close, and is then in the draw.
+  claim if succeeds and command is :register(name, entry, _, now) {
+    @draws.get(name) is some(found)
+      and not found.is_closed()
+      and now < found.closes_at
+      and found.entries.get(entry.id) == entry
+  }
+
+  // It adds one row at the end and reports it, or adds none and reports a repeat.
+  claim if succeeds and command is :register(name, entry, _, _) {
+    before = (old @draws)[name].entries
+    after = @draws[name].entries
+    if before.has(entry.id) {
+      after.entry_list() == before.entry_list() and result == :already_registered
+    } else {
+      after.entry_list() == before.entry_list() + [MapEntry { key: entry.id, value: entry }]
+        and result == :registered(name, entry)
+    }
+  }
+
+  // ## RESIZE
+
   // Nobody changes my entry without my current code, or once the window has closed.
   claim every name, was in old @draws {
     every id, entry in was.entries {
@@ -267,7 +308,7 @@ pub fn Market.execute(edit self, command: Command) -> Event fails Refusal {
     }
   }
 
-  // A RESIZE sets its entry's size and reports both sizes, or changes nothing if they're the same.
+  // It sets its entry's size and reports both sizes, or changes nothing if they're the same.
   claim if succeeds and command is :resize(name, id, size, _, _) {
     (old @draws)[name].entries.get(id) is some(entry)
       and @draws[name].entries.get(id) == Entry { ..entry, size }
@@ -285,48 +326,12 @@ pub fn Market.execute(edit self, command: Command) -> Event fails Refusal {
     })
   }
 
+  // ## The close
+
   // A draw closes only when its time has come, and its order is then the one that the key gives.
   claim every name, found in @draws {
     if found.is_closed() and not ((old @draws).get(name) is some(was) and was.is_closed()) {
       command is :close_next(now) and now >= found.closes_at and found.is_drawn_fairly()
-    }
-  }
-
-  // A REGISTER adds one row at the end, or none if it's a repeat.
-  claim if command is :register(name, entry, _, _) and succeeds {
-    before = (old @draws)[name].entries
-    added = if before.has(entry.id) { [] } else { [MapEntry { key: entry.id, value: entry }] }
-    @draws[name].entries.entry_list() == before.entry_list() + added
-  }
-
-  // A vendor is told OK only before the close, and is then in the draw.
-  claim if command is :register(name, entry, _, now) and succeeds {
-    @draws.get(name) is some(found)
-      and not found.is_closed()
-      and now < found.closes_at
-      and found.entries.get(entry.id) == entry
-  }
-
-  // The commitment that the organizer gets is the draw's own, and a key that's logged is public.
-  claim if succeeds and command is :open(name, _, _, _, _) {
-    (result is :opened(_, _, commitment) | :already_opened(commitment))
-      and @draws.get(name)?.commitment() == commitment
-  }
-
-  // What's reported, and so logged, is what was asked for. A repeat is reported as one.
-  claim if succeeds and command is :open(name, closes_at, _, key, _) {
-    if (old @draws).has(name) {
-      result is :already_opened(_)
-    } else {
-      result == :opened(name, closes_at, sha256.sha256(key))
-    }
-  }
-
-  claim if succeeds and command is :register(name, entry, _, _) {
-    if (old @draws)[name].entries.has(entry.id) {
-      result == :already_registered
-    } else {
-      result == :registered(name, entry)
     }
   }
 
@@ -338,9 +343,12 @@ pub fn Market.execute(edit self, command: Command) -> Event fails Refusal {
       and was.order is none
   }
 
+  // The key that's reported, and so logged, is public by then.
   claim if succeeds and result is :closed(name, _, key) {
     @draws.get(name) is some(found) and found.revealed_key() == key
   }
+
+  // ## ENROLL
 
   // Only an ENROLL changes the roll. It sets its own id's years and code, and touches no draw.
   claim command is :enroll(_, _) or identical(@roll, old @roll)
@@ -353,6 +361,8 @@ pub fn Market.execute(edit self, command: Command) -> Event fails Refusal {
       and result == :enrolled(id, enrollment.years)
   }
 
+  // ## PITCH
+
   // Only a PITCH changes the plan. It sets or removes its own pitch, and touches no draw.
   claim command is :set_pitch(_, _) or identical(@plan, old @plan)
   claim if succeeds and command is :set_pitch(name, size) {
@@ -360,6 +370,8 @@ pub fn Market.execute(edit self, command: Command) -> Event fails Refusal {
       and identical(@draws, old @draws)
       and result == if @plan == old @plan { :pitch_already_set } else { :pitch_set(name, size) }
   }
+
+  // ## RELEASE and VACATE
 
   // My pitch stays mine until it's given up with my code, or by the organizer.
   claim every name, was in old @draws {
@@ -407,12 +419,12 @@ pub fn Market.execute(edit self, command: Command) -> Event fails Refusal {
   match command {
     :open(name, closes_at, admission, key, now) => @open(name, closes_at, admission, key, now)
     :register(name, entry, code_hash, now) => @register(name, entry, code_hash, now)
+    :resize(name, id, size, code_hash, now) => @resize(name, id, size, code_hash, now)
     :close_next(now) => @close_next(now)
     :enroll(id, enrollment) => @enroll(id, enrollment)
     :set_pitch(name, size) => @set_pitch(name, size)
     :release(name, id, code_hash) => @release(name, id, code_hash)
     :vacate(name, id) => @vacate(name, id)
-    :resize(name, id, size, code_hash, now) => @resize(name, id, size, code_hash, now)
   }
 }
 
@@ -472,6 +484,28 @@ fn Market.resize(
   if size == old_size { :already_that_size } else { :resized(name, id, old_size, size) }
 }
 
+fn Market.close_next(edit self, now: Moment) -> Event {
+  name = @next_to_close(now)
+  key = @draws[name].close(now)
+  :closed(name, @draws[name].entries.size, key)
+}
+
+fn Market.next_to_close(self, now: Moment) -> Name {
+  claim succeeds == any _, found in @draws { found.order is none and now >= found.closes_at }
+  claim if succeeds {
+    @draws.get(result) is some(found) and found.is_due_to_close(now)
+  }
+
+  // It's the first that's due, so the choice says nothing of a key.
+  claim if succeeds { @first_due(now) == result }
+
+  for name, found in @draws {
+    if found.is_due_to_close(now) { return name }
+  }
+
+  fail Refusal.early
+}
+
 fn Market.enroll(edit self, id: Name, enrollment: Enrollment) -> Event {
   @roll.enroll(id, enrollment)
   :enrolled(id, enrollment.years)
@@ -497,26 +531,4 @@ fn take_out(edit found: Draw, name: Name, id: Name, row: Size, releaser: Release
 
   if found.allotment.releases.has(row) { return :already_released }
   :released(name, id, releaser, found.release(row, releaser))
-}
-
-fn Market.close_next(edit self, now: Moment) -> Event {
-  name = @next_to_close(now)
-  key = @draws[name].close(now)
-  :closed(name, @draws[name].entries.size, key)
-}
-
-fn Market.next_to_close(self, now: Moment) -> Name {
-  claim succeeds == any _, found in @draws { found.order is none and now >= found.closes_at }
-  claim if succeeds {
-    @draws.get(result) is some(found) and found.is_due_to_close(now)
-  }
-
-  // It's the first that's due, so the choice says nothing of a key.
-  claim if succeeds { @first_due(now) == result }
-
-  for name, found in @draws {
-    if found.is_due_to_close(now) { return name }
-  }
-
-  fail Refusal.early
 }
