@@ -8,6 +8,7 @@ import time
 import server/state_machine
 import ./draw { Handover }
 import ./market { Command, Event, Market }
+import ./memory
 import ./queries { Answer, Page, Query }
 import ./refusal { Refusal }
 import ./terms { Name }
@@ -25,13 +26,12 @@ pub fn run(folder: Path, serve: concurrent fn() fails error.Error) {
     config.may_grow is some(is_refused) and every now: Moment { not is_refused(:close_next(now)) }
   }
 
-  // The draws get half of the memory. The engine's own limit leaves no room for their closes.
-  room = runtime.read(:memory_limit).map(limit => limit / 2)
+  room = memory.room_for_draws(runtime.read(:memory_limit))
   state_machine.run(
     Engine,
     folder,
     Market.new,
-    state_machine.Config<Command> { may_grow: Command.is_refused_when_full },
+    state_machine.Config<Command> { may_grow: memory.is_refused_when_full },
     execute: Market.execute,
     look_up: queries.answer,
     serve: () => {
@@ -41,7 +41,7 @@ pub fn run(folder: Path, serve: concurrent fn() fails error.Error) {
     },
     precheck: (state, command) => {
       state.precheck(command)
-      state.check_memory(command, room)
+      memory.check_room(state, command, room)
     },
   ) catch e {
     if e.reason != already_saved { fail e }

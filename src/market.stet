@@ -43,13 +43,6 @@ pub type Command =
   | vacate(draw: Name, id: Name)
   | resize(draw: Name, id: Name, size: Meters, code_hash: CodeHash, now: Moment)
 
-// Closing goes ahead even when memory is short, since the vendors were promised the key.
-pub fn Command.is_refused_when_full(self) -> Bool {
-  claim if self is :close_next(_) { not result }
-
-  self is not :close_next(_)
-}
-
 // What a command did.
 pub type Event =
   | opened(draw: Name, closes_at: Moment, commitment: Commitment)
@@ -168,21 +161,6 @@ pub fn Market.precheck(self, command: Command) fails Refusal {
     :vacate(name, id) => _ = @draw(name).row_of(id)
     :resize(name, id, size, code_hash, now) =>
       _ = @draw(name).size_to_correct(id, size, @roll.vouched_years(id, code_hash), now)
-  }
-}
-
-// Refuses a change once the draws, counted as if they had all closed, need `room` bytes or more.
-// This isn't part of `execute`, or a restart with less memory would drop entries that got OK.
-pub fn Market.check_memory(self, command: Command, room: Int?) fails Refusal {
-  spec needed = @draws.values().sum(found => {
-    1_000 + 100 * found.plan.pitches.size + 300 * found.entries.size
-  })
-
-  claim fails == (command is not :close_next(_) and room is some(limit) and needed >= limit)
-  claim if fails { fails :down }
-
-  if room is some(limit) and @footprint >= limit and command.is_refused_when_full() {
-    fail Refusal.down
   }
 }
 

@@ -90,18 +90,3 @@ test "a snapshot's rows are small, and bring back the very same market" {
   expect restored.draws.keys() == ["sat", "sun"]
   expect restored.draws["sat"].entries.values() == state.draws["sat"].entries.values()
 }
-
-test "changes are refused once the draws fill their room, and a close never is" {
-  var state = Market.new()
-  _ = state.execute(:set_pitch("p1", 3))
-  _ = state.execute(:open("sat", closes_at, :anyone, [7; 16], opened_at))
-  _ = state.execute(:register("sat", ann, none, opened_at))
-  _ = state.execute(:register("sat", ann, none, opened_at))
-  if each(false, true) { _ = state.execute(:close_next(closes_at)) }
-
-  change = each(Command.register("sat", ann, none, opened_at), Command.set_pitch("p2", 3))
-  state.check_memory(change, none)
-  state.check_memory(change, 1_401)
-  expect state.check_memory(change, 1_400) fails :down
-  state.check_memory(:close_next(closes_at), 0)
-}

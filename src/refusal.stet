@@ -15,4 +15,7 @@ pub type Refusal =
   | full      // The draw, the roll or the plan has no room for another entry, vendor or pitch.
   | early     // The draw hasn't closed yet.
   | absent    // That id never entered the draw.
-  | down      // The draws have filled their half of the memory.
+  | down      // The draws have filled their half of the memory, or the engine has failed.
+
+// The client is speaking another protocol or guessing at the token, or else the server can't go on.
+pub fn Refusal.ends_connection(self) -> Bool { self is :unknown | :denied | :down }

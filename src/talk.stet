@@ -34,24 +34,23 @@ pub fn handle_connection(edit connection: listener.Connection, organizer: config
     connection.mark_idle()  // A shutdown doesn't wait for a connection that is between requests.
     line = connection.read_line(max_line_size)
     respond(edit connection, line, organizer) catch e {
-      match e {
-        Refusal(reason) => {
-          connection.send("ERR {reason.name}\n")
-
-          // This client is speaking another protocol, or is guessing at the token.
-          if reason is :unknown | :denied { return }
-          if reason is :down {
-            return logging.error("the draws have filled their half of the memory limit", [])
-          }
-        }
-        error.Error(failure) => {
-          logging.error("a request failed", [("reason", "{failure}")])
-          return connection.send("ERR down\n")
-        }
+      reason = match e {
+        Refusal(:down) => down_because("the draws have filled their half of the memory limit")
+        error.Error(failure) => down_because("a request failed", [("reason", "{failure}")])
+        Refusal(reason) => reason
         listener.EndReason(reason) => fail reason
       }
+
+      connection.send("ERR {reason.name}\n")
+      if reason.ends_connection() { return }
     }
   }
+}
+
+// The client is told only that the server is down, so the log says why.
+fn down_because(message: LogLine, fields: [(LogLine, LogLine)] = []) -> Refusal {
+  logging.error(message, fields)
+  :down
 }
 
 fn respond(edit connection: listener.Connection, line: [u8], organizer: config.Tokens) {
