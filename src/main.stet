@@ -5,7 +5,6 @@
 import cli
 import net
 import runtime
-import settings
 import system
 import server/auth_throttle
 import server/config
@@ -13,6 +12,7 @@ import server/listener
 import server/rate
 import server/state_machine
 import ./engine { Engine }
+import ./organizer_token
 import ./protocol
 import ./secrecy
 import ./talk
@@ -109,24 +109,10 @@ fn serve(address: net.Address, organizer: config.Tokens) {
   if not has_listened { fail config.exit_error(1, "can't listen") }
 }
 
-// A client sends the token as one word of a line, and 400 bytes leave room for the rest of it.
-fn read_organizer_token() -> config.Tokens {
-  unusable = config.invalid(
-    "ORGANIZER_TOKEN",
-    "it has to be one word of 16 to 400 bytes, in UTF-8 with no control characters",
-  )
-  token = settings.secret("ORGANIZER_TOKEN") else fail unusable
-  if not (talk.min_token_size <= token.expose().size <= 400) { fail unusable }
-  if token.expose().words().count() != 1 { fail unusable }
-
-  // This refuses control characters and bad UTF-8, but its own message gives a looser rule.
-  config.token_from_env("ORGANIZER_TOKEN", "organizer") catch _ { fail unusable }
-}
-
 pub fn main() {
   system.private_file_modes()  // The saved data has the keys of the draws that are still open.
   options = cli.read<Options>("lottery")
-  organizer = read_organizer_token()
+  organizer = organizer_token.read()
   tally = Tally.new(options.daily_limit, runtime.read(:memory_limit))
   folder: Path = options.data?.path() else "data"
   with Engine = state_machine.new(), Tries = take tally {

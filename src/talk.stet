@@ -8,6 +8,7 @@ import server/config
 import server/listener
 import ./engine
 import ./market { Event }
+import ./organizer_token
 import ./protocol
 import ./queries { Query }
 import ./refusal { Refusal }
@@ -15,9 +16,6 @@ import ./terms { Key }
 import ./tries { Tries }
 
 const max_line_size = 512
-
-// Guesses at the organizer's token aren't limited, so a shorter one would soon be found.
-pub const min_token_size = 16
 
 pub const options: listener.Options = listener.Options {
   idle_timeout: 5m,
@@ -89,7 +87,7 @@ fn respond(edit connection: listener.Connection, line: [u8], organizer: config.T
 
   match protocol.parse(line) {
     :open(draw, closes_at, admission, token) => {
-      check_token(connection, token, organizer)
+      organizer_token.check(connection, token, organizer)
       connection.send(
         reply_to(engine.execute(:open(draw, closes_at, admission, new_key(), Clock.now())))
       )
@@ -103,11 +101,11 @@ fn respond(edit connection: listener.Connection, line: [u8], organizer: config.T
       connection.send(reply_to(engine.execute(:resize(draw, id, size, code_hash, Clock.now()))))
     }
     :enroll(id, enrollment, token) => {
-      check_token(connection, token, organizer)
+      organizer_token.check(connection, token, organizer)
       connection.send(reply_to(engine.execute(:enroll(id, enrollment))))
     }
     :set_pitch(name, size, token) => {
-      check_token(connection, token, organizer)
+      organizer_token.check(connection, token, organizer)
       connection.send(reply_to(engine.execute(:set_pitch(name, size))))
     }
     :release(draw, id, code_hash) => {
@@ -115,7 +113,7 @@ fn respond(edit connection: listener.Connection, line: [u8], organizer: config.T
       connection.send(reply_to(engine.execute(:release(draw, id, code_hash))))
     }
     :vacate(draw, id, token) => {
-      check_token(connection, token, organizer)
+      organizer_token.check(connection, token, organizer)
       connection.send(reply_to(engine.execute(:vacate(draw, id))))
     }
     :query(query) => send_pages(edit connection, query)
@@ -178,18 +176,6 @@ fn send_pages(edit connection: listener.Connection, query: Query) {
 // filling a draw at once, or guessing at many codes.
 fn check_limit(connection: listener.Connection) {
   if not Tries.spend(connection.source(), Clock.monotonic()) { fail Refusal.limit }
-}
-
-fn check_token(connection: listener.Connection, token: Str, organizer: config.Tokens) {
-  // So short a token can't be right, and the library would keep a count for each address that sent
-  // one.
-  if token.size < min_token_size { fail Refusal.denied }
-
-  match auth_throttle.verify_token_text(connection.socket, token, organizer) {
-    :valid(_) => {}
-    :invalid => fail Refusal.denied
-    :try_later => fail Refusal.limit
-  }
 }
 
 // The server makes the key, so that the organizer can't pick one that favors a friend.
