@@ -7,7 +7,7 @@ import server/auth_throttle
 import server/config
 import server/listener
 import ./engine
-import ./market { Event }
+import ./market { Command, Event }
 import ./organizer_token
 import ./protocol
 import ./queries { Query }
@@ -85,39 +85,39 @@ fn respond(edit connection: listener.Connection, line: [u8], organizer: config.T
     auth_throttle.verify_token_text,
   ]
 
-  match protocol.parse(line) {
+  command: Command = match protocol.parse(line) {
+    :query(query) => return send_pages(edit connection, query)
     :open(draw, closes_at, admission, token) => {
       organizer_token.check(connection, token, organizer)
-      connection.send(
-        reply_to(engine.execute(:open(draw, closes_at, admission, new_key(), Clock.now())))
-      )
+      :open(draw, closes_at, admission, new_key(), Clock.now())
     }
     :register(draw, entry, code_hash) => {
       check_limit(connection)
-      connection.send(reply_to(engine.execute(:register(draw, entry, code_hash, Clock.now()))))
+      :register(draw, entry, code_hash, Clock.now())
     }
     :resize(draw, id, size, code_hash) => {
       check_limit(connection)
-      connection.send(reply_to(engine.execute(:resize(draw, id, size, code_hash, Clock.now()))))
+      :resize(draw, id, size, code_hash, Clock.now())
     }
     :enroll(id, enrollment, token) => {
       organizer_token.check(connection, token, organizer)
-      connection.send(reply_to(engine.execute(:enroll(id, enrollment))))
+      :enroll(id, enrollment)
     }
     :set_pitch(name, size, token) => {
       organizer_token.check(connection, token, organizer)
-      connection.send(reply_to(engine.execute(:set_pitch(name, size))))
+      :set_pitch(name, size)
     }
     :release(draw, id, code_hash) => {
       check_limit(connection)
-      connection.send(reply_to(engine.execute(:release(draw, id, code_hash))))
+      :release(draw, id, code_hash)
     }
     :vacate(draw, id, token) => {
       organizer_token.check(connection, token, organizer)
-      connection.send(reply_to(engine.execute(:vacate(draw, id))))
+      :vacate(draw, id)
     }
-    :query(query) => send_pages(edit connection, query)
   }
+
+  connection.send(reply_to(engine.execute(command)))
 }
 
 fn send_pages(edit connection: listener.Connection, query: Query) {
