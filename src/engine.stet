@@ -15,9 +15,6 @@ import ./terms { Name }
 
 pub shared port Engine = state_machine.Machine<Market, Command, Query, Event, Refusal, Answer>
 
-// If its `serve` returned, the engine would write the same snapshot again. So that fails with this.
-const already_saved = "the last snapshot has been saved"
-
 // Loads the market from `folder`, and keeps it there while `serve` runs. If this doesn't fail,
 // another build can start on what it leaves.
 pub fn run(folder: Path, serve: concurrent fn() fails error.Error) {
@@ -37,15 +34,21 @@ pub fn run(folder: Path, serve: concurrent fn() fails error.Error) {
     serve: () => {
       serve()
       save_last_snapshot()
-      fail error.other(already_saved)
+      fail snapshot_already_saved()
     },
     precheck: (state, command) => {
       state.precheck(command)
       memory.check_room(state, command, room)
     },
-  ) catch e {
-    if e.reason != already_saved { fail e }
-  }
+  ) catch error.Error { cause: :already_done, source: :app, .. } {}
+}
+
+// When `serve` returns, the engine writes a last snapshot, which would repeat the one that was just
+// saved and double the time of a stop. It skips that only if `serve` fails. (Its setting for no
+// snapshot would also let another build run this one's logged commands.) So a stop that went well
+// ends with this error, which `run` catches by its cause.
+fn snapshot_already_saved() -> error.Error {
+  error.failed("the last snapshot has been saved", :already_done, :app)
 }
 
 // Another build starts only from a snapshot. The engine's own last one won't do, since it gives up
