@@ -76,8 +76,9 @@ pub spec fn spells(words: [[u8]], request: Request) -> Bool {
       :pitches => verb == "PITCHES"
       :waiting => verb == "WAITING"
       :releases => verb == "RELEASES"
-      else => false  // Only the server chooses rows.
+      :result(_) => false
     }
+    :query(:more(_)) => false  // Only the server chooses rows.
   }
 }
 

@@ -4,39 +4,34 @@ import codec
 import time
 import ./draw { Draw }
 import ./market { Market }
-import ./plan { Pitch, Plan }
+import ./plan { Plan }
 import ./ranking { Placing }
 import ./refusal { Refusal }
 import ./replies
-import ./terms { Entry, Name, Releaser }
+import ./terms { Name }
 
 const page_size = 200
 
-pub type Query = plan | about(draw: Name, topic: Topic)
+// A client asks for the plan, or about a draw. The server then asks for `more` until a list ends.
+pub type Query = plan | about(draw: Name, topic: Topic) | more(Rows)
 
-// Sizes are corrected and pitches change hands. So the rest of ENTRIES, PITCHES or WAITING carries
-// the sizes, the holders or who was waiting, as they were when its first line was made.
-pub type Topic =
-  | status
-  | key
-  | result(id: Name)
-  | entries
-  | more_entries(rows: Rows, sizes: List<u8>)  // A byte each, so that a slow reader holds 10 KB.
-  | order
-  | more_order(Rows)
-  | pitches
-  | more_pitches(rows: Rows, holders: List<Size?>)
-  | waiting
-  | more_waiting(rows: Rows, is_waiting: List<Bool>)
-  | releases
-  | more_releases(Rows)
+pub type Topic = status | key | result(id: Name) | entries | order | pitches | waiting | releases
 
 // The rows of a list that are still to be sent. A draw never loses a row or moves one, so a list
 // ends at the size that it had when its first line was sent.
-pub data Rows { start: Size, end: Size }
+pub data Rows { draw: Name, listing: Listing, start: Size, end: Size }
 
-// Part of a reply. If `next` is set, the reply goes on with that topic's page.
-pub data Page { text: Text, next: Topic? = none }
+// Which list it is. Sizes are corrected and pitches change hands, so it carries whatever could
+// change, as that was when the first line was made.
+pub type Listing =
+  | entries(sizes: List<u8>)  // A byte each, so that a slow reader holds 10 KB.
+  | order
+  | pitches(holders: List<Size?>)
+  | waiting(is_waiting: List<Bool>)
+  | releases
+
+// Part of a reply. If `next` is set, the reply goes on with those rows.
+pub data Page { text: Text, next: Rows? = none }
 
 pub type Answer = page(Page) | refused(Refusal)
 
@@ -50,13 +45,33 @@ pub fn answer(state: Market, query: Query) -> Answer {
       none => result == :refused(:missing)
       some(found) if replies.is_too_early(found, topic) => result == :refused(:early)
       some(found) if replies.is_absent(found, topic) => result == :refused(:absent)
-      some(found) => result is :page(page) and replies.is_page_about(found, topic, page)
+      some(found) => result is :page(page) and replies.is_first_page(found, name, topic, page)
+    }
+    :more(rows) => match state.draws.get(rows.draw) {
+      none => result == :refused(:missing)
+      some(found) if replies.is_too_early_for(found, rows.listing) => result == :refused(:early)
+      some(found) => result is :page(page) and replies.is_later_page(found, rows, page)
     }
   }
 
-  :about(name, topic) = query else return :page(page_of_plan(state.plan))
-  found = state.draws.get(name) else return :refused(:missing)
-  :page(page_about(found, topic) catch reason { return :refused(reason) })
+  :page(page_for(state, query) catch reason { return :refused(reason) })
+}
+
+// The page may be a large one: the whole plan, or one of a list that has more pages to come.
+pub fn Query.is_long(self) -> Bool {
+  match self {
+    :plan => true
+    :about(_, _) => false
+    :more(rows) => rows.end - rows.start > page_size
+  }
+}
+
+fn page_for(state: Market, query: Query) -> Page {
+  match query {
+    :plan => page_of_plan(state.plan)
+    :about(name, topic) => first_page(state.draw(name), name, topic)
+    :more(rows) => later_page(state.draw(rows.draw), rows)
+  }
 }
 
 // Any row of the plan can change, so it's all one page, of at most 37 KB.
@@ -68,96 +83,93 @@ fn page_of_plan(plan: Plan) -> Page {
   Page { text }
 }
 
-fn page_about(found: Draw, topic: Topic) -> Page {
-  claim if succeeds { replies.is_page_about(found, topic, result) }
+// A list's first page is just its count, and names all of its rows.
+fn first_page(found: Draw, name: Name, topic: Topic) -> Page {
+  claim if succeeds { replies.is_first_page(found, name, topic, result) }
 
-  count = found.entries.size
   match topic {
-    :status => {
-      stage = if found.is_closed() { "closed" } else { "open" }
-      commitment = codec.hex(found.commitment())
-      suffix = if found.admission == :roll { " roll" } else { "" }
-      Page { text: "OK {stage} {commitment} {time.format(found.closes_at)} {count}{suffix}\n" }
-    }
+    :status => Page { text: status_of(found) }
     :key => Page { text: "OK {codec.hex(found.revealed_key() else fail Refusal.early)}\n" }
+    :result(id) => Page { text: result_for(found, id) }
     :entries => {
       sizes = found.entries.map((_, entry) => u8(entry.size))
-      Page { text: "OK {count}\n", next: :more_entries(Rows { start: 0, end: count }, sizes) }
+      begin_list(name, :entries(sizes), found.entries.size)
     }
-    :more_entries(rows, sizes) => {
-      proof replies.entry_lines_join(
-        found.entries.values(),
-        sizes,
-        rows.start,
-        rows.start + page_size,
-        rows.end,
-      )
-      page_of_entries(found.entries, sizes, rows)
-    }
-    :order => {
-      places = order_of(found).size
-      Page { text: "OK {places}\n", next: :more_order(Rows { start: 0, end: places }) }
-    }
-    :more_order(rows) => {
-      proof replies.order_lines_join(
-        found.order else [],
-        rows.start,
-        rows.start + page_size,
-        rows.end,
-      )
-      page_of_order(order_of(found), rows)
-    }
-    :result(id) => Page { text: result_for(found, id) }
-    :pitches => {
-      rows = Rows { start: 0, end: found.plan.pitches.size }
-      Page { text: "OK {rows.end}\n", next: :more_pitches(rows, found.allotment.holders) }
-    }
-    :more_pitches(rows, holders) => {
-      proof replies.pitch_lines_join(
-        found.plan.pitches,
-        found.order else [],
-        holders,
-        rows.start,
-        rows.start + page_size,
-        rows.end,
-      )
-      page_of_pitches(found.plan.pitches, found.order else [], holders, rows)
-    }
+    :order => begin_list(name, :order, order_of(found).size)
+    :pitches => begin_list(name, :pitches(found.allotment.holders), found.plan.pitches.size)
     :waiting => {
-      rows = Rows { start: 0, end: order_of(found).size }
-      is_waiting = found.allotment.who_waits(rows.end)
-      prove is_waiting == range_list(0, rows.end).map(row => found.allotment.is_waiting(row))
-      Page {
-        text: "OK {is_waiting.count(waits => waits)}\n",
-        next: :more_waiting(rows, is_waiting),
-      }
-    }
-    :more_waiting(rows, is_waiting) => {
-      proof replies.waiting_lines_join(
-        found.order else [],
-        is_waiting,
-        rows.start,
-        rows.start + page_size,
-        rows.end,
-      )
-      page_of_waiting(order_of(found), is_waiting, rows)
+      places = order_of(found).size
+      is_waiting = found.allotment.who_waits(places)
+      prove is_waiting == range_list(0, places).map(row => found.allotment.is_waiting(row))
+      begin_list(name, :waiting(is_waiting), places)
     }
     :releases => {
       if not found.is_closed() { fail Refusal.early }
-      rows = Rows { start: 0, end: found.allotment.releases.size }
-      Page { text: "OK {rows.end}\n", next: :more_releases(rows) }
-    }
-    :more_releases(rows) => {
-      proof replies.release_lines_join(
-        found.order else [],
-        found.allotment.releases.entry_list(),
-        rows.start,
-        rows.start + page_size,
-        rows.end,
-      )
-      page_of_releases(order_of(found), found.allotment.releases, rows)
+      begin_list(name, :releases, found.allotment.releases.size)
     }
   }
+}
+
+// Each row is a line of the reply, except that WAITING skips the vendors who aren't waiting.
+fn begin_list(name: Name, take listing: Listing, rows: Size) -> Page {
+  lines = if listing is :waiting(is_waiting) { is_waiting.count(waits => waits) } else { rows }
+  Page { text: "OK {lines}\n", next: Rows { draw: name, listing, start: 0, end: rows } }
+}
+
+fn later_page(found: Draw, rows: Rows) -> Page {
+  claim if succeeds { replies.is_later_page(found, rows, result) }
+
+  if rows.listing is :order | :waiting(_) | :releases and not found.is_closed() {
+    fail Refusal.early
+  }
+
+  page_end = min(rows.start + page_size, rows.end)
+  proof replies.lines_join(found, rows.listing, rows.start, page_end, rows.end)
+  Page {
+    text: lines_of(found, rows.listing, rows.start, page_end),
+    next: if page_end < rows.end { Rows { ..rows, start: page_end } } else { none },
+  }
+}
+
+fn lines_of(found: Draw, listing: Listing, start: Size, end: Size) -> Text {
+  claim result.bytes == replies.lines(found, listing, start, end)
+
+  order = found.order else []
+  match listing {
+    :entries(sizes) => join_lines(start, end, at => {
+      entry = found.entries.value_at(at)
+      "{entry.id} {sizes[at]} {entry.years}\n"
+    })
+    :order => join_lines(start, end, at => {
+      entry = order[at].entry
+      "{at + 1} {entry.id} {entry.size} {entry.years} {order[at].score}\n"
+    })
+    :pitches(holders) => join_lines(start, end, at => {
+      pitch = found.plan.pitches[at]
+      row = holders[at] else return "{pitch.name} {pitch.size}\n"
+      "{pitch.name} {pitch.size} {order[row].entry.id}\n"
+    })
+    :waiting(is_waiting) => join_lines(start, end, at => {
+      if is_waiting[at] { "{at + 1} {order[at].entry.id} {order[at].entry.size}\n" } else { "" }
+    })
+    :releases => join_lines(start, end, at => {
+      releases = found.allotment.releases
+      "{order[releases.key_at(at)].entry.id} {releases.value_at(at).name}\n"
+    })
+  }
+}
+
+fn join_lines(start: Size, end: Size, line_at: fn(Int) -> Text) -> Text {
+  var text = ""
+  for at in start..end { text.add(line_at(at)) }
+  text
+}
+
+fn status_of(found: Draw) -> Text {
+  stage = if found.is_closed() { "closed" } else { "open" }
+  commitment = codec.hex(found.commitment())
+  suffix = if found.admission == :roll { " roll" } else { "" }
+  "OK {stage} {commitment} {time.format(found.closes_at)} {found.entries.size}{suffix}\n"
 }
 
 fn order_of(found: Draw) -> [Placing] { found.order else fail Refusal.early }
@@ -177,102 +189,10 @@ fn result_for(found: Draw, id: Name) -> Text {
   "OK {row + 1} waiting {found.allotment.who_waits(row + 1).count(waits => waits)}\n"
 }
 
-fn page_of_entries(entries: Map<Name, Entry>, sizes: [u8], rows: Rows) -> Page {
-  spec cut = min(rows.start + page_size, rows.end)
-  claim result.text.bytes == replies.entry_lines(entries.values(), sizes, rows.start, cut)
-  claim if cut < rows.end {
-    result.next is some(:more_entries(left, same))
-      and left == Rows { start: cut, end: rows.end }
-      and same == sizes
-  } else {
-    result.next is none
-  }
-
-  (text, rest) = next_lines(rows, at => {
-    entry = entries.value_at(at)
-    "{entry.id} {sizes[at]} {entry.years}\n"
-  })
-
-  Page { text, next: rest.map(left => Topic.more_entries(left, copy sizes)) }
-}
-
-fn page_of_order(order: [Placing], rows: Rows) -> Page {
-  spec cut = min(rows.start + page_size, rows.end)
-  claim result.text.bytes == replies.order_lines(order, rows.start, cut)
-  claim result.next
-    == if cut < rows.end { Topic.more_order(Rows { start: cut, end: rows.end }) } else { none }
-
-  (text, rest) = next_lines(rows, at => "{at + 1} {describe(order[at].entry)} {order[at].score}\n")
-  Page { text, next: rest.map(left => Topic.more_order(left)) }
-}
-
-fn page_of_pitches(pitches: [Pitch], order: [Placing], holders: [Size?], rows: Rows) -> Page {
-  spec cut = min(rows.start + page_size, rows.end)
-  claim result.text.bytes == replies.pitch_lines(pitches, order, holders, rows.start, cut)
-  claim if cut < rows.end {
-    result.next is some(:more_pitches(left, same))
-      and left == Rows { start: cut, end: rows.end }
-      and same == holders
-  } else {
-    result.next is none
-  }
-
-  (text, rest) = next_lines(rows, at => match holders[at] {
-    none => "{pitches[at].name} {pitches[at].size}\n"
-    some(row) => "{pitches[at].name} {pitches[at].size} {order[row].entry.id}\n"
-  })
-
-  Page { text, next: rest.map(left => Topic.more_pitches(left, copy holders)) }
-}
-
-fn page_of_waiting(order: [Placing], is_waiting: [Bool], rows: Rows) -> Page {
-  spec cut = min(rows.start + page_size, rows.end)
-  claim result.text.bytes == replies.waiting_lines(order, is_waiting, rows.start, cut)
-  claim if cut < rows.end {
-    result.next is some(:more_waiting(left, same))
-      and left == Rows { start: cut, end: rows.end }
-      and same == is_waiting
-  } else {
-    result.next is none
-  }
-
-  (text, rest) = next_lines(rows, at => {
-    if is_waiting[at] { "{at + 1} {order[at].entry.id} {order[at].entry.size}\n" } else { "" }
-  })
-
-  Page { text, next: rest.map(left => Topic.more_waiting(left, copy is_waiting)) }
-}
-
-fn page_of_releases(order: [Placing], releases: Map<Size, Releaser>, rows: Rows) -> Page {
-  spec cut = min(rows.start + page_size, rows.end)
-  claim result.text.bytes == replies.release_lines(order, releases.entry_list(), rows.start, cut)
-  claim if cut < rows.end {
-    result.next == Topic.more_releases(Rows { start: cut, end: rows.end })
-  } else {
-    result.next is none
-  }
-
-  (text, rest) = next_lines(rows, at => {
-    "{order[releases.key_at(at)].entry.id} {releases.value_at(at).name}\n"
-  })
-
-  Page { text, next: rest.map(left => Topic.more_releases(left)) }
-}
-
-// Returns the text for a page of rows, and the rows that are left after it.
-fn next_lines(rows: Rows, line_at: fn(Int) -> Text) -> (Text, Rows?) {
-  page_end = min(rows.start + page_size, rows.end)
-  var text = ""
-  for at in rows.start..page_end { text.add(line_at(at)) }
-  (text, if page_end < rows.end { Rows { start: page_end, end: rows.end } } else { none })
-}
-
-fn describe(entry: Entry) -> Text { "{entry.id} {entry.size} {entry.years}" }
-
 // Nothing calls this. It shows that no query ends the server, as a panic in `answer` would.
 pub fn answer_never_panics(state: Market, query: Query) {
-  proved require if query is :about(name, topic) and state.draws.get(name) is some(found) {
-    replies.has_rows_for(found, topic)
+  proved require if query is :more(rows) and state.draws.get(rows.draw) is some(found) {
+    replies.has_rows(found, rows)
   }
 
   claim never panics

@@ -1,4 +1,5 @@
 import ./roll { Enrollment }
+import ./terms { Entry }
 
 const now = Moment.epoch()
 
@@ -13,18 +14,18 @@ fn market_with(vendors: Size) -> Market {
   state
 }
 
-fn page_of(state: Market, topic: Topic) -> Page {
-  :page(page) = answer(state, :about("sat", topic)) else panic("it was refused")
+fn page_of(state: Market, query: Query) -> Page {
+  :page(page) = answer(state, query) else panic("it was refused")
   page
 }
 
 test "a list has as many rows as its first line says, even if vendors register meanwhile" {
   vendors = each(0, 1, 199, 200, 201, 400, 401)
   var state = market_with(vendors)
-  var page = page_of(state, :entries), reply = copy page.text
-  while page.next is some(topic) {
+  var page = page_of(state, :about("sat", :entries)), reply = copy page.text
+  while page.next is some(next) {
     register(edit state, "late-{reply.size}")
-    page = page_of(state, topic)
+    page = page_of(state, :more(next))
     reply.add(page.text)
   }
 
@@ -32,8 +33,13 @@ test "a list has as many rows as its first line says, even if vendors register m
 }
 
 fn whole_reply(state: Market, topic: Topic) -> Text {
-  page = page_of(state, topic)
-  if page.next is some(next) { page.text + whole_reply(state, next) } else { page.text }
+  var page = page_of(state, :about("sat", topic)), reply = copy page.text
+  while page.next is some(next) {
+    page = page_of(state, :more(next))
+    reply.add(page.text)
+  }
+
+  reply
 }
 
 test "a list shows one moment, even if pitches change hands between its pages" {
@@ -50,10 +56,10 @@ test "a list shows one moment, even if pitches change hands between its pages" {
   expect expected.starts_with("OK {rows}\n") and expected.lines().size == 1 + rows
 
   // After each page, a vendor with one of the last pitches gives up, and so does the last in line.
-  var page = page_of(state, topic), reply = copy page.text, pages = 0
+  var page = page_of(state, :about("sat", topic)), reply = copy page.text, pages = 0
   while page.next is some(next) {
     for id in [ids[449 - pages], ids[1_099 - pages]] { _ = state.execute(:vacate("sat", id)) }
-    page = page_of(state, next)
+    page = page_of(state, :more(next))
     reply.add(page.text)
     pages += 1
   }
@@ -75,13 +81,13 @@ test "ENTRIES shows one moment, even if sizes are corrected between its pages" {
   }
 
   // After each page, a vendor in each of the three pages makes a correction.
-  var page = page_of(state, :entries), reply = copy page.text, pages = 0
+  var page = page_of(state, :about("sat", :entries)), reply = copy page.text, pages = 0
   while page.next is some(next) {
     for number in [pages, 200 + pages, 400 + pages] {
       _ = state.execute(:resize("sat", "v{number}", 100, code_hash, now))
     }
 
-    page = page_of(state, next)
+    page = page_of(state, :more(next))
     reply.add(page.text)
     pages += 1
   }

@@ -4,7 +4,7 @@ import time
 import ./allotment { Allotment }
 import ./draw { Draw }
 import ./plan { Pitch }
-import ./queries { Page, Topic }
+import ./queries { Listing, Page, Rows, Topic }
 import ./ranking { Placing }
 import ./terms { Entry, Name, Releaser }
 
@@ -13,29 +13,58 @@ pub spec fn plan_text(pitches: [Pitch]) -> [u8] {
 }
 
 pub spec fn is_too_early(found: Draw, topic: Topic) -> Bool {
-  found.order is none
-    and topic is not :status | :entries | :more_entries(_, _) | :pitches | :more_pitches(_, _)
+  found.order is none and topic is not :status | :entries | :pitches
+}
+
+pub spec fn is_too_early_for(found: Draw, listing: Listing) -> Bool {
+  found.order is none and listing is not :entries(_) | :pitches(_)
 }
 
 pub spec fn is_absent(found: Draw, topic: Topic) -> Bool {
   topic is :result(id) and every placing in found.order else [] { placing.entry.id != id }
 }
 
-// This page and those that follow it make up the whole reply, with each row once and in order.
-pub spec fn is_page_about(found: Draw, topic: Topic, page: Page) -> Bool {
-  page.text.bytes + text_from(found, page.next) == text_from(found, topic)
-    and can_follow(found, topic, page.next)
+// This page and the rows that it names make up the whole reply. Those are all of the list's rows.
+pub spec fn is_first_page(found: Draw, name: Name, topic: Topic, page: Page) -> Bool {
+  page.text.bytes + text_of(found, page.next) == whole_reply(found, topic)
+    and if page.next is some(rows) {
+      rows.draw == name and is_whole_list(found, topic, rows) and has_rows(found, rows)
+    }
 }
 
-// All that has to be sent from this topic on, however many pages that takes.
-pub spec fn text_from(found: Draw, topic: Topic?) -> [u8] {
+// This page and the rows that it names make up `rows`, with each once and in order. It leaves fewer
+// rows than there were, so the list comes to an end.
+pub spec fn is_later_page(found: Draw, rows: Rows, page: Page) -> Bool {
+  page.text.bytes + text_of(found, page.next) == text_of(found, rows)
+    and if page.next is some(rest) { is_rest_of(rows, rest) }
+}
+
+spec fn is_whole_list(found: Draw, topic: Topic, rows: Rows) -> Bool {
+  rows.start == 0 and match (topic, rows.listing) {
+    (:entries, :entries(_)) => rows.end == found.entries.size
+    (:order, :order) | (:waiting, :waiting(_)) => rows.end == found.order?.size
+    (:pitches, :pitches(holders)) =>
+      rows.end == found.plan.pitches.size and holders == found.allotment.holders
+    (:releases, :releases) => rows.end == found.allotment.releases.size
+    else => false
+  }
+}
+
+spec fn is_rest_of(rows: Rows, rest: Rows) -> Bool {
+  rest.draw == rows.draw
+    and rest.listing == rows.listing
+    and rows.start < rest.start < rest.end
+    and rest.end == rows.end
+}
+
+// All that has to be sent for this topic, however many pages that takes.
+pub spec fn whole_reply(found: Draw, topic: Topic) -> [u8] {
   entries = found.entries.values()
   order = found.order else []
   pitches = found.plan.pitches
   releases = found.allotment.releases.entry_list()
   match topic {
-    none => []
-    some(:status) => {
+    :status => {
       stage = if found.order is none { "open" } else { "closed" }
       commitment = codec.hex(found.commitment())
       closes_at = time.format(found.closes_at)
@@ -44,25 +73,19 @@ pub spec fn text_from(found: Draw, topic: Topic?) -> [u8] {
         :roll => "OK {stage} {commitment} {closes_at} {entries.size} roll\n".bytes
       }
     }
-    some(:key) => if found.revealed_key() is some(key) { "OK {codec.hex(key)}\n".bytes } else { [] }
-    some(:entries) => "OK {entries.size}\n".bytes
-      + entry_lines(entries, entries.map(entry => u8(entry.size)), 0, entries.size)
-    some(:more_entries(rows, sizes)) => entry_lines(entries, sizes, rows.start, rows.end)
-    some(:order) => "OK {order.size}\n".bytes + order_lines(order, 0, order.size)
-    some(:more_order(rows)) => order_lines(order, rows.start, rows.end)
-    some(:result(id)) => result_line(pitches, order, found.allotment, id)
-    some(:pitches) => "OK {pitches.size}\n".bytes
-      + pitch_lines(pitches, order, found.allotment.holders, 0, pitches.size)
-    some(:more_pitches(rows, holders)) => pitch_lines(pitches, order, holders, rows.start, rows.end)
-    some(:waiting) => {
+    :key => if found.revealed_key() is some(key) { "OK {codec.hex(key)}\n".bytes } else { [] }
+    :result(id) => result_line(pitches, order, found.allotment, id)
+    :entries => "OK {entries.size}\n".bytes
+      + lines(found, :entries(entries.map(entry => u8(entry.size))), 0, entries.size)
+    :order => "OK {order.size}\n".bytes + lines(found, :order, 0, order.size)
+    :pitches =>
+      "OK {pitches.size}\n".bytes + lines(found, :pitches(found.allotment.holders), 0, pitches.size)
+    :waiting => {
       is_waiting = range_list(0, order.size).map(row => found.allotment.is_waiting(row))
       "OK {is_waiting.count(waits => waits)}\n".bytes
-        + waiting_lines(order, is_waiting, 0, order.size)
+        + lines(found, :waiting(is_waiting), 0, order.size)
     }
-    some(:more_waiting(rows, is_waiting)) => waiting_lines(order, is_waiting, rows.start, rows.end)
-    some(:releases) =>
-      "OK {releases.size}\n".bytes + release_lines(order, releases, 0, releases.size)
-    some(:more_releases(rows)) => release_lines(order, releases, rows.start, rows.end)
+    :releases => "OK {releases.size}\n".bytes + lines(found, :releases, 0, releases.size)
   }
 }
 
@@ -79,8 +102,24 @@ pub spec fn result_line(pitches: [Pitch], order: [Placing], allotted: Allotment,
   "OK {row + 1} pitch {pitch.name}\n".bytes
 }
 
-pub spec fn entry_lines(entries: [Entry], sizes: [u8], start: Int, end: Int) -> [u8] {
-  range_list(start, end).flat_map(at => entry_line(entries, sizes, at))
+pub spec fn text_of(found: Draw, rest: Rows?) -> [u8] {
+  rows = rest else return []
+  lines(found, rows.listing, rows.start, rows.end)
+}
+
+pub spec fn lines(found: Draw, listing: Listing, start: Int, end: Int) -> [u8] {
+  range_list(start, end).flat_map(at => line(found, listing, at))
+}
+
+spec fn line(found: Draw, listing: Listing, at: Int) -> [u8] {
+  order = found.order else []
+  match listing {
+    :entries(sizes) => entry_line(found.entries.values(), sizes, at)
+    :order => order_line(order, at)
+    :pitches(holders) => pitch_line(found.plan.pitches, order, holders, at)
+    :waiting(is_waiting) => waiting_line(order, is_waiting, at)
+    :releases => release_line(order, found.allotment.releases.entry_list(), at)
+  }
 }
 
 spec fn entry_line(entries: [Entry], sizes: [u8], at: Int) -> [u8] {
@@ -89,24 +128,10 @@ spec fn entry_line(entries: [Entry], sizes: [u8], at: Int) -> [u8] {
   "{entry.id} {size} {entry.years}\n".bytes
 }
 
-pub spec fn order_lines(order: [Placing], start: Int, end: Int) -> [u8] {
-  range_list(start, end).flat_map(at => order_line(order, at))
-}
-
 spec fn order_line(order: [Placing], at: Int) -> [u8] {
   placing = order.get(at) else return []
   entry = placing.entry
   "{at + 1} {entry.id} {entry.size} {entry.years} {placing.score}\n".bytes
-}
-
-pub spec fn pitch_lines(
-  pitches: [Pitch],
-  order: [Placing],
-  holders: [Size?],
-  start: Int,
-  end: Int,
-) -> [u8] {
-  range_list(start, end).flat_map(at => pitch_line(pitches, order, holders, at))
 }
 
 spec fn pitch_line(pitches: [Pitch], order: [Placing], holders: [Size?], at: Int) -> [u8] {
@@ -117,23 +142,10 @@ spec fn pitch_line(pitches: [Pitch], order: [Placing], holders: [Size?], at: Int
   "{pitch.name} {pitch.size} {placing.entry.id}\n".bytes
 }
 
-pub spec fn waiting_lines(order: [Placing], is_waiting: [Bool], start: Int, end: Int) -> [u8] {
-  range_list(start, end).flat_map(at => waiting_line(order, is_waiting, at))
-}
-
 spec fn waiting_line(order: [Placing], is_waiting: [Bool], at: Int) -> [u8] {
   placing = order.get(at) else return []
   if is_waiting.get(at) != true { return [] }
   "{at + 1} {placing.entry.id} {placing.entry.size}\n".bytes
-}
-
-pub spec fn release_lines(
-  order: [Placing],
-  releases: [MapEntry<Size, Releaser>],
-  start: Int,
-  end: Int,
-) -> [u8] {
-  range_list(start, end).flat_map(at => release_line(order, releases, at))
 }
 
 spec fn release_line(order: [Placing], releases: [MapEntry<Size, Releaser>], at: Int) -> [u8] {
@@ -145,109 +157,45 @@ spec fn release_line(order: [Placing], releases: [MapEntry<Size, Releaser>], at:
   }
 }
 
-// The draw has each row that the topic asks for.
-pub spec fn has_rows_for(found: Draw, topic: Topic) -> Bool {
-  match topic {
-    :more_entries(rows, sizes) =>
-      rows.start <= rows.end <= found.entries.size and sizes.size == rows.end
-    :more_order(rows) => found.order is some(order) and rows.start <= rows.end <= order.size
-    :more_pitches(rows, holders) => rows.start <= rows.end <= found.plan.pitches.size
+// The draw has each of these rows.
+pub spec fn has_rows(found: Draw, rows: Rows) -> Bool {
+  rows.start <= rows.end and match rows.listing {
+    :entries(sizes) => rows.end <= found.entries.size and sizes.size == rows.end
+    :order => found.order is some(order) and rows.end <= order.size
+    :pitches(holders) => rows.end <= found.plan.pitches.size
       and holders.size == found.plan.pitches.size
       and every holder in holders {
         if holder is some(row) { row < (found.order else []).size }
       }
-    :more_waiting(rows, is_waiting) => found.order is some(order)
-      and rows.start <= rows.end <= order.size
-      and is_waiting.size == order.size
-    :more_releases(rows) =>
-      found.order is not none and rows.start <= rows.end <= found.allotment.releases.size
-    :status | :key | :result(_) | :entries | :order | :pitches | :waiting | :releases => true
+    :waiting(is_waiting) =>
+      found.order is some(order) and rows.end <= order.size and is_waiting.size == order.size
+    :releases => found.order is not none and rows.end <= found.allotment.releases.size
   }
 }
 
-// A list's first line is followed by all of its rows, and a page by fewer rows than were left.
-pub spec fn can_follow(found: Draw, topic: Topic, next: Topic?) -> Bool {
-  match (topic, next) {
-    (_, none) => true
-    (:entries, some(:more_entries(rest, sizes))) =>
-      rest.start == 0 and rest.end == found.entries.size and sizes.size == rest.end
-    (:order, some(:more_order(rest))) => rest.start == 0 and rest.end == found.order?.size
-    (:releases, some(:more_releases(rest))) =>
-      found.order is not none and rest.start == 0 and rest.end == found.allotment.releases.size
-    (:more_entries(rows, sizes), some(:more_entries(rest, same))) =>
-      rows.start < rest.start < rest.end and rest.end == rows.end and same == sizes
-    (:more_releases(rows), some(:more_releases(rest)))
-      | (:more_order(rows), some(:more_order(rest))) =>
-        rows.start < rest.start < rest.end and rest.end == rows.end
-    (:pitches, some(:more_pitches(rest, holders))) =>
-      rest.start == 0 and rest.end == found.plan.pitches.size and holders == found.allotment.holders
-    (:waiting, some(:more_waiting(rest, is_waiting))) =>
-      rest.start == 0 and rest.end == found.order?.size and is_waiting.size == rest.end
-    (:more_pitches(rows, holders), some(:more_pitches(rest, same))) =>
-      rows.start < rest.start < rest.end and rest.end == rows.end and same == holders
-    (:more_waiting(rows, is_waiting), some(:more_waiting(rest, same))) =>
-      rows.start < rest.start < rest.end and rest.end == rows.end and same == is_waiting
-    else => false
-  }
+// The first page names rows that the draw has, and so does each later one.
+pub proof fn rest_of_a_list_is_there(found: Draw, rows: Rows, rest: Rows) {
+  require has_rows(found, rows), is_rest_of(rows, rest)
+  claim has_rows(found, rest)
 }
 
 // **Paging.** Whatever commands run between two pages, the rest of the list stays as it was.
-pub proof fn rest_of_a_list_stands(earlier: Draw, later: Draw, topic: Topic, next: Topic) {
-  require has_rows_for(earlier, topic), can_follow(earlier, topic, next)
-  require later.keeps_promises_of(earlier)
-  claim has_rows_for(later, next) and text_from(later, next) == text_from(earlier, next)
+pub proof fn rest_of_a_list_stands(earlier: Draw, later: Draw, rows: Rows) {
+  require has_rows(earlier, rows), later.keeps_promises_of(earlier)
+  claim has_rows(later, rows) and text_of(later, rows) == text_of(earlier, rows)
+
+  all = range_list(rows.start, rows.end)
+  flat_map_same(
+    all,
+    at => line(later, rows.listing, at),
+    all,
+    at => line(earlier, rows.listing, at),
+  )
 }
 
-pub proof fn entry_lines_join(entries: [Entry], sizes: [u8], start: Int, cut: Int, end: Int) {
+pub proof fn lines_join(found: Draw, listing: Listing, start: Int, cut: Int, end: Int) {
   claim if start <= cut <= end {
-    entry_lines(entries, sizes, start, cut) + entry_lines(entries, sizes, cut, end)
-      == entry_lines(entries, sizes, start, end)
-  }
-}
-
-pub proof fn order_lines_join(order: [Placing], start: Int, cut: Int, end: Int) {
-  claim if start <= cut <= end {
-    order_lines(order, start, cut) + order_lines(order, cut, end) == order_lines(order, start, end)
-  }
-}
-
-pub proof fn pitch_lines_join(
-  pitches: [Pitch],
-  order: [Placing],
-  holders: [Size?],
-  start: Int,
-  cut: Int,
-  end: Int,
-) {
-  claim if start <= cut <= end {
-    pitch_lines(pitches, order, holders, start, cut)
-        + pitch_lines(pitches, order, holders, cut, end)
-      == pitch_lines(pitches, order, holders, start, end)
-  }
-}
-
-pub proof fn waiting_lines_join(
-  order: [Placing],
-  is_waiting: [Bool],
-  start: Int,
-  cut: Int,
-  end: Int,
-) {
-  claim if start <= cut <= end {
-    waiting_lines(order, is_waiting, start, cut) + waiting_lines(order, is_waiting, cut, end)
-      == waiting_lines(order, is_waiting, start, end)
-  }
-}
-
-pub proof fn release_lines_join(
-  order: [Placing],
-  releases: [MapEntry<Size, Releaser>],
-  start: Int,
-  cut: Int,
-  end: Int,
-) {
-  claim if start <= cut <= end {
-    release_lines(order, releases, start, cut) + release_lines(order, releases, cut, end)
-      == release_lines(order, releases, start, end)
+    lines(found, listing, start, cut) + lines(found, listing, cut, end)
+      == lines(found, listing, start, end)
   }
 }

@@ -3,7 +3,7 @@
 // codes. Nothing calls this code.
 import ./draw { Draw }
 import ./market { Command, Event, Market }
-import ./queries { Query, Topic, answer }
+import ./queries { Query, answer }
 import ./refusal { Refusal }
 import ./roll { Enrollment }
 import ./terms { Admission, CodeHash, Entry, Key, Meters, Name }
@@ -45,7 +45,9 @@ pub proof fn queries_ignore_the_key(one: Market, other: Market, hidden: Name, qu
 }
 
 // **STATUS.** An open draw's own answers depend on its key only through the commitment.
-pub proof fn open_draw_hides_its_key(one: Market, other: Market, name: Name, topic: Topic) {
+pub proof fn open_draw_hides_its_key(one: Market, other: Market, name: Name, query: Query) {
+  require (query is :about(asked, _) and asked == name)
+    or (query is :more(rows) and rows.draw == name)
   require one.draws.get(name) is some(a)
     and other.draws.get(name) is some(b)
     and a.order is none
@@ -57,8 +59,8 @@ pub proof fn open_draw_hides_its_key(one: Market, other: Market, name: Name, top
     and identical(a.entries, b.entries)
     and a.commitment() == b.commitment()
 
-  claim if answer(one, :about(name, topic)) returns first {
-    if answer(other, :about(name, topic)) returns second { first == second }
+  claim if answer(one, query) returns first {
+    if answer(other, query) returns second { first == second }
   }
 }
 

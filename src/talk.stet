@@ -10,7 +10,7 @@ import ./engine
 import ./market { Command, Event }
 import ./organizer_token
 import ./protocol
-import ./queries { Query }
+import ./queries { Page, Query }
 import ./refusal { Refusal }
 import ./terms { Key }
 import ./tries { Tries }
@@ -124,10 +124,7 @@ fn send_pages(edit connection: listener.Connection, query: Query) {
   // It asks for the query, and then for the page that each one names.
   claim before engine.look_up(asked) {
     if engine.look_up called {
-      query is :about(draw, _)
-        and last engine.look_up returned page
-        and page.next is some(topic)
-        and asked == :about(draw, topic)
+      last engine.look_up returned page and page.next is some(rows) and asked == :more(rows)
     } else {
       asked == query
     }
@@ -150,25 +147,31 @@ fn send_pages(edit connection: listener.Connection, query: Query) {
       and page.next is none
   }
 
-  // A client that doesn't read mustn't hold the plan's large page as well as a backlog of replies.
-  if query is :plan { connection.flush() }
-
-  var page = engine.look_up(query)
+  var wanted = copy query
   loop {
-    invariant last engine.look_up returned latest and latest == page
-
-    connection.send(page.text)
-    topic = page.next else return
-    :about(draw, _) = query else panic("the plan is all one page")
-
-    // An error's line could pass for a row here, so the connection is reset instead.
-    page = engine.look_up(:about(draw, topic)) catch e {
-      logging.error("a list was cut short", [("reason", "{e}")])
-      fail listener.EndReason.aborted
+    invariant listener.Connection.send.calls.size == engine.look_up.calls.size
+    invariant if engine.look_up called {
+      last engine.look_up returned latest and latest.next is some(rows) and wanted == :more(rows)
+    } else {
+      wanted == query
     }
 
-    // A client that doesn't read a long list then holds one page of it, and not a backlog.
-    if page.next is not none { connection.flush() }
+    // A client that doesn't read then holds one large page, and not a backlog of replies as well.
+    if wanted.is_long() { connection.flush() }
+
+    page = fetch(wanted)
+    connection.send(page.text)
+    wanted = :more(take page.next else return)
+  }
+}
+
+fn fetch(take query: Query) -> Page {
+  if query is not :more(_) { return engine.look_up(query) }
+
+  // An error's line could pass for a row here, so the connection is reset instead.
+  engine.look_up(query) catch e {
+    logging.error("a list was cut short", [("reason", "{e}")])
+    fail listener.EndReason.aborted
   }
 }
 
