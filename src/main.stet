@@ -16,7 +16,7 @@ import ./organizer_token
 import ./protocol
 import ./secrecy
 import ./talk
-import ./tries { DailyLimit, Tally, Tries }
+import ./tries { DailyLimit, Tries, TriesByAddress }
 
 // Every command goes through `engine.execute`, so the rules about that function cover them all.
 claim never uses state_machine.execute except [engine.execute]
@@ -113,9 +113,9 @@ pub fn main() {
   system.private_file_modes()  // The saved data has the keys of the draws that are still open.
   options = cli.read<Options>("lottery")
   organizer = organizer_token.read()
-  tally = Tally.new(options.daily_limit, runtime.read(:memory_limit))
+  by_address = TriesByAddress.new(options.daily_limit, runtime.read(:memory_limit))
   folder: Path = options.data?.path() else "data"
-  with Engine = state_machine.new(), Tries = take tally {
+  with Engine = state_machine.new(), Tries = take by_address {
     engine.run(folder, () => serve(options.listen, organizer))
   }
 }

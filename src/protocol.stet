@@ -151,12 +151,14 @@ pub fn parse(line: [u8]) -> Request fails Refusal {
     ["WAITING", draw] => :query(:about(parse_name(draw), :waiting))
     ["RELEASES", draw] => :query(:about(parse_name(draw), :releases))
     ["RESULT", draw, id] => :query(:about(parse_name(draw), :result(parse_name(id))))
-    ["OPEN" | "REGISTER" | "RESIZE" | "ENROLL" | "PITCH" | "RELEASE" | "VACATE", ..] =>
-      fail Refusal.bad
-    ["STATUS" | "ENTRIES" | "KEY" | "ORDER", ..] => fail Refusal.bad
-    ["PLAN" | "PITCHES" | "WAITING" | "RELEASES" | "RESULT", ..] => fail Refusal.bad
+    [verb, ..] if is_verb(verb) => fail Refusal.bad
     else => fail Refusal.unknown
   }
+}
+
+fn is_verb(word: [u8]) -> Bool {
+  word is "OPEN" | "REGISTER" | "RESIZE" | "ENROLL" | "PITCH" | "RELEASE" | "VACATE" | "PLAN"
+    | "STATUS" | "ENTRIES" | "KEY" | "ORDER" | "PITCHES" | "WAITING" | "RELEASES" | "RESULT"
 }
 
 fn parse_entry(id: [u8], size: [u8], years: [u8]) -> Entry {

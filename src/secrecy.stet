@@ -24,6 +24,7 @@ spec fn agree_on(one: Market, other: Market, hidden: Name, name: Name) -> Bool {
   }
 }
 
+// Both draws are open, and they're the same in all but their keys.
 spec fn are_open_twins(a: Draw, b: Draw) -> Bool {
   a.order is none
     and b.order is none
@@ -50,13 +51,7 @@ pub proof fn open_draw_hides_its_key(one: Market, other: Market, name: Name, que
     or (query is :more(rows) and rows.draw == name)
   require one.draws.get(name) is some(a)
     and other.draws.get(name) is some(b)
-    and a.order is none
-    and b.order is none
-    and a.closes_at == b.closes_at
-    and a.admission == b.admission
-    and identical(a.plan, b.plan)
-    and identical(a.allotment, b.allotment)
-    and identical(a.entries, b.entries)
+    and are_open_twins(a, b)
     and a.commitment() == b.commitment()
 
   claim if answer(one, query) returns first {
@@ -104,7 +99,7 @@ pub fn registering_ignores_the_key(
   proof_only(first == second and differ_only_in_key(one, other, hidden))
 }
 
-// **RESIZE.** The same goes for each correction.
+// **RESIZE.** The key makes no difference to the reply to a correction, and stays hidden after it.
 pub fn resizing_ignores_the_key(
   edit one: Market,
   edit other: Market,
@@ -133,7 +128,8 @@ pub fn resizing_ignores_the_key(
   proof_only(first == second and differ_only_in_key(one, other, hidden))
 }
 
-// **Closing.** The same goes for each close, until the draw's own.
+// **Closing.** Until the draw's own close, its key makes no difference to which draw closes or to
+// what's reported, and stays hidden.
 pub fn closing_ignores_the_key(
   edit one: Market,
   edit other: Market,
@@ -152,8 +148,9 @@ pub fn closing_ignores_the_key(
   proof_only(first == second and differ_only_in_key(one, other, hidden))
 }
 
-// **OPEN.** The same goes for opening another draw. The draw's own OPEN may bring any key, and
-// `Market.execute` claims that all it reports of that is the commitment.
+// **OPEN.** The key makes no difference to the opening of another draw, and stays hidden after it.
+// The draw's own OPEN may bring any key, and `Market.execute` claims that all it reports of that is
+// the commitment.
 pub fn opening_ignores_the_key(
   edit one: Market,
   edit other: Market,
@@ -177,7 +174,7 @@ pub fn opening_ignores_the_key(
   proof_only((first == second or is_own) and differ_only_in_key(one, other, hidden))
 }
 
-// **ENROLL.** The same goes for each change to the roll.
+// **ENROLL.** The key makes no difference to a change to the roll, and stays hidden after it.
 pub fn enrolling_ignores_the_key(
   edit one: Market,
   edit other: Market,
@@ -193,7 +190,7 @@ pub fn enrolling_ignores_the_key(
   proof_only(first == second and differ_only_in_key(one, other, hidden))
 }
 
-// **PITCH.** The same goes for each change to the plan.
+// **PITCH.** The key makes no difference to a change to the plan, and stays hidden after it.
 pub fn planning_ignores_the_key(
   edit one: Market,
   edit other: Market,
@@ -210,7 +207,8 @@ pub fn planning_ignores_the_key(
   proof_only(first == second and differ_only_in_key(one, other, hidden))
 }
 
-// **RELEASE and VACATE.** The same goes for taking a vendor out, of this draw or any other.
+// **RELEASE and VACATE.** The key makes no difference to taking a vendor out of this draw or any
+// other, and stays hidden after it.
 pub fn releasing_ignores_the_key(
   edit one: Market,
   edit other: Market,

@@ -3,8 +3,8 @@ import bytes { Bytes }
 
 pub type Key = [u8; 16]
 
-// The name of a draw, or a vendor's registration id. There's only one way to spell each, so "Ann"
-// can't stand beside "ann" in a list.
+// The name of a draw or a pitch, or a vendor's registration id. There's only one way to spell each,
+// so "Ann" can't stand beside "ann" in a list.
 pub type Name = Text where 1 <= it.size <= 32 and it.bytes.all(byte => is_name_byte(byte))
 
 fn is_name_byte(byte: u8) -> Bool { byte is 'a'..='z' | '0'..='9' | '-' }

@@ -8,13 +8,14 @@ pub type DailyLimit = Int where 1 <= it <= 1_000_000
 // memory.
 const memory_per_address = 32 << 10
 
-pub shared port Tries = Tally { spend }
+// Every connection reaches the one table through this port.
+pub shared port Tries = TriesByAddress { spend }
 
-pub type Tally { limit: WindowLimit, windows: Lru<u64, Window> }
+pub type TriesByAddress { limit: WindowLimit, windows: Lru<u64, Window> }
 
-pub fn Tally.new(daily_limit: DailyLimit, memory_limit: Int?) -> Tally {
+pub fn TriesByAddress.new(daily_limit: DailyLimit, memory_limit: Int?) -> TriesByAddress {
   max_addresses = (memory_limit else Int.max_value()) / memory_per_address
-  Tally {
+  TriesByAddress {
     limit: WindowLimit { n: daily_limit, per: 24h },
     windows: Lru.new(max_entries: max_addresses, max_weight: 0),
   }
@@ -23,7 +24,7 @@ pub fn Tally.new(daily_limit: DailyLimit, memory_limit: Int?) -> Tally {
 // Counts a try, or returns false if the address has none left. When there are too many addresses,
 // the one whose last try is the oldest is forgotten. If they shared counts instead, a stranger
 // could use up every vendor's.
-pub fn Tally.spend(edit self, address: u64, now: MonotonicTime) -> Bool {
+pub fn TriesByAddress.spend(edit self, address: u64, now: MonotonicTime) -> Bool {
   if edit @windows.lookup(address) is some(window) {
     return window.try_take(@limit, now) is :allowed
   }
