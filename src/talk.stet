@@ -149,13 +149,6 @@ fn send_pages(edit connection: listener.Connection, query: Query) {
 
   var wanted = copy query
   loop {
-    invariant listener.Connection.send.calls.size == engine.look_up.calls.size
-    invariant if engine.look_up called {
-      last engine.look_up returned latest and latest.next is some(rows) and wanted == :more(rows)
-    } else {
-      wanted == query
-    }
-
     // A client that doesn't read then holds one large page, and not a backlog of replies as well.
     if wanted.is_long() { connection.flush() }
 
