@@ -119,6 +119,13 @@ fn begin_list(name: Name, take listing: Listing, rows: Size) -> Page {
 fn later_page(found: Draw, rows: Rows) -> Page {
   claim if succeeds { replies.is_later_page(found, rows, result) }
 
+  // A page has `page_size` rows, or all that are left, so a slow reader holds no more than that.
+  spec cut = min(rows.start + page_size, rows.end)
+  claim if succeeds {
+    result.text.bytes == replies.lines(found, rows.listing, rows.start, cut)
+      and if cut < rows.end { result.next?.start == cut } else { result.next is none }
+  }
+
   if rows.listing is :order | :waiting(_) | :releases and not found.is_closed() {
     fail Refusal.early
   }
